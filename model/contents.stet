@@ -47,6 +47,11 @@ pub spec fn are_in_order(spans: [Span], start: Int, end: Int) -> Bool {
     }
 }
 
+// Where the spans from position `at` on begin.
+pub spec fn Contents.start_of(self, at: Int) -> Int {
+  if 0 <= at < @spans.size { @spans[at].keys.start } else { @keys.end }
+}
+
 pub fn Contents.new(keys: KeyRange) -> Contents { Contents { keys, spans: [] } }
 
 // Lays newer entries over the present ones. The newer spans have to be in order of their keys.
@@ -73,11 +78,7 @@ pub fn Contents.drop_tombstones(edit self) {
 
   var kept = List<Span>()
   for at, span in @spans {
-    invariant are_in_order(
-      kept,
-      @keys.start,
-      if at < @spans.size { @spans[at].keys.start } else { @keys.end },
-    )
+    invariant are_in_order(kept, @keys.start, @start_of(at))
 
     append(edit kept, Span { keys: span.keys, mix: Mix { values: span.mix.values } })
   }

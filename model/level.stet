@@ -1,0 +1,118 @@
+// Files, and the levels that keep them in order of their keys.
+
+import ./contents { Contents, EntrySizes, Span, are_in_order }
+import ./keys { KeyRange }
+
+pub data File { keys: KeyRange, bytes: Size, spans: List<Span> }
+
+// Returns none if there's nothing to store.
+pub fn File.of(take spans: List<Span>, sizes: EntrySizes) -> File? {
+  claim (result is none) == spans.is_empty()
+  claim if result is some(file) {
+    file.keys == KeyRange(spans[0].keys.start, spans[spans.size - 1].keys.end)
+  }
+
+  keys = KeyRange((try spans.first()).keys.start, (try spans.last()).keys.end)
+  expected = spans.sum(span => span.bytes(sizes))
+  bytes = expected.round().to_int() else panic("a file is no larger than its entries")
+
+  // Even a file whose keys are almost surely gone takes some room.
+  File { keys, bytes: max(bytes, 1), spans }
+}
+
+// A level below the first, or the files that a merge will add to one.
+pub type Level { pub readonly files: List<File>, pub readonly bytes: Int }
+  claim every file in @files { file.keys.start < file.keys.end }
+  claim every j in 0..@files.size {
+    every i in 0..j { @files[i].keys.end <= @files[j].keys.start }
+  }
+  claim @bytes == @files.sum(file => file.bytes)
+
+pub fn Level.new() -> Level { Level { files: [], bytes: 0 } }
+
+// Cuts contents into files, each of which ends at the key that brings it to `file_bytes`.
+pub fn Level.of(contents: Contents, sizes: EntrySizes, file_bytes: Int) -> Level {
+  claim every file in result.files { contents.keys.covers(file.keys) }
+
+  var level = Level(), pieces = List<Span>(), bytes = 0.0
+  spec var filed_to = contents.keys.start
+  for at, span in contents.spans {
+    invariant contents.keys.start <= filed_to
+    invariant at == contents.spans.size or filed_to <= contents.spans[at].keys.start
+    invariant level.is_between(contents.keys.start, min(filed_to, contents.keys.end))
+    invariant are_in_order(pieces, filed_to, contents.start_of(at))
+
+    var start = span.keys.start
+    while start < span.keys.end {
+      invariant contents.keys.start <= filed_to <= start <= span.keys.end
+      invariant level.is_between(contents.keys.start, filed_to)
+      invariant are_in_order(pieces, filed_to, start)
+
+      keys_to_fill = ((F64(file_bytes) - bytes) / span.mix.bytes_per_key(sizes)).ceil()
+      end = start + keys_to_fill.to_int_clamped(1, span.keys.end - start)
+      piece = Span { keys: KeyRange(start, end), mix: span.mix }
+      pieces.push(piece)
+      bytes += piece.bytes(sizes)
+      start = end
+
+      if bytes.round() >= F64(file_bytes) {
+        if File.of(pieces.take(), sizes) is some(file) { level.push(file) }
+        bytes = 0.0
+        spec filed_to = end
+      }
+    }
+  }
+
+  if File.of(pieces, sizes) is some(file) { level.push(file) }
+  level
+}
+
+spec fn Level.is_between(self, start: Int, end: Int) -> Bool {
+  every file in @files { start <= file.keys.start and file.keys.end <= end }
+}
+
+fn Level.push(edit self, take file: File) {
+  proved require file.keys.start < file.keys.end
+  proved require every earlier in @files { earlier.keys.end <= file.keys.start }
+
+  @bytes += file.bytes
+  @files.push(file)
+}
+
+// Returns the positions from the first file that overlaps `keys` to just past the last.
+fn Level.positions(self, keys: KeyRange) -> (Int, Int) {
+  require keys.start < keys.end
+  claim 0 <= result.0 <= result.1 <= @files.size
+  claim every at, file in @files { (at < result.0) == (file.keys.end <= keys.start) }
+  claim every at, file in @files { (at < result.1) == (file.keys.start < keys.end) }
+
+  from = @files.partition_point(file => file.keys.end <= keys.start)
+  to = @files.partition_point(file => file.keys.start < keys.end)
+  (from, to)
+}
+
+pub fn Level.overlapping(self, keys: KeyRange) -> [File] {
+  (from, to) = @positions(keys)
+  @files[from..to]
+}
+
+// Widens a range until it has the whole of each file that it overlaps.
+pub fn Level.widened(self, keys: KeyRange) -> KeyRange {
+  claim result.covers(keys)
+  claim every file in @files {
+    if file.keys.overlaps(result) { result.covers(file.keys) }
+  }
+
+  (from, to) = @positions(keys)
+  if from == to { keys } else { keys.joined(@files[from].keys).joined(@files[to - 1].keys) }
+}
+
+// Replaces the files that overlap `keys` with the added ones.
+pub fn Level.replace(edit self, keys: KeyRange, take added: Level) {
+  proved require every file in added.files { keys.covers(file.keys) }
+  claim @bytes <= old @bytes + added.bytes
+
+  (from, to) = @positions(keys)
+  @bytes += added.bytes - @files[from..to].sum(file => file.bytes)
+  @files.replace_range(from, to, added.files)
+}
