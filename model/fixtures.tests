@@ -1,0 +1,29 @@
+// A database that's small enough to work out by hand: ten writes fill a buffer or a file.
+
+import ./contents { Mix, Span }
+import ./keys { KeyRange }
+import ./level { File }
+import ./settings { Settings }
+import ./tree { Tree }
+
+pub const tiny = Settings {
+  disk_bytes: 100_000,
+  value_bytes: 10,
+  tombstone_bytes: 2,
+  buffer_bytes: 100,
+  file_bytes: 100,
+  level_count: 4,
+  base_level_bytes: 200,
+  level_growth: 3,
+  merge_at_files: 2,
+  stall_at_files: 4,
+}
+
+pub fn file_of(start: Int, end: Int, mix: Mix = Mix { values: 1.0 }) -> File {
+  File.of([Span { keys: KeyRange(start, end), mix }], tiny.entry_sizes()) else panic("has a span")
+}
+
+pub fn flush_now(edit tree: Tree, file: File) {
+  expect tree.start_flush(file)
+  expect tree.work_on_flush(file.bytes) == file.bytes
+}
