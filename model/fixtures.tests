@@ -4,7 +4,7 @@ import ./contents { Mix, Span }
 import ./keys { KeyRange }
 import ./level { File }
 import ./settings { Settings }
-import ./tree { Tree }
+import ./tree { Source, Tree }
 
 pub const tiny = Settings {
   disk_bytes: 100_000,
@@ -26,4 +26,16 @@ pub fn file_of(start: Int, end: Int, mix: Mix = Mix { values: 1.0 }) -> File {
 pub fn flush_now(edit tree: Tree, file: File) {
   expect tree.start_flush(file)
   expect tree.work_on_flush(file.bytes) == file.bytes
+}
+
+pub fn finish_merges(edit tree: Tree) {
+  while not tree.merges.is_empty() {
+    _ = tree.work_on_merges(1000)
+    if tree.merges.find_where(merge => merge.work_left == 0) is some(at) { tree.finish_merge(at) }
+  }
+}
+
+pub fn merge_now(edit tree: Tree, source: Source) {
+  expect tree.start_merge(source) == :started
+  finish_merges(edit tree)
 }

@@ -96,23 +96,35 @@ pub fn Level.overlapping(self, keys: KeyRange) -> [File] {
   @files[from..to]
 }
 
+pub spec fn Level.holds(self, file: File) -> Bool {
+  any held in @files { identical(held, file) }
+}
+
+pub spec fn Level.splits_no_file(self, keys: KeyRange) -> Bool {
+  every file in @files {
+    if keys.overlaps(file.keys) { keys.covers(file.keys) }
+  }
+}
+
 // Widens a range until it has the whole of each file that it overlaps.
 pub fn Level.widened(self, keys: KeyRange) -> KeyRange {
-  claim result.covers(keys)
-  claim every file in @files {
-    if file.keys.overlaps(result) { result.covers(file.keys) }
-  }
+  claim result.covers(keys) and @splits_no_file(result)
 
   (from, to) = @positions(keys)
   if from == to { keys } else { keys.joined(@files[from].keys).joined(@files[to - 1].keys) }
 }
 
-// Replaces the files that overlap `keys` with the added ones.
-pub fn Level.replace(edit self, keys: KeyRange, take added: Level) {
+// Replaces the files that overlap `keys` with the added ones, and returns the bytes that it
+// removed.
+pub fn Level.replace(edit self, keys: KeyRange, take added: Level) -> Int {
   proved require every file in added.files { keys.covers(file.keys) }
-  claim @bytes <= old @bytes + added.bytes
+  claim result >= 0 and @bytes == old @bytes + added.bytes - result
+  claim every file in old @files { keys.overlaps(file.keys) or @holds(file) }
+  claim every file in @files { added.holds(file) or (old self).holds(file) }
 
   (from, to) = @positions(keys)
-  @bytes += added.bytes - @files[from..to].sum(file => file.bytes)
+  removed = @files[from..to].sum(file => file.bytes)
+  @bytes += added.bytes - removed
   @files.replace_range(from, to, added.files)
+  removed
 }

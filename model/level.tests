@@ -43,7 +43,7 @@ test "the search finds the files that a scan would" (start: u8, extra: u8) {
 
 test "replacing files leaves their neighbors" {
   var level = level_of([full(0, 40)])
-  level.replace(KeyRange(10, 30), level_of([full(12, 15)]))
+  expect level.replace(KeyRange(10, 30), level_of([full(12, 15)])) == 200
   expect outline(level.files) == [(0, 10, 100), (12, 15, 30), (30, 40, 100)]
   expect level.bytes == 230
 }

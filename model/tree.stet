@@ -1,11 +1,19 @@
 // The files on the disk, and the jobs that are writing new ones. Only this module changes them, so
 // the rules about files and room are stated here.
 
+import ./contents { Contents }
+import ./keys { KeyRange }
 import ./level { File, Level }
+import ./merge { Inputs, Merge }
 import ./settings { Settings }
 
 // A full write buffer on its way to the first level. Work is counted in bytes read or written.
 pub data Flush { file: File, work_left: Int }
+
+// What a merge moves down: all of level 0, or a deeper level's file at some position.
+pub type Source = first_level | file(level: Int, at: Int)
+
+pub type Attempt = started | conflict | no_room
 
 pub type Tree {
   pub readonly settings: Settings,
@@ -14,14 +22,48 @@ pub type Tree {
   // The levels from 1 down. `level` finds one by its number.
   deeper: List<Level>,
   pub readonly flush: Flush? = none,
+  pub readonly merges: List<Merge> = [],
   pub readonly used_bytes: Int = 0,
 }
   claim @deeper.size == @settings.level_count - 1
+  // The room in use is that of every file, and of the whole output of every running job.
   claim @used_bytes
     == @first.sum(file => file.bytes)
       + @deeper.sum(level => level.bytes)
       + (@flush?.file.bytes else 0)
+      + @merges.sum(merge => merge.output.bytes)
   claim @used_bytes <= @settings.disk_bytes
+  claim every merge in @merges { is_well_formed(merge, @first.size, @deeper) }
+  claim every j in 0..@merges.size {
+    every i in 0..j { not @merges[i].inputs.conflicts_with(@merges[j].inputs) }
+  }
+
+spec fn is_well_formed(merge: Merge, first_size: Int, deeper: [Level]) -> Bool {
+  Inputs { level, first_count, upper, lower } = merge.inputs
+  0 <= level < deeper.size
+    and upper.start < upper.end
+    and lower.covers(upper)
+    and (every file in merge.output.files { lower.covers(file.keys) })
+    and deeper[level].splits_no_file(lower)
+    and if level == 0 {
+      0 <= first_count <= first_size
+    } else {
+      first_count == 0 and deeper[level - 1].splits_no_file(upper)
+    }
+}
+
+pub proof fn no_file_is_in_two_merges(tree: Tree, i: Int, j: Int) {
+  require 0 <= i < j < tree.merges.size
+
+  spec one = tree.merges[i].inputs
+  spec other = tree.merges[j].inputs
+  claim one.first_count == 0 or other.first_count == 0
+  claim every number in 1..tree.settings.level_count {
+    every file in tree.level(number).files {
+      not (one.takes(number, file) and other.takes(number, file))
+    }
+  }
+}
 
 pub fn Tree.new(settings: Settings) -> Tree {
   require settings.level_count >= 2 and settings.disk_bytes >= 0
@@ -51,4 +93,108 @@ pub fn Tree.work_on_flush(edit self, budget: Int) -> Int {
   flush.work_left -= spent
   if flush.work_left == 0 and @flush.take() is some(finished) { @first.push(finished.file) }
   spent
+}
+
+pub fn Tree.start_merge(edit self, source: Source) -> Attempt {
+  // The inputs stay, so the output needs room beside them.
+  claim identical(self, Tree { ..old self, merges: @merges, used_bytes: @used_bytes })
+  claim @merges.size == old @merges.size + Int(result is :started)
+
+  inputs = @inputs_for(source)
+  if @merges.any(merge => merge.inputs.conflicts_with(inputs)) { return :conflict }
+
+  merge = @plan(inputs)
+  if not @has_room_for(merge.output.bytes) { return :no_room }
+  @used_bytes += merge.output.bytes
+  @merges.push(merge)
+  :started
+}
+
+fn Tree.inputs_for(self, source: Source) -> Inputs {
+  match source {
+    :first_level => {
+      var upper = @first[0].keys
+      for file in @first { upper = upper.joined(file.keys) }
+      Inputs { level: 0, first_count: @first.size, upper, lower: @level(1).widened(upper) }
+    }
+    :file(level, at) => {
+      upper = @level(level).files[at].keys
+      Inputs { level, first_count: 0, upper, lower: @level(level + 1).widened(upper) }
+    }
+  }
+}
+
+// Works out what a merge will write, and how much work that is.
+fn Tree.plan(self, inputs: Inputs) -> Merge {
+  claim result.inputs == inputs
+  claim every file in result.output.files { inputs.lower.covers(file.keys) }
+
+  older = @level(inputs.level + 1).overlapping(inputs.lower)
+  newer = if inputs.level == 0 {
+    @first[..inputs.first_count]
+  } else {
+    @level(inputs.level).overlapping(inputs.upper)
+  }
+
+  var contents = Contents(inputs.lower)
+  contents.overwrite(older.flat_map(file => file.spans))
+  for file in newer { contents.overwrite(file.spans) }
+
+  // A tombstone has to stay while a deeper file may hold the value that it hides.
+  if not @has_files_below(inputs.level + 1, inputs.lower) { contents.drop_tombstones() }
+
+  output = Level.of(contents, @settings.entry_sizes(), @settings.file_bytes)
+  input_bytes = newer.sum(file => file.bytes) + older.sum(file => file.bytes)
+
+  // A lone file that would come out the same is just assigned to the next level.
+  is_move =
+    older.is_empty() and newer.size == 1 and output.files.size == 1 and output.bytes == input_bytes
+  work_left = if is_move { 0 } else { input_bytes + output.bytes }
+  Merge { inputs, output, work_left }
+}
+
+fn Tree.has_files_below(self, number: Int, keys: KeyRange) -> Bool {
+  @deeper[number..].any(level => not level.overlapping(keys).is_empty())
+}
+
+// Shares up to `budget` bytes of disk time evenly among the merges, and returns how many it spent.
+// It stops when one of them has no work left, since that may let another job start.
+pub fn Tree.work_on_merges(edit self, budget: Int) -> Int {
+  shortest = @merges.min_by(merge => merge.work_left)?.work_left else return 0
+  share = min(shortest, budget.ceil_div(@merges.size))
+
+  var left = budget
+  for at in 0..@merges.size {
+    step = min(share, left)
+    @advance_merge(at, step)
+    left -= step
+  }
+
+  budget - left
+}
+
+fn Tree.advance_merge(edit self, at: Int, work: Int) { @merges[at].work_left -= work }
+
+// Replaces a merge's inputs with its output, and frees their room.
+pub fn Tree.finish_merge(edit self, at: Int) {
+  require @merges[at].work_left == 0
+
+  // It removes no file but its own, so the other merges' inputs still exist.
+  spec own = (old @merges)[at].inputs
+  claim identical(@first, (old @first)[own.first_count..])
+  claim every number in 1..@settings.level_count {
+    every file in (old self).level(number).files {
+      own.takes(number, file) or @level(number).holds(file)
+    }
+  }
+
+  Merge { inputs, output, .. } = @merges.remove(at)
+  if inputs.level == 0 {
+    @used_bytes -= @first[..inputs.first_count].sum(file => file.bytes)
+    @first.remove_range(0, inputs.first_count)
+  } else {
+    @used_bytes -= @deeper[inputs.level - 1].replace(inputs.upper, Level())
+  }
+
+  @used_bytes -= @deeper[inputs.level].replace(inputs.lower, output)
 }

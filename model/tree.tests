@@ -1,4 +1,5 @@
-import ./fixtures { file_of, flush_now, tiny }
+import ./contents { Mix }
+import ./fixtures { file_of, finish_merges, flush_now, merge_now, tiny }
 
 test "a flush takes its room at once, and joins the first level when it's written" {
   var tree = Tree(tiny)
@@ -14,4 +15,87 @@ test "a flush may fill the disk, but not overfill it" {
   flush_now(edit tree, file_of(0, 10))
   expect not tree.start_flush(file_of(0, 11))
   expect tree.start_flush(file_of(0, 10))
+}
+
+// Level 1 has the files 0..10 and 10..20, and level 2 has the file 5..15.
+fn overlapping_levels() -> Tree {
+  var tree = Tree(tiny)
+  flush_now(edit tree, file_of(5, 15))
+  merge_now(edit tree, :first_level)
+  merge_now(edit tree, :file(1, 0))
+  flush_now(edit tree, file_of(0, 20))
+  merge_now(edit tree, :first_level)
+  tree
+}
+
+test "a merge reads its inputs and writes its output, and frees the inputs last" {
+  var tree = Tree(tiny)
+  flush_now(edit tree, file_of(0, 10))
+  flush_now(edit tree, file_of(5, 15))
+  expect tree.start_merge(:first_level) == :started
+  expect tree.work_on_merges(1000) == 200 + 150
+  expect tree.used_bytes == 200 + 150
+  tree.finish_merge(0)
+  expect tree.used_bytes == 150 and tree.first.is_empty()
+  expect tree.level(1).files == [file_of(0, 10), file_of(10, 15)]
+}
+
+test "a merge that would free room still needs room for its output" {
+  (disk_bytes, attempt) = each((299, Attempt.no_room), (300, Attempt.started))
+  var tree = Tree(Settings { ..tiny, disk_bytes })
+  for _ in 0..2 { flush_now(edit tree, file_of(0, 10)) }
+  expect tree.start_merge(:first_level) == attempt
+}
+
+test "a flush can't have the room that a merge is counting on" {
+  var tree = Tree(Settings { ..tiny, disk_bytes: 399 })
+  for _ in 0..2 { flush_now(edit tree, file_of(0, 10)) }
+  expect tree.start_merge(:first_level) == :started
+  expect not tree.start_flush(file_of(0, 10))
+}
+
+test "a file that's flushed during a merge waits for the next" {
+  var tree = Tree(tiny)
+  flush_now(edit tree, file_of(0, 10))
+  expect tree.start_merge(:first_level) == :started
+  flush_now(edit tree, file_of(50, 60))
+  expect tree.start_merge(:first_level) == :conflict
+  finish_merges(edit tree)
+  expect tree.first == [file_of(50, 60)]
+}
+
+test "a merge can't take a file that another is reading, from any side" {
+  var tree = overlapping_levels()
+  flush_now(edit tree, file_of(9, 10))
+  expect tree.start_merge(:file(1, 0)) == :started
+  source = each(Source.first_level, :file(1, 0), :file(1, 1), :file(2, 0))
+  expect tree.start_merge(source) == :conflict
+}
+
+test "merges of different files run together, and share the disk evenly" {
+  var tree = overlapping_levels()
+  flush_now(edit tree, file_of(10, 20))
+  expect tree.start_merge(:file(1, 0)) == :started
+  expect tree.start_merge(:first_level) == :started
+  expect tree.work_on_merges(101) == 101
+  expect tree.merges.map(merge => merge.work_left) == [350 - 51, 300 - 50]
+  expect tree.work_on_merges(1000) == 500
+}
+
+test "a file that overlaps nothing moves down at no cost" {
+  var tree = overlapping_levels()
+  expect tree.start_merge(:file(2, 0)) == :started
+  expect tree.merges[0].work_left == 0
+}
+
+test "a deletion frees nothing until its tombstone reaches the value" {
+  var tree = Tree(tiny)
+  flush_now(edit tree, file_of(0, 10))
+  merge_now(edit tree, :first_level)
+  merge_now(edit tree, :file(1, 0))
+  flush_now(edit tree, file_of(0, 10, Mix { tombstones: 1.0 }))
+  merge_now(edit tree, :first_level)
+  expect tree.used_bytes == 120
+  merge_now(edit tree, :file(1, 0))
+  expect tree.used_bytes == 0
 }

@@ -1,0 +1,40 @@
+// A merge rewrites files of one level, and those that they overlap in the next, as new files of
+// the next level.
+
+import ./keys { KeyRange }
+import ./level { File, Level }
+
+// What a merge reads. It holds ranges of keys and not just files, so that no other merge can put a
+// file in a gap that this one's output will cover.
+pub data Inputs {
+  // The upper of the two levels.
+  level: Int,
+  // How many of level 0's files it takes, counting from the oldest.
+  first_count: Int,
+  // The keys that it holds in the upper level.
+  upper: KeyRange,
+  // The keys that it holds in the lower level.
+  lower: KeyRange,
+}
+
+// Work is counted in bytes read or written.
+pub data Merge { inputs: Inputs, output: Level, work_left: Int }
+
+// Whether a file of a level below the first takes part in the merge.
+pub fn Inputs.takes(self, level: Int, file: File) -> Bool {
+  (level == @level and @upper.overlaps(file.keys))
+    or (level > 0 and level - 1 == @level and @lower.overlaps(file.keys))
+}
+
+pub fn Inputs.conflicts_with(self, other: Inputs) -> Bool {
+  if @level < other.level {
+    return @level + 1 == other.level and @lower.overlaps(other.upper)
+  }
+
+  if @level > other.level {
+    return other.level + 1 == @level and other.lower.overlaps(@upper)
+  }
+
+  // Level 0 has one merge at a time, or newer entries could sink below older ones.
+  @level == 0 or @lower.overlaps(other.lower)
+}
