@@ -1,0 +1,80 @@
+// Chooses which files to merge. The tree refuses any merge that would break a rule, so this policy
+// can change freely.
+
+import ./backlog { target_bytes }
+import ./tree { Attempt, Tree }
+
+// Each level's files take turns in order of their keys. `next_keys` says where each level is up to.
+pub type Scheduler { next_keys: List<Int> }
+
+pub fn Scheduler.new(level_count: Int) -> Scheduler {
+  Scheduler { next_keys: List.filled(level_count, 0) }
+}
+
+// Starts as many of the merges that are due as it can, most urgent first. Returns whether any had
+// to wait for room.
+pub fn Scheduler.start_merges(edit self, edit tree: Tree) -> Bool {
+  var lacks_room = false
+  while tree.merges.size < tree.settings.max_merges {
+    running = tree.merges.size
+    for number in due_levels(tree) {
+      match @start_from(edit tree, number) {
+        :started => break
+        :no_room => lacks_room = true
+        :conflict => {}
+      }
+    }
+
+    if tree.merges.size == running { break }
+  }
+
+  lacks_room
+}
+
+// Tries the level's next file that no running merge is in the way of.
+fn Scheduler.start_from(edit self, edit tree: Tree, number: Int) -> Attempt {
+  if number == 0 { return tree.start_merge(:first_level) }
+
+  count = tree.level(number).files.size
+  next = tree.level(number).files.partition_point(file => file.keys.start < @next_keys[number])
+  for offset in 0..count {
+    at = (next + offset) % count
+    attempt = tree.start_merge(:file(number, at))
+    if attempt is :started { @next_keys[number] = tree.level(number).files[at].keys.end }
+    if attempt is not :conflict { return attempt }
+  }
+
+  :conflict
+}
+
+// Returns the levels that need another merge, most urgent first.
+fn due_levels(tree: Tree) -> List<Int> {
+  var due = List<(Int, F64)>()
+  for number in 0..tree.settings.level_count - 1 {
+    if urgency(tree, number) is some(ratio) { due.push((number, ratio)) }
+  }
+
+  due.sort_by(((_, ratio)) => -ratio)
+  due.map(((number, _)) => number)
+}
+
+// Returns how many times its target a level holds, apart from what running merges are moving down,
+// or none if it isn't due.
+fn urgency(tree: Tree, number: Int) -> F64? {
+  if number == 0 {
+    files = tree.first.size - tree.merges.sum(merge => merge.inputs.first_count)
+    if files < tree.settings.merge_at_files { return none }
+    return F64(files) / F64(tree.settings.merge_at_files)
+  }
+
+  level = tree.level(number)
+  var staying = level.bytes
+  for merge in tree.merges {
+    if merge.inputs.level == number {
+      staying -= level.overlapping(merge.inputs.upper).sum(file => file.bytes)
+    }
+  }
+
+  target = target_bytes(tree.settings, number)
+  if staying > target { F64(staying) / F64(target) } else { none }
+}
