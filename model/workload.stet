@@ -1,0 +1,36 @@
+// What the application asks of the database.
+
+import ./input { check_keys, check_range }
+import ./keys { KeyRange }
+
+pub type Action = write | delete
+
+pub type Order =
+  // Each key in the range is equally likely, so some are chosen more than once.
+  | random
+  // Keys are taken in turn, starting again at the end of the range.
+  | sequential
+
+// A steady flow of writes or deletions. A sequential stream carries on from where earlier ones with
+// the same action and keys stopped.
+pub data Stream { action: Action = :write, order: Order = :random, keys: KeyRange, per_second: Int }
+
+// A stretch of time in which the workload and the disk's speed don't change.
+pub data Phase {
+  seconds: Int,
+  // What the disk can read and write in all.
+  disk_bytes_per_second: Int,
+  // What the application's readers want from the disk.
+  read_bytes_per_second: Int = 0,
+  streams: List<Stream> = [],
+}
+
+pub fn Phase.check(self) {
+  check_range("seconds", @seconds, 0)
+  check_range("disk_bytes_per_second", @disk_bytes_per_second, 0)
+  check_range("read_bytes_per_second", @read_bytes_per_second, 0)
+  for at, stream in @streams {
+    check_keys("streams[{at}].keys", stream.keys)
+    check_range("streams[{at}].per_second", stream.per_second, 0)
+  }
+}
