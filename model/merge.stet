@@ -18,7 +18,7 @@ pub data Inputs {
 }
 
 // Work is counted in bytes read or written.
-pub data Merge { inputs: Inputs, output: Level, work_left: Int }
+pub data Merge { inputs: Inputs, output: Level, work_left: Size }
 
 // Whether a file of a level below the first takes part in the merge.
 pub fn Inputs.takes(self, level: Int, file: File) -> Bool {

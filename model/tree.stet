@@ -8,7 +8,7 @@ import ./merge { Inputs, Merge }
 import ./settings { Settings }
 
 // A full write buffer on its way to the first level. Work is counted in bytes read or written.
-pub data Flush { file: File, work_left: Int }
+pub data Flush { file: File, work_left: Size }
 
 // What a merge moves down: all of level 0, or a deeper level's file at some position.
 pub type Source = first_level | file(level: Int, at: Int)
@@ -87,7 +87,9 @@ pub fn Tree.start_flush(edit self, file: File) -> Bool {
 }
 
 // Spends up to `budget` bytes of disk time on the flush, and returns how many it spent.
-pub fn Tree.work_on_flush(edit self, budget: Int) -> Int {
+pub fn Tree.work_on_flush(edit self, budget: Size) -> Int {
+  claim 0 <= result <= budget
+
   edit flush = @flush else return 0
   spent = min(budget, flush.work_left)
   flush.work_left -= spent
@@ -159,7 +161,9 @@ fn Tree.has_files_below(self, number: Int, keys: KeyRange) -> Bool {
 
 // Shares up to `budget` bytes of disk time evenly among the merges, and returns how many it spent.
 // It stops when one of them has no work left, since that may let another job start.
-pub fn Tree.work_on_merges(edit self, budget: Int) -> Int {
+pub fn Tree.work_on_merges(edit self, budget: Size) -> Int {
+  claim 0 <= result <= budget
+
   shortest = @merges.min_by(merge => merge.work_left)?.work_left else return 0
   share = min(shortest, budget.ceil_div(@merges.size))
 

@@ -1,0 +1,108 @@
+// The path that writes take: from the queue to the write buffer, and then to files that are merged.
+
+import ./buffer { Buffer }
+import ./level { File }
+import ./queue { Queue }
+import ./scheduler { Scheduler }
+import ./tree { Tree }
+import ./workload { Stream }
+
+// Why writes have to wait.
+pub type Cause =
+  // They arrive faster than the disk can flush them.
+  | slow_flush
+  // Level 0 has too many files, because merging has fallen behind.
+  | slow_merges
+  // The disk has no room for a flush, or for a merge that the flush is waiting for.
+  | no_room
+
+pub type Database {
+  pub readonly queue: Queue = Queue(),
+  buffer: Buffer,
+  // A full buffer whose flush hasn't started. There's memory for one full buffer, here or being
+  // flushed, beside the one that's filling.
+  sealed: File? = none,
+  pub readonly tree: Tree,
+  scheduler: Scheduler,
+  // The scheduler would make the same choices until a job ends, so it's only asked again then.
+  needs_scheduling: Bool = true,
+  merge_lacks_room: Bool = false,
+  // The disk time that was spent so far, in bytes read or written.
+  pub readonly flush_work: Int = 0,
+  pub readonly merge_work: Int = 0,
+}
+
+pub fn Database.new(take tree: Tree) -> Database {
+  settings = tree.settings
+  Database {
+    buffer: Buffer(settings.buffer_bytes, settings.entry_sizes()),
+    tree,
+    scheduler: Scheduler(settings.level_count),
+  }
+}
+
+pub fn Database.offer(edit self, streams: [Stream]) { @queue.offer(streams) }
+
+// Accepts the writes and starts the jobs that it can. A flush has the first claim on room.
+pub fn Database.start_jobs(edit self) {
+  @queue.drain_into(edit @buffer)
+  if @buffer.is_full() and @sealed is none and @tree.flush is none {
+    @sealed = @buffer.seal()
+    @queue.drain_into(edit @buffer)
+  }
+
+  if @sealed is some(file) and not @is_crowded() and @tree.start_flush(file) { @sealed = none }
+
+  if @needs_scheduling {
+    @merge_lacks_room = @scheduler.start_merges(edit @tree)
+    @needs_scheduling = false
+  }
+}
+
+// Works until a job ends or the budget is spent, and returns what it spent, or none if it can do
+// nothing. A flush gets the disk before the merges, since writers may be waiting for it.
+pub fn Database.work(edit self, budget: Size) -> Int? {
+  claim if result is some(spent) { 0 <= spent <= budget }
+  claim @flush_work + @merge_work == old @flush_work + old @merge_work + (result else 0)
+
+  if @tree.merges.find_where(merge => merge.work_left == 0) is some(at) {
+    @tree.finish_merge(at)
+    @needs_scheduling = true
+    return 0
+  }
+
+  if budget == 0 or @is_idle() { return none }
+
+  if @tree.flush is none {
+    spent = @tree.work_on_merges(budget)
+    @merge_work += spent
+    return spent
+  }
+
+  spent = @tree.work_on_flush(budget)
+  @flush_work += spent
+  if @tree.flush is none { @needs_scheduling = true }
+  spent
+}
+
+fn Database.is_idle(self) -> Bool { @tree.flush is none and @tree.merges.is_empty() }
+
+fn Database.is_crowded(self) -> Bool { @tree.first.size >= @tree.settings.stall_at_files }
+
+// The rest of these describe the state that `start_jobs` leaves.
+
+// Whether a flush or a merge is being put off for want of room.
+pub fn Database.is_short_of_room(self) -> Bool {
+  @merge_lacks_room or (@sealed is not none and not @is_crowded())
+}
+
+// Whether nothing will ever be flushed again, since no job is left that could free any room.
+pub fn Database.is_full(self) -> Bool { @sealed is not none and @is_idle() }
+
+pub fn Database.stall_cause(self) -> Cause? {
+  claim (result is none) == (@queue.waiting == 0)
+
+  if @queue.waiting == 0 { return none }
+  if @tree.flush is not none { return :slow_flush }
+  if @is_short_of_room() { :no_room } else { :slow_merges }
+}
