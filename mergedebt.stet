@@ -1,3 +1,153 @@
 // Predicts when a database's postponed file merging will fill its disk or make writers wait.
 
-pub module
+import ./model/backlog { level_statuses }
+import ./model/database { Database }
+import ./model/disk { DiskTime }
+import ./model/input { InvalidInput }
+import ./model/report { Report, Snapshot, Stall, Totals }
+import ./model/settings { Settings }
+import ./model/tree { Tree }
+import ./model/workload { Phase, Stream }
+
+data Reads { served: Int = 0, missed: Int = 0 }
+
+// An imaginary database, which is run one second at a time.
+pub type Simulation {
+  database: Database,
+  second: Int = 0,
+  reads: Reads = Reads {},
+  findings: Report,
+}
+  claim @findings.peak.used_bytes == @database.tree.peak_bytes
+
+// Returns the usual settings for a disk of this size.
+export fn default_settings(disk_bytes: Int) -> Settings { Settings { disk_bytes } }
+
+export fn Simulation.new(settings: Settings) -> Simulation fails InvalidInput {
+  settings.check()
+  database = Database(Tree(settings))
+  Simulation { findings: Report { peak: snapshot_of(database, 0, Reads {}) }, database }
+}
+
+// Runs a phase after those that have run. Running it in several parts gives the same result.
+export fn Simulation.run(edit self, phase: Phase) fails InvalidInput {
+  claim if fails { identical(self, old self) }
+
+  phase.check()
+  if not @can_count(phase) {
+    fail InvalidInput {
+      field: "seconds",
+      reason: "would take a total past 2^63 - 1 at these rates",
+    }
+  }
+
+  time = DiskTime {
+    speed: phase.disk_bytes_per_second,
+    reads_wanted: phase.read_bytes_per_second,
+    reader_percent: @database.tree.settings.reader_percent,
+  }
+
+  for _ in 0..phase.seconds { @run_second(phase.streams, time) }
+}
+
+// Returns the stalls and the peak so far.
+export fn Simulation.report(self) -> Report { @findings }
+
+// Returns the present state.
+export fn Simulation.snapshot(self) -> Snapshot { snapshot_of(@database, @second, @reads) }
+
+fn Simulation.can_count(self, phase: Phase) -> Bool {
+  queue = @database.queue
+  writes_per_second = phase.streams.sum(stream => i128(stream.per_second))
+  stays_in_range(@second, 1, phase)
+    and stays_in_range(queue.accepted + queue.waiting, writes_per_second, phase)
+    and stays_in_range(
+      @database.flush_work + @database.merge_work,
+      phase.disk_bytes_per_second,
+      phase,
+    )
+    and stays_in_range(@reads.served + @reads.missed, phase.read_bytes_per_second, phase)
+}
+
+fn stays_in_range(total: Int, per_second: i128, phase: Phase) -> Bool {
+  phase.seconds == 0 or per_second <= (Int.max_value() - total) / phase.seconds
+}
+
+spec fn Simulation.disk_work(self) -> Int {
+  @database.flush_work + @database.merge_work + @reads.served
+}
+
+fn Simulation.run_second(edit self, streams: [Stream], time: DiskTime) {
+  claim @disk_work() <= (old self).disk_work() + time.speed
+
+  @database.offer(streams)
+  budget = time.background_budget()
+  var spent = 0
+  loop {
+    invariant @disk_work() == (old self).disk_work() + spent
+
+    @start_jobs()
+    work = @database.work(budget - spent) else break
+    spent += work
+  }
+
+  served = time.reads_served(spent)
+  @reads.served += served
+  @reads.missed += time.reads_wanted - served
+  @note_stall()
+  @second += 1
+}
+
+// Room is only taken when a job starts, so this is where a peak or a shortage shows.
+fn Simulation.start_jobs(edit self) {
+  @database.start_jobs()
+  if @database.tree.peak_bytes > @findings.peak.used_bytes {
+    @findings.peak = snapshot_of(@database, @second, @reads)
+  }
+
+  if @findings.short_of_room is none and @database.is_short_of_room() {
+    @findings.short_of_room = @snapshot()
+  }
+
+  if @findings.full is none and @database.is_full() { @findings.full = @snapshot() }
+}
+
+fn Simulation.note_stall(edit self) {
+  // The stalls add up to the seconds that ended with writes waiting.
+  claim @findings.stalls.sum(stall => stall.seconds)
+    == (old @findings).stalls.sum(stall => stall.seconds) + Int(@database.queue.waiting != 0)
+
+  cause = @database.stall_cause() else {
+    if edit @findings.stalls.last() is some(latest) { latest.is_over = true }
+    return
+  }
+
+  if @findings.stalls.last()?.is_over else true {
+    @findings.stalls.push(Stall { start: @snapshot(), cause })
+  }
+
+  edit stall = @findings.stalls[@findings.stalls.size - 1]
+  stall.seconds += 1
+  if cause is :no_room { stall.seconds_without_room += 1 }
+  stall.most_waiting_writes = max(stall.most_waiting_writes, @database.queue.waiting)
+  stall.longest_wait_seconds = max(stall.longest_wait_seconds, @database.queue.seconds)
+}
+
+fn snapshot_of(database: Database, second: Int, reads: Reads) -> Snapshot {
+  levels = level_statuses(database.tree)
+  Snapshot {
+    second,
+    used_bytes: database.tree.used_bytes,
+    backlog_bytes: levels.sum(level => level.backlog_bytes),
+    levels,
+    running_merges: database.tree.merges.size,
+    waiting_writes: database.queue.waiting,
+    totals: Totals {
+      accepted_writes: database.queue.accepted,
+      flush_bytes: database.flush_work,
+      merge_bytes: database.merge_work,
+      read_bytes: reads.served,
+      missed_read_bytes: reads.missed,
+    },
+  }
+}

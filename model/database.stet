@@ -45,6 +45,8 @@ pub fn Database.offer(edit self, streams: [Stream]) { @queue.offer(streams) }
 
 // Accepts the writes and starts the jobs that it can. A flush has the first claim on room.
 pub fn Database.start_jobs(edit self) {
+  claim @tree.has_grown_from(old @tree)
+
   @queue.drain_into(edit @buffer)
   if @buffer.is_full() and @sealed is none and @tree.flush is none {
     @sealed = @buffer.seal()

@@ -14,6 +14,8 @@ pub fn Scheduler.new(level_count: Int) -> Scheduler {
 // Starts as many of the merges that are due as it can, most urgent first. Returns whether any had
 // to wait for room.
 pub fn Scheduler.start_merges(edit self, edit tree: Tree) -> Bool {
+  claim tree.has_grown_from(old tree)
+
   var lacks_room = false
   while tree.merges.size < tree.settings.max_merges {
     running = tree.merges.size
@@ -33,6 +35,8 @@ pub fn Scheduler.start_merges(edit self, edit tree: Tree) -> Bool {
 
 // Tries the level's next file that no running merge is in the way of.
 fn Scheduler.start_from(edit self, edit tree: Tree, number: Int) -> Attempt {
+  claim tree.has_grown_from(old tree)
+
   if number == 0 { return tree.start_merge(:first_level) }
 
   count = tree.level(number).files.size

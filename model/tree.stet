@@ -24,6 +24,8 @@ pub type Tree {
   pub readonly flush: Flush? = none,
   pub readonly merges: List<Merge> = [],
   pub readonly used_bytes: Int = 0,
+  // The most room that was ever in use.
+  pub readonly peak_bytes: Int = 0,
 }
   claim @deeper.size == @settings.level_count - 1
   // The room in use is that of every file, and of the whole output of every running job.
@@ -32,7 +34,8 @@ pub type Tree {
       + @deeper.sum(level => level.bytes)
       + (@flush?.file.bytes else 0)
       + @merges.sum(merge => merge.output.bytes)
-  claim @used_bytes <= @settings.disk_bytes
+  claim @used_bytes <= @peak_bytes <= @settings.disk_bytes
+  claim every method { @peak_bytes == max(old @peak_bytes, @used_bytes) }
   claim every merge in @merges { is_well_formed(merge, @first.size, @deeper) }
   claim every j in 0..@merges.size {
     every i in 0..j { not @merges[i].inputs.conflicts_with(@merges[j].inputs) }
@@ -65,6 +68,11 @@ pub proof fn no_file_is_in_two_merges(tree: Tree, i: Int, j: Int) {
   }
 }
 
+// Room was only taken in between, so if there's a new peak, it's now.
+pub spec fn Tree.has_grown_from(self, earlier: Tree) -> Bool {
+  @used_bytes >= earlier.used_bytes and @peak_bytes == max(earlier.peak_bytes, @used_bytes)
+}
+
 pub fn Tree.new(settings: Settings) -> Tree {
   require settings.level_count >= 2 and settings.disk_bytes >= 0
 
@@ -82,6 +90,7 @@ pub fn Tree.start_flush(edit self, file: File) -> Bool {
 
   if not @has_room_for(file.bytes) { return false }
   @used_bytes += file.bytes
+  @peak_bytes = max(@peak_bytes, @used_bytes)
   @flush = Flush { file, work_left: file.bytes }
   true
 }
@@ -99,7 +108,7 @@ pub fn Tree.work_on_flush(edit self, budget: Size) -> Int {
 
 pub fn Tree.start_merge(edit self, source: Source) -> Attempt {
   // The inputs stay, so the output needs room beside them.
-  claim identical(self, Tree { ..old self, merges: @merges, used_bytes: @used_bytes })
+  claim identical(@first, old @first) and identical(@deeper, old @deeper)
   claim @merges.size == old @merges.size + Int(result is :started)
 
   inputs = @inputs_for(source)
@@ -108,6 +117,7 @@ pub fn Tree.start_merge(edit self, source: Source) -> Attempt {
   merge = @plan(inputs)
   if not @has_room_for(merge.output.bytes) { return :no_room }
   @used_bytes += merge.output.bytes
+  @peak_bytes = max(@peak_bytes, @used_bytes)
   @merges.push(merge)
   :started
 }

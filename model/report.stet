@@ -1,0 +1,56 @@
+// What a simulation tells its caller. Writes include deletions here.
+
+import ./backlog { LevelStatus }
+import ./database { Cause }
+
+// The state of the database at one moment.
+pub data Snapshot {
+  // The whole seconds that had passed.
+  second: Int,
+  // The room for all files, and for the whole output of each running flush or merge.
+  used_bytes: Int,
+  // The sum of the levels' backlogs.
+  backlog_bytes: Int,
+  levels: List<LevelStatus>,
+  running_merges: Int,
+  waiting_writes: Int,
+  totals: Totals,
+}
+
+// Counts since the simulation began.
+pub data Totals {
+  accepted_writes: Int,
+  // What flushes wrote.
+  flush_bytes: Int,
+  // What merges read and wrote.
+  merge_bytes: Int,
+  // What readers got.
+  read_bytes: Int,
+  // What readers wanted and didn't get.
+  missed_read_bytes: Int,
+}
+
+// Consecutive seconds that each ended with writes waiting.
+pub data Stall {
+  // The state as its first second ended, with the backlog behind it.
+  start: Snapshot,
+  // Why it began.
+  cause: Cause,
+  seconds: Int = 0,
+  // In how many of those seconds the cause was `no_room`.
+  seconds_without_room: Int = 0,
+  most_waiting_writes: Int = 0,
+  longest_wait_seconds: Int = 0,
+  // Whether the database has caught up.
+  is_over: Bool = false,
+}
+
+pub data Report {
+  stalls: List<Stall> = [],
+  // The first moment at which the most room was in use.
+  peak: Snapshot,
+  // The first moment at which a flush or a merge was put off for want of room.
+  short_of_room: Snapshot? = none,
+  // The moment after which nothing can ever be flushed, since no job has room to run.
+  full: Snapshot? = none,
+}
