@@ -4,9 +4,9 @@ import ./model/backlog { level_statuses }
 import ./model/database { Database }
 import ./model/disk { DiskTime }
 import ./model/input { InvalidInput }
+import ./model/inventory { ExistingData, FileStatus, file_statuses, load_tree }
 import ./model/report { Report, Snapshot, Stall, Totals }
 import ./model/settings { Settings }
-import ./model/tree { Tree }
 import ./model/workload { Phase, Stream }
 
 data Reads { served: Int = 0, missed: Int = 0 }
@@ -23,9 +23,10 @@ pub type Simulation {
 // Returns the usual settings for a disk of this size.
 export fn default_settings(disk_bytes: Int) -> Settings { Settings { disk_bytes } }
 
-export fn Simulation.new(settings: Settings) -> Simulation fails InvalidInput {
+export fn Simulation.new(settings: Settings, existing: [ExistingData]) -> Simulation
+    fails InvalidInput {
   settings.check()
-  database = Database(Tree(settings))
+  database = Database(load_tree(settings, existing))
   Simulation { findings: Report { peak: snapshot_of(database, 0, Reads {}) }, database }
 }
 
@@ -55,6 +56,9 @@ export fn Simulation.report(self) -> Report { @findings }
 
 // Returns the present state.
 export fn Simulation.snapshot(self) -> Snapshot { snapshot_of(@database, @second, @reads) }
+
+// Returns the finished files by level. Level 0's are oldest first, and the rest are in key order.
+export fn Simulation.files(self) -> List<FileStatus> { file_statuses(@database.tree) }
 
 fn Simulation.can_count(self, phase: Phase) -> Bool {
   queue = @database.queue

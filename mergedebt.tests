@@ -8,7 +8,7 @@ fn appending(seconds: Int, per_second: Int, disk_bytes_per_second: Int) -> Phase
 }
 
 fn after(settings: Settings, phases: [Phase]) -> Simulation {
-  var simulation = Simulation(settings)
+  var simulation = Simulation(settings, [])
   for phase in phases { simulation.run(phase) }
   simulation
 }
@@ -63,8 +63,22 @@ test "readers slow merging down, and go short themselves" {
   expect totals.read_bytes == 300 + 99 * 200 and totals.missed_read_bytes == 99 * 100
 }
 
+test "a backlog that the database starts with is worked off, and deletions then free their room" {
+  values = ExistingData { level: 2, keys: KeyRange(0, 50), values: 50 }
+  deletions = ExistingData { level: 0, keys: KeyRange(0, 40), values: 0, tombstones: 40 }
+  settings = Settings { ..tiny, level_count: 3, merge_at_files: 1, base_level_bytes: 1 }
+  var simulation = Simulation(settings, [values, deletions])
+  expect simulation.report().peak.used_bytes == 580 and simulation.snapshot().backlog_bytes == 80
+
+  simulation.run(appending(1, 0, 100))
+  expect simulation.files().map(file => file.is_merging) == [true, true, true, true, true, false]
+
+  simulation.run(appending(4, 0, 100))
+  expect simulation.snapshot().used_bytes == 100 and simulation.snapshot().backlog_bytes == 0
+}
+
 test "bad input is refused" {
-  expect Simulation(Settings { disk_bytes: 0 }) fails InvalidInput { field: "disk_bytes", .. }
+  expect Simulation(Settings { disk_bytes: 0 }, []) fails InvalidInput { field: "disk_bytes", .. }
   expect after(tiny, [appending(1, -1, 0)]) fails InvalidInput {
     field: "streams[0].per_second",
     ..,

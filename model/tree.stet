@@ -81,7 +81,31 @@ pub fn Tree.new(settings: Settings) -> Tree {
 
 pub fn Tree.level(self, number: Int) -> read Level { @deeper[number - 1] }
 
-pub fn Tree.has_room_for(self, bytes: Int) -> Bool { bytes <= @settings.disk_bytes - @used_bytes }
+fn Tree.has_room_for(self, bytes: Int) -> Bool { bytes <= @settings.disk_bytes - @used_bytes }
+
+// Adds a file that level 0 starts with. Returns false if there's no room for it.
+pub fn Tree.load_first(edit self, take file: File) -> Bool {
+  claim @has_grown_from(old self)
+
+  if not @has_room_for(file.bytes) { return false }
+  @used_bytes += file.bytes
+  @peak_bytes = max(@peak_bytes, @used_bytes)
+  @first.push(file)
+  true
+}
+
+// Adds files that a deeper level starts with. Returns false if there's no room for them.
+pub fn Tree.load_deeper(edit self, number: Int, contents: Contents) -> Bool {
+  require @merges.is_empty() and @level(number).overlapping(contents.keys).is_empty()
+  claim @has_grown_from(old self)
+
+  added = Level.of(contents, @settings.entry_sizes(), @settings.file_bytes)
+  if not @has_room_for(added.bytes) { return false }
+  @used_bytes += added.bytes
+  @peak_bytes = max(@peak_bytes, @used_bytes)
+  _ = @deeper[number - 1].replace(contents.keys, added)
+  true
+}
 
 // Returns false if there's no room for the file.
 pub fn Tree.start_flush(edit self, file: File) -> Bool {
