@@ -1,0 +1,70 @@
+// Flushes and merges in any order, which the scheduler needn't choose, against a list of every key.
+
+import random
+import ../model/contents { Mix }
+import ../model/fixtures { file_of, tiny }
+import ../model/level { File }
+import ../model/settings { Settings }
+import ../model/tree { Tree }
+
+const key_count = 64
+const cramped = Settings { ..tiny, disk_bytes: 1500, file_bytes: 40 }
+
+// Looks a key up as a reader would, newest file first.
+fn chance_of_value(tree: Tree, key: Int) -> F64 {
+  var files = tree.first.reversed()
+  for number in 1..cramped.level_count {
+    files.append(tree.level(number).files.filter(file => file.keys.has(key)))
+  }
+
+  var found = 0.0, still_looking = 1.0
+  for file in files {
+    span = file.spans.first_where(candidate => candidate.keys.has(key)) else continue
+    found += still_looking * span.mix.values
+    still_looking *= 1.0 - span.mix.values - span.mix.tombstones
+  }
+
+  found
+}
+
+fn random_file(edit rng: random.Rng) -> File {
+  start = rng.below(key_count)
+  end = min(start + 1 + rng.below(16), key_count)
+  mixes = [Mix { values: 1.0 }, Mix { tombstones: 1.0 }, Mix { values: 0.5, tombstones: 0.25 }]
+  file_of(start, end, mixes[rng.below(mixes.size)])
+}
+
+fn start_random_merge(edit tree: Tree, edit rng: random.Rng) {
+  level = rng.below(cramped.level_count - 1)
+  if level == 0 {
+    if not tree.first.is_empty() { _ = tree.start_merge(:first_level) }
+  } else if not tree.level(level).files.is_empty() {
+    _ = tree.start_merge(:file(level, rng.below(tree.level(level).files.size)))
+  }
+}
+
+test "merging never loses a value, or brings a deleted one back" {
+  var rng = random.new(each(0..10)), tree = Tree(cramped), most_merges = 0
+  var chances = List.filled(key_count, 0.0)
+  for _ in 0..150 {
+    file = random_file(edit rng)
+    if tree.start_flush(file) {
+      _ = tree.work_on_flush(file.bytes)
+      Mix { values, tombstones } = file.spans[0].mix
+      for key in file.keys.start..file.keys.end {
+        chances[key] = values + chances[key] * (1.0 - values - tombstones)
+      }
+    }
+
+    for _ in 0..3 { start_random_merge(edit tree, edit rng) }
+    most_merges = max(most_merges, tree.merges.size)
+    for _ in 0..rng.below(5) {
+      _ = tree.work_on_merges(1000)
+      if tree.merges.find_where(merge => merge.work_left == 0) is some(at) { tree.finish_merge(at) }
+    }
+
+    for key, chance in chances { expect (chance_of_value(tree, key) - chance).abs() < 1e-6 }
+  }
+
+  expect most_merges >= 3
+}

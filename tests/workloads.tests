@@ -1,0 +1,115 @@
+// Rules that hold for any workload on any small database.
+
+import random
+import ../mergedebt { Simulation }
+import ../model/fixtures { tiny }
+import ../model/keys { KeyRange }
+import ../model/report { Totals }
+import ../model/settings { Settings }
+import ../model/workload { Action, Order, Phase, Stream }
+
+data Scenario { settings: Settings, phases: List<Phase> }
+
+fn random_stream(edit rng: random.Rng) -> Stream {
+  start = rng.below(300)
+  Stream {
+    action: Action.all[rng.below(2)],
+    order: Order.all[rng.below(2)],
+    keys: KeyRange(start, start + 1 + rng.below(300)),
+    per_second: rng.below(30),
+  }
+}
+
+fn scenario(seed: u32) -> Scenario {
+  var rng = random.new(seed)
+  merge_at_files = 1 + rng.below(3)
+  settings = Settings {
+    ..tiny,
+    disk_bytes: 1 + rng.below(6000),
+    tombstone_bytes: 1 + rng.below(12),
+    buffer_bytes: 1 + rng.below(200),
+    file_bytes: 1 + rng.below(200),
+    level_count: 2 + rng.below(4),
+    merge_at_files,
+    stall_at_files: merge_at_files + rng.below(4),
+    max_merges: 1 + rng.below(4),
+    reader_percent: rng.below(101),
+  }
+
+  phases = List.filled_by(4, _ => Phase {
+    seconds: rng.below(20),
+    disk_bytes_per_second: rng.below(1000),
+    read_bytes_per_second: rng.below(500),
+    streams: List.filled_by(rng.below(4), _ => random_stream(edit rng)),
+  })
+
+  Scenario { settings, phases }
+}
+
+fn Scenario.finished(self) -> Simulation {
+  var simulation = Simulation(@settings, [])
+  for phase in @phases { simulation.run(phase) }
+  simulation
+}
+
+fn Scenario.single_seconds(self) -> List<Phase> {
+  @phases.flat_map(phase => List.filled(phase.seconds, Phase { ..phase, seconds: 1 }))
+}
+
+fn background_bytes(totals: Totals) -> Int { totals.flush_bytes + totals.merge_bytes }
+
+test "the report agrees with watching every second" (seed: u32) {
+  given = scenario(seed)
+  report = given.finished().report()
+  var simulation = Simulation(given.settings, []), offered = 0, stalled = List<Int>()
+  for second, phase in given.single_seconds() {
+    simulation.run(phase)
+    now = simulation.snapshot()
+    offered += phase.streams.sum(stream => stream.per_second)
+    expect now.totals.accepted_writes + now.waiting_writes == offered
+    expect simulation.files().sum(file => file.bytes) <= now.used_bytes <= report.peak.used_bytes
+    if now.waiting_writes > 0 { stalled.push(second) }
+  }
+
+  expect simulation.report() == report
+  expect report.stalls.flat_map(stall => List.filled_by(stall.seconds, n => stall.start.second + n))
+    == stalled
+}
+
+test "in each second, readers and merges get their shares and no more than the disk has" (
+  seed: u32,
+) {
+  given = scenario(seed)
+  var simulation = Simulation(given.settings, [])
+  for phase in given.single_seconds() {
+    before = simulation.snapshot().totals
+    simulation.run(phase)
+    now = simulation.snapshot()
+    reads = now.totals.read_bytes - before.read_bytes
+    work = background_bytes(now.totals) - background_bytes(before)
+    speed = phase.disk_bytes_per_second
+    reader_share = speed * given.settings.reader_percent / 100
+
+    expect reads + work <= speed
+    expect reads >= min(phase.read_bytes_per_second, reader_share)
+    if now.running_merges > 0 {
+      expect reads + work == speed and work >= speed - reader_share
+    }
+  }
+}
+
+test "a quiet spell clears every stall and backlog, unless room ran short" (seed: u32) {
+  var simulation = scenario(seed).finished()
+  simulation.run(Phase { seconds: 1, disk_bytes_per_second: 1 << 40 })
+  report = simulation.report()
+  now = simulation.snapshot()
+
+  expect now.running_merges == 0
+  expect now.backlog_bytes == 0 or report.short_of_room is not none
+  if report.full is some(full) {
+    expect background_bytes(now.totals) == background_bytes(full.totals)
+    expect report.short_of_room is some(short) and short.second <= full.second
+  } else {
+    expect now.waiting_writes == 0 and report.stalls.all(stall => stall.is_over)
+  }
+}
