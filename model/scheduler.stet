@@ -40,7 +40,10 @@ fn Scheduler.start_from(edit self, edit tree: Tree, number: Int) -> Attempt {
   if number == 0 { return tree.start_merge(:first_level) }
 
   count = tree.level(number).files.size
-  next = tree.level(number).files.partition_point(file => file.keys.start < @next_keys[number])
+
+  // A file that begins before the next key still gets its turn, or a steady workload could have the
+  // same keys skipped on every round.
+  next = tree.level(number).files.partition_point(file => file.keys.end <= @next_keys[number])
   for offset in 0..count {
     at = (next + offset) % count
     attempt = tree.start_merge(:file(number, at))

@@ -56,6 +56,16 @@ test "files take turns" {
   expect sources(tree) == [(1, 10)]
 }
 
+test "no keys miss their turn when files are cut in new places" {
+  var tree = tree_with_level_one(tiny, 3), scheduler = Scheduler(tiny.level_count)
+  _ = scheduler.start_merges(edit tree)
+  finish_merges(edit tree)
+  flush_now(edit tree, file_of(5, 15))
+  merge_now(edit tree, :first_level)
+  _ = scheduler.start_merges(edit tree)
+  expect sources(tree) == [(1, 5)]
+}
+
 test "a merge that lacks room doesn't hold up a smaller one in another level" {
   var tree = tree_with_level_one(Settings { ..tiny, disk_bytes: 800 }, 3)
   var scheduler = Scheduler(tiny.level_count)
