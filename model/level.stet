@@ -35,6 +35,7 @@ pub fn Level.of(contents: Contents, sizes: EntrySizes, file_bytes: Int) -> Level
   claim every file in result.files { contents.keys.covers(file.keys) }
 
   var level = Level(), pieces = List<Span>(), bytes = 0.0
+  var unfiled = contents.spans.sum(span => span.bytes(sizes))
   spec var filed_to = contents.keys.start
   for at, span in contents.spans {
     invariant contents.keys.start <= filed_to
@@ -48,15 +49,18 @@ pub fn Level.of(contents: Contents, sizes: EntrySizes, file_bytes: Int) -> Level
       invariant level.is_between(contents.keys.start, filed_to)
       invariant are_in_order(pieces, filed_to, start)
 
-      keys_to_fill = ((F64(file_bytes) - bytes) / span.mix.bytes_per_key(sizes)).ceil()
+      // A remainder of less than a byte comes from rounding, and stays in the last file.
+      limit = if unfiled < F64(file_bytes) + 1.0 { F64.infinity() } else { F64(file_bytes) }
+      keys_to_fill = ((limit - bytes) / span.mix.bytes_per_key(sizes)).ceil()
       end = start + keys_to_fill.to_int_clamped(1, span.keys.end - start)
       piece = Span { keys: KeyRange(start, end), mix: span.mix }
       pieces.push(piece)
       bytes += piece.bytes(sizes)
       start = end
 
-      if bytes.round() >= F64(file_bytes) {
+      if bytes.round() >= limit {
         if File.of(pieces.take(), sizes) is some(file) { level.push(file) }
+        unfiled -= bytes
         bytes = 0.0
         spec filed_to = end
       }

@@ -27,6 +27,11 @@ test "a file covers more keys where entries are sparse or small" {
     == [(0, 150, 100), (150, 250, 100), (250, 300, 50)]
 }
 
+test "a fraction of a byte doesn't get a file of its own" {
+  sliver = Span { keys: KeyRange(20, 30), mix: Mix { values: 1e-6 } }
+  expect outline(level_of([full(0, 20), sliver]).files) == [(0, 10, 100), (10, 30, 100)]
+}
+
 test "files that only touch a range don't overlap it" {
   level = level_of([full(0, 40)])
   expect outline(level.overlapping(KeyRange(10, 20))) == [(10, 20, 100)]
