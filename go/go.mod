@@ -1,0 +1,3 @@
+module mergedebt
+
+go 1.24

@@ -1,0 +1,2 @@
+#include "lib/mergedebt_rt.c"
+#include "lib/mergedebt_try.c"

@@ -1,0 +1,177 @@
+// Package mergedebt predicts when a database's postponed file merging will fill its disk or make
+// writers wait. It follows imaginary files through the levels, and stores no real data.
+package mergedebt
+
+// #cgo LDFLAGS: ${SRCDIR}/lib/libmergedebt.a
+// #include "library.h"
+import "C"
+
+import (
+	_ "embed"
+	"errors"
+	"fmt"
+	"runtime"
+	"sync"
+	"unsafe"
+)
+
+// Go's cache ignores an archive in LDFLAGS. Embedding it makes Go notice each new build.
+//
+//go:embed lib/libmergedebt.a
+var _ string
+
+var (
+	// ErrClosed is returned by calls on a simulation that was closed.
+	ErrClosed = errors.New("the simulation is closed")
+	// ErrOutOfMemory means that the simulation is lost, and that its later calls will fail too.
+	ErrOutOfMemory = errors.New("the simulation ran out of memory (see memory_limit)")
+)
+
+const defaultMemoryLimit = 1 << 30
+
+// DefaultSettings returns the usual settings for a disk of this size.
+func DefaultSettings(diskBytes int64) Settings {
+	settings := settingsFromC(C.mergedebt_default_settings(C.int64_t(diskBytes)))
+	settings.MemoryLimit = defaultMemoryLimit
+	return settings
+}
+
+// Simulation is an imaginary database, which [New] makes. Goroutines may share one, and their calls
+// then take turns. Separate simulations run in parallel.
+type Simulation struct {
+	mutex sync.Mutex
+	// The library keeps pointers to the heap, so it's in C's memory. It's nil once closed.
+	heap   *C.mergedebt_Heap
+	handle *C.mergedebt_Simulation
+	// Why a call stopped partway, which loses everything in the heap.
+	stopped error
+}
+
+// New starts a simulation of a database that already holds the existing data.
+// Close it to free its memory.
+func New(settings Settings, existing ...ExistingData) (*Simulation, error) {
+	s := &Simulation{heap: (*C.mergedebt_Heap)(C.calloc(1, C.sizeof_mergedebt_Heap))}
+	s.heap.limit = C.size_t(settings.MemoryLimit)
+
+	input := settingsToC(settings)
+	var result C.mergedebt_SimulationOrInvalidInput
+	err := s.call(func() C.mergedebt_TryStatus {
+		return C.mergedebt_try_Simulation_new(s.heap, &input, existingToC(existing), &result)
+	})
+	if err == nil && result.kind != C.mergedebt_SimulationOrInvalidInput_ok {
+		err = inputErrorFromC((*C.mergedebt_InvalidInput)(unsafe.Pointer(&result.anon0)))
+	}
+	if err != nil {
+		s.Close()
+		return nil, err
+	}
+	s.handle = (*C.mergedebt_Simulation)(unsafe.Pointer(&result.anon0))
+	return s, nil
+}
+
+// Run runs a phase after those that have run. Running it in several parts gives the same result,
+// so do that to take snapshots along the way, or to be able to stop early.
+func (s *Simulation) Run(phase Phase) error {
+	input, err := phaseToC(phase)
+	if err != nil {
+		return err
+	}
+	var pinner runtime.Pinner
+	pinner.Pin(input.streams.data)
+	defer pinner.Unpin()
+
+	s.mutex.Lock()
+	defer s.mutex.Unlock()
+	var result C.mergedebt_NothingOrInvalidInput
+	err = s.call(func() C.mergedebt_TryStatus {
+		return C.mergedebt_try_Simulation_run(s.heap, s.handle, &input, &result)
+	})
+	if err != nil || result.kind == C.mergedebt_NothingOrInvalidInput_ok {
+		return err
+	}
+	failure := (*C.mergedebt_InvalidInput)(unsafe.Pointer(&result.anon0))
+	defer C.mergedebt_try_drop_InvalidInput(s.heap, failure)
+	return inputErrorFromC(failure)
+}
+
+// Report returns the stalls and the peak so far.
+func (s *Simulation) Report() (Report, error) {
+	s.mutex.Lock()
+	defer s.mutex.Unlock()
+
+	// This is in C's memory, because a report's absent snapshots hold garbage pointers.
+	result := (*C.mergedebt_Report)(C.malloc(C.sizeof_mergedebt_Report))
+	defer C.free(unsafe.Pointer(result))
+	err := s.call(func() C.mergedebt_TryStatus {
+		return C.mergedebt_try_Simulation_report(s.heap, s.handle, result)
+	})
+	if err != nil {
+		return Report{}, err
+	}
+	defer C.mergedebt_try_drop_Report(s.heap, result)
+	return reportFromC(result), nil
+}
+
+// Snapshot returns the present state.
+func (s *Simulation) Snapshot() (Snapshot, error) {
+	s.mutex.Lock()
+	defer s.mutex.Unlock()
+	var result C.mergedebt_Snapshot
+	err := s.call(func() C.mergedebt_TryStatus {
+		return C.mergedebt_try_Simulation_snapshot(s.heap, s.handle, &result)
+	})
+	if err != nil {
+		return Snapshot{}, err
+	}
+	defer C.mergedebt_try_drop_Snapshot(s.heap, &result)
+	return snapshotFromC(result), nil
+}
+
+// Files returns the finished files by level. Level 0's are oldest first, and the rest are in order
+// of their keys.
+func (s *Simulation) Files() ([]File, error) {
+	s.mutex.Lock()
+	defer s.mutex.Unlock()
+	var result C.mergedebt_FileStatusList
+	err := s.call(func() C.mergedebt_TryStatus {
+		return C.mergedebt_try_Simulation_files(s.heap, s.handle, &result)
+	})
+	if err != nil {
+		return nil, err
+	}
+	defer C.mergedebt_try_drop_FileStatusList(s.heap, &result)
+	return listFromC(result.data, result.size, fileFromC), nil
+}
+
+// Close frees the simulation's memory. Closing it again does nothing.
+func (s *Simulation) Close() {
+	s.mutex.Lock()
+	defer s.mutex.Unlock()
+	if s.heap != nil {
+		C.mergedebt_free_heap(s.heap)
+		C.free(unsafe.Pointer(s.heap))
+		s.heap = nil
+	}
+}
+
+// call calls the library, unless the simulation is closed or lost.
+func (s *Simulation) call(try func() C.mergedebt_TryStatus) error {
+	if s.heap == nil {
+		return ErrClosed
+	}
+	if s.stopped != nil {
+		return s.stopped
+	}
+
+	// The reason that a call stopped is kept by its thread.
+	runtime.LockOSThread()
+	defer runtime.UnlockOSThread()
+	switch try() {
+	case C.mergedebt_RETURNED:
+	case C.mergedebt_OUT_OF_MEMORY:
+		s.stopped = ErrOutOfMemory
+	default:
+		s.stopped = fmt.Errorf("the simulation stopped: %s", C.GoString(C.mergedebt_stopped()))
+	}
+	return s.stopped
+}

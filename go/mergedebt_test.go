@@ -1,0 +1,173 @@
+package mergedebt
+
+import (
+	"errors"
+	"reflect"
+	"sync"
+	"testing"
+)
+
+// Ten writes fill a buffer or a file, so results can be worked out by hand.
+var tiny = Settings{
+	DiskBytes: 100_000, ValueBytes: 10, TombstoneBytes: 2, BufferBytes: 100, FileBytes: 100,
+	LevelCount: 2, BaseLevelBytes: 200, LevelGrowth: 3, MergeAtFiles: 2, StallAtFiles: 4,
+	MaxMerges: 4, ReaderPercent: 50,
+}
+
+func appending(seconds, diskBytesPerSecond int64) Phase {
+	stream := Stream{Action: Write, Order: Sequential, Keys: KeyRange{0, 1 << 40}, PerSecond: 10}
+	return Phase{Seconds: seconds, DiskBytesPerSecond: diskBytesPerSecond, Streams: []Stream{stream}}
+}
+
+func must[T any](value T, err error) T {
+	if err != nil {
+		panic(err)
+	}
+	return value
+}
+
+func start(t testing.TB, settings Settings, existing ...ExistingData) *Simulation {
+	s := must(New(settings, existing...))
+	t.Cleanup(s.Close)
+	return s
+}
+
+func expect[T any](t testing.TB, got, want T) {
+	t.Helper()
+	if !reflect.DeepEqual(got, want) {
+		t.Errorf("got %+v, want %+v", got, want)
+	}
+}
+
+func refusedField(err error) string {
+	var refusal *InputError
+	if !errors.As(err, &refusal) {
+		return ""
+	}
+	return refusal.Field
+}
+
+func TestDefaultSettings(t *testing.T) {
+	expect(t, DefaultSettings(7), Settings{
+		DiskBytes: 7, ValueBytes: 1024, TombstoneBytes: 32, BufferBytes: 64 << 20, FileBytes: 64 << 20,
+		LevelCount: 7, BaseLevelBytes: 256 << 20, LevelGrowth: 10, MergeAtFiles: 4, StallAtFiles: 36,
+		MaxMerges: 4, ReaderPercent: 50, MemoryLimit: 1 << 30,
+	})
+	distinct := Settings{1, 2, 3, 4, 5, 6, 7, 8, 9, 10, 11, 12, 0}
+	expect(t, settingsFromC(settingsToC(distinct)), distinct)
+}
+
+func TestStallComesWithItsBacklog(t *testing.T) {
+	s := start(t, tiny)
+	phase := appending(8, 200)
+	phase.ReadBytesPerSecond = 130
+	expect(t, s.Run(phase), nil)
+	expect(t, must(s.Report()).Stalls, []Stall{{
+		Start: Snapshot{
+			Second: 6, UsedBytes: 600, BacklogBytes: 400, RunningMerges: 1, WaitingWrites: 10,
+			Levels: []LevelStatus{{Files: 4, Bytes: 400, BacklogBytes: 400}, {}},
+			Totals: Totals{
+				AcceptedWrites: 60, FlushBytes: 400, MergeBytes: 300, ReadBytes: 700, MissedReadBytes: 210,
+			},
+		},
+		Cause: SlowMerges, Seconds: 2, MostWaitingWrites: 20, LongestWaitSeconds: 2,
+	}})
+
+	expect(t, s.Run(Phase{Seconds: 1, DiskBytesPerSecond: 10_000}), nil)
+	report := must(s.Report())
+	expect(t, report.Stalls[0].IsOver, true)
+	expect(t, report.ShortOfRoom, nil)
+	expect(t, report.Full, nil)
+}
+
+func TestFullDisk(t *testing.T) {
+	settings := tiny
+	settings.DiskBytes = 350
+	s := start(t, settings)
+	expect(t, s.Run(appending(100, 10_000)), nil)
+	report := must(s.Report())
+	expect(t, report.ShortOfRoom.Second, 1)
+	expect(t, report.Peak.UsedBytes, 300)
+	expect(t, report.Full.Second, 3)
+	expect(t, report.Stalls[0].Cause, NoRoom)
+	expect(t, report.Stalls[0].SecondsWithoutRoom, 95)
+}
+
+func TestDeletionsFreeExistingData(t *testing.T) {
+	s := start(t, tiny, ExistingData{Level: 1, Keys: KeyRange{90, 110}, Values: 20})
+	purge := Stream{Action: Delete, Order: Sequential, Keys: KeyRange{0, 100}, PerSecond: 100}
+	expect(t, s.Run(Phase{Seconds: 1, DiskBytesPerSecond: 200, Streams: []Stream{purge}}), nil)
+	expect(t, must(s.Files())[0], File{Keys: KeyRange{0, 50}, Bytes: 100, Tombstones: 50, IsMerging: true})
+
+	expect(t, s.Run(Phase{Seconds: 2, DiskBytesPerSecond: 200}), nil)
+	expect(t, must(s.Files()), []File{{Level: 1, Keys: KeyRange{100, 110}, Bytes: 100, Values: 10}})
+}
+
+func TestRefusedInputLeavesTheSimulationUsable(t *testing.T) {
+	_, err := New(Settings{})
+	expect(t, refusedField(err), "disk_bytes")
+	_, err = New(tiny, ExistingData{Keys: KeyRange{0, 1}, Tombstones: 2})
+	expect(t, refusedField(err), "existing[0].tombstones")
+
+	s := start(t, tiny)
+	for field, stream := range map[string]Stream{
+		"streams[0].action": {Action: "read", Order: Random},
+		"streams[0].order":  {Action: Write},
+		"streams[0].keys":   {Action: Write, Order: Random},
+	} {
+		expect(t, refusedField(s.Run(Phase{Seconds: 1, Streams: []Stream{stream}})), field)
+	}
+	expect(t, s.Run(appending(3, 0)), nil)
+	expect(t, must(s.Snapshot()).Second, 3)
+	expect(t, must(s.Report()).Stalls[0].Cause, SlowFlush)
+}
+
+func TestClosedSimulation(t *testing.T) {
+	s := start(t, tiny)
+	s.Close()
+	expect(t, s.Run(Phase{}), ErrClosed)
+	_, err := s.Files()
+	expect(t, err, ErrClosed)
+}
+
+func TestMemoryLimit(t *testing.T) {
+	settings := tiny
+	settings.DiskBytes, settings.MemoryLimit = 1<<40, 1<<20
+	s := start(t, settings, ExistingData{Keys: KeyRange{0, 1}, Values: 1})
+
+	// These would reach the limit if their results weren't freed.
+	for range 30_000 {
+		must(s.Report())
+		must(s.Snapshot())
+		must(s.Files())
+		expect(t, refusedField(s.Run(Phase{Seconds: -1})), "seconds")
+	}
+
+	expect(t, s.Run(appending(1_000_000, 10_000)), ErrOutOfMemory)
+	_, err := s.Report()
+	expect(t, err, ErrOutOfMemory)
+}
+
+func TestGoroutinesShareOneSimulationAndRunTheirOwn(t *testing.T) {
+	alone := start(t, tiny)
+	expect(t, alone.Run(appending(400, 250)), nil)
+	want := must(alone.Report())
+
+	shared := start(t, tiny)
+	var group sync.WaitGroup
+	for range 8 {
+		group.Add(1)
+		go func() {
+			defer group.Done()
+			own := start(t, tiny)
+			for range 50 {
+				expect(t, shared.Run(appending(1, 250)), nil)
+				must(shared.Report())
+				expect(t, own.Run(appending(8, 250)), nil)
+			}
+			expect(t, must(own.Report()), want)
+		}()
+	}
+	group.Wait()
+	expect(t, must(shared.Report()), want)
+}
