@@ -1,0 +1,96 @@
+// Forecast reads a scenario in JSON, and prints an hourly timeline and what went wrong.
+package main
+
+import (
+	"encoding/json"
+	"errors"
+	"fmt"
+	"io"
+	"os"
+
+	"mergedebt"
+)
+
+const secondsPerRow = 3600
+
+type scenario struct {
+	// Any that are left out have their defaults, but disk_bytes is required.
+	Settings mergedebt.Settings       `json:"settings"`
+	Existing []mergedebt.ExistingData `json:"existing"`
+	Phases   []mergedebt.Phase        `json:"phases"`
+}
+
+func main() {
+	if len(os.Args) != 1 {
+		fmt.Fprintln(os.Stderr, "usage: forecast < scenario.json")
+		os.Exit(2)
+	}
+	if err := forecast(os.Stdin, os.Stdout); err != nil {
+		fmt.Fprintln(os.Stderr, "forecast:", err)
+		os.Exit(1)
+	}
+}
+
+func forecast(in io.Reader, out io.Writer) error {
+	given, err := readScenario(in)
+	if err != nil {
+		return fmt.Errorf("reading the scenario: %w", err)
+	}
+	simulation, err := mergedebt.New(given.Settings, given.Existing...)
+	if err != nil {
+		return err
+	}
+	defer simulation.Close()
+
+	timeline, err := runPhases(simulation, given.Phases)
+	if err != nil {
+		return err
+	}
+	report, err := simulation.Report()
+	if err != nil {
+		return err
+	}
+	diskBytes := given.Settings.DiskBytes
+	_, err = fmt.Fprint(out, formatTimeline(timeline, diskBytes), "\n", formatReport(report))
+	return err
+}
+
+func readScenario(in io.Reader) (scenario, error) {
+	given := scenario{Settings: mergedebt.DefaultSettings(0)}
+	decoder := json.NewDecoder(in)
+	decoder.DisallowUnknownFields()
+	if err := decoder.Decode(&given); err != nil {
+		return scenario{}, err
+	}
+	if _, err := decoder.Token(); err != io.EOF {
+		return scenario{}, errors.New("there's more text after its end")
+	}
+	return given, nil
+}
+
+// runPhases returns a snapshot for the start of each hour, and one for the end.
+func runPhases(simulation *mergedebt.Simulation, phases []mergedebt.Phase) ([]mergedebt.Snapshot, error) {
+	now, err := simulation.Snapshot()
+	if err != nil {
+		return nil, err
+	}
+	var timeline []mergedebt.Snapshot
+	for i, phase := range phases {
+		if phase.Seconds == 0 {
+			return nil, fmt.Errorf("phases[%d]: seconds is missing or 0", i)
+		}
+		for left := phase.Seconds; left != 0; left -= phase.Seconds {
+			if now.Second%secondsPerRow == 0 {
+				timeline = append(timeline, now)
+			}
+			phase.Seconds = min(left, secondsPerRow-now.Second%secondsPerRow)
+			if err := simulation.Run(phase); err != nil {
+				return nil, fmt.Errorf("phases[%d]: %w", i, err)
+			}
+			if now, err = simulation.Snapshot(); err != nil {
+				return nil, err
+			}
+		}
+	}
+	return append(timeline, now), nil
+}

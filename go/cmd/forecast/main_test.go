@@ -1,0 +1,66 @@
+package main
+
+import (
+	"os"
+	"regexp"
+	"strings"
+	"testing"
+)
+
+func TestPrintsADiskThatFills(t *testing.T) {
+	const given = `{
+		"settings": {"disk_bytes": 350, "value_bytes": 10, "buffer_bytes": 100, "merge_at_files": 2},
+		"phases": [{"seconds": 3700, "disk_bytes_per_second": 10000, "streams": [
+			{"action": "write", "order": "sequential", "keys": {"start": 0, "end": 1000}, "per_second": 10}
+		]}]
+	}`
+	const want = `     time  disk                        used     backlog  waiting writes
+  0:00:00  ....................         0 B         0 B               0
+  1:00:00  #################...       300 B       300 B           35950
+  1:01:40  #################...       300 B       300 B           36950
+
+Peak space at 0:00:02, with 300 B used
+  backlog 200 B: L0 200 B
+First short of room at 0:00:01, with 200 B used
+  backlog 200 B: L0 200 B
+Disk full for good at 0:00:03, with 300 B used
+  backlog 300 B: L0 300 B
+Write stall at 0:00:05, with 300 B used
+  backlog 300 B: L0 300 B
+  the disk had no room; still going after 1:01:35; longest wait 1:01:35
+`
+	var out strings.Builder
+	if err := forecast(strings.NewReader(given), &out); err != nil || out.String() != want {
+		t.Errorf("got error %v, and output:\n%s", err, &out)
+	}
+}
+
+func TestTheSaleStallsWritesHoursAfterItEnds(t *testing.T) {
+	file, err := os.Open("../../scenarios/sale.json")
+	if err != nil {
+		t.Fatal(err)
+	}
+	defer file.Close()
+	var out strings.Builder
+	err = forecast(file, &out)
+	firstStall := regexp.MustCompile(`Write stall at \d+`).FindString(out.String())
+	if err != nil || firstStall != "Write stall at 6" {
+		t.Errorf("got error %v, and output:\n%s", err, &out)
+	}
+}
+
+func TestRefusesBadScenarios(t *testing.T) {
+	for given, want := range map[string]string{
+		`{}`:              "disk_bytes must be",
+		`{} {}`:           "more text",
+		`{"setting": {}}`: `unknown field "setting"`,
+		`{"settings": {"disk_bytes": 1}, "phases": [{"seconds": -1}]}`: "phases[0]: seconds must be",
+		`{"settings": {"disk_bytes": 1}, "phases": [{}]}`:              "phases[0]: seconds is",
+	} {
+		var out strings.Builder
+		err := forecast(strings.NewReader(given), &out)
+		if err == nil || !strings.Contains(err.Error(), want) || out.Len() > 0 {
+			t.Errorf("%s gave error %v, and output %q", given, err, &out)
+		}
+	}
+}
