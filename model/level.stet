@@ -3,6 +3,10 @@
 import ./contents { Contents, EntrySizes, Span, are_in_order }
 import ./keys { KeyRange }
 
+// How many files of the next level a merge's output file may overlap. With no limit, one that had a
+// few old keys and a few new ones would later make a single merge rewrite a whole level.
+const max_overlap = 25
+
 pub data File { keys: KeyRange, bytes: Size, spans: List<Span> }
 
 // Returns none if there's nothing to store.
@@ -30,12 +34,20 @@ pub type Level { pub readonly files: List<File>, pub readonly bytes: Int }
 
 pub fn Level.new() -> Level { Level { files: [], bytes: 0 } }
 
-// Cuts contents into files, each of which ends at the key that brings it to `file_bytes`.
-pub fn Level.of(contents: Contents, sizes: EntrySizes, file_bytes: Int) -> Level {
+// Cuts contents into files. Each ends at the key that brings it to `file_bytes`, or sooner if it
+// would overlap too many files of the level `below`.
+pub fn Level.of(
+  contents: Contents,
+  sizes: EntrySizes,
+  file_bytes: Int,
+  below: Level = Level(),
+) -> Level {
   claim every file in result.files { contents.keys.covers(file.keys) }
 
-  var level = Level(), pieces = List<Span>(), bytes = 0.0
-  var unfiled = contents.spans.sum(span => span.bytes(sizes))
+  var level = Level(), unfiled = contents.spans.sum(span => span.bytes(sizes))
+
+  // The file that's being filled, and the size and the key at which it ends.
+  var pieces = List<Span>(), bytes = 0.0, byte_limit = 0.0, key_limit = 0
   spec var filed_to = contents.keys.start
   for at, span in contents.spans {
     invariant contents.keys.start <= filed_to
@@ -49,26 +61,34 @@ pub fn Level.of(contents: Contents, sizes: EntrySizes, file_bytes: Int) -> Level
       invariant level.is_between(contents.keys.start, filed_to)
       invariant are_in_order(pieces, filed_to, start)
 
-      // A remainder of less than a byte comes from rounding, and stays in the last file.
-      limit = if unfiled < F64(file_bytes) + 1.0 { F64.infinity() } else { F64(file_bytes) }
-      keys_to_fill = ((limit - bytes) / span.mix.bytes_per_key(sizes)).ceil()
-      end = start + keys_to_fill.to_int_clamped(1, span.keys.end - start)
+      if bytes.round() >= byte_limit or start >= key_limit {
+        if File.of(pieces.take(), sizes) is some(file) { level.push(file) }
+        spec filed_to = start
+        unfiled -= bytes
+        bytes = 0.0
+        key_limit = below.overlap_limit(start)
+
+        // A remainder of less than a byte comes from rounding, and stays in the last file.
+        byte_limit = if unfiled < F64(file_bytes) + 1.0 { F64.infinity() } else { F64(file_bytes) }
+      }
+
+      keys_to_fill = ((byte_limit - bytes) / span.mix.bytes_per_key(sizes)).ceil()
+      end = start + keys_to_fill.to_int_clamped(1, min(span.keys.end, key_limit) - start)
       piece = Span { keys: KeyRange(start, end), mix: span.mix }
       pieces.push(piece)
       bytes += piece.bytes(sizes)
       start = end
-
-      if bytes.round() >= limit {
-        if File.of(pieces.take(), sizes) is some(file) { level.push(file) }
-        unfiled -= bytes
-        bytes = 0.0
-        spec filed_to = end
-      }
     }
   }
 
   if File.of(pieces, sizes) is some(file) { level.push(file) }
   level
+}
+
+// Returns how far a file in the level above may reach if it begins at `start`.
+fn Level.overlap_limit(self, start: Int) -> Int {
+  first = @files.partition_point(file => file.keys.end <= start)
+  @files.get(first + max_overlap)?.keys.start else Int.max_value()
 }
 
 spec fn Level.is_between(self, start: Int, end: Int) -> Bool {

@@ -32,6 +32,13 @@ test "a fraction of a byte doesn't get a file of its own" {
   expect outline(level_of([full(0, 20), sliver]).files) == [(0, 10, 100), (10, 30, 100)]
 }
 
+test "a file ends early if it would overlap too many files below" {
+  var contents = Contents(KeyRange(0, 1000))
+  contents.overwrite([full(5, 6), full(248, 252), full(900, 901)])
+  expect outline(Level.of(contents, sizes, 100, level_of([full(0, 1000)])).files)
+    == [(5, 250, 30), (250, 252, 20), (900, 901, 10)]
+}
+
 test "files that only touch a range don't overlap it" {
   level = level_of([full(0, 40)])
   expect outline(level.overlapping(KeyRange(10, 20))) == [(10, 20, 100)]

@@ -179,7 +179,12 @@ fn Tree.plan(self, inputs: Inputs) -> Merge {
   // A tombstone has to stay while a deeper file may hold the value that it hides.
   if not @has_files_below(inputs.level + 1, inputs.lower) { contents.drop_tombstones() }
 
-  output = Level.of(contents, @settings.entry_sizes(), @settings.file_bytes)
+  sizes = @settings.entry_sizes()
+  output = match @deeper.get(inputs.level + 1) {
+    some(below) => Level.of(contents, sizes, @settings.file_bytes, below)
+    none => Level.of(contents, sizes, @settings.file_bytes)
+  }
+
   input_bytes = newer.sum(file => file.bytes) + older.sum(file => file.bytes)
 
   // A lone file that would come out the same is just assigned to the next level.
