@@ -77,6 +77,23 @@ test "a backlog that the database starts with is worked off, and deletions then 
   expect simulation.snapshot().used_bytes == 100 and simulation.snapshot().backlog_bytes == 0
 }
 
+test "a database that deletes its oldest keys as it adds new ones doesn't keep growing" {
+  // Tombstones this small could sit in level 1 for the whole run without making it due.
+  settings = Settings { disk_bytes: 1 << 40, tombstone_bytes: 1, level_count: 3 }
+  adding = Stream { order: :sequential, keys: KeyRange(0, 1 << 40), per_second: 100_000 }
+  phase = Phase { seconds: 100, disk_bytes_per_second: 1 << 40, streams: [adding] }
+  var simulation = after(settings, [phase])
+  live_bytes = simulation.snapshot().used_bytes
+
+  simulation.run(Phase {
+    ..phase,
+    seconds: 1000,
+    streams: [adding, Stream { ..adding, action: :delete }],
+  })
+
+  expect simulation.report().peak.used_bytes < live_bytes * 3 / 2
+}
+
 test "bad input is refused" {
   expect Simulation(Settings { disk_bytes: 0 }, []) fails InvalidInput { field: "disk_bytes", .. }
   expect after(tiny, [appending(1, -1, 0)]) fails InvalidInput {

@@ -2,13 +2,18 @@
 // can change freely.
 
 import ./backlog { target_bytes }
+import ./level { File }
 import ./tree { Attempt, Tree }
 
-// Each level's files take turns in order of their keys. `next_keys` says where each level is up to.
-pub type Scheduler { next_keys: List<Int> }
+// A level's files take turns in order of their keys. A round ends where the level did when it
+// began, or else a workload that keeps adding higher keys would never let the lower ones have
+// another turn.
+data Turns { next_key: Int = 0, end_key: Int = 0 }
+
+pub type Scheduler { turns: List<Turns> }
 
 pub fn Scheduler.new(level_count: Int) -> Scheduler {
-  Scheduler { next_keys: List.filled(level_count, 0) }
+  Scheduler { turns: List.filled(level_count, Turns {}) }
 }
 
 // Starts as many of the merges that are due as it can, most urgent first. Returns whether any had
@@ -40,18 +45,30 @@ fn Scheduler.start_from(edit self, edit tree: Tree, number: Int) -> Attempt {
   if number == 0 { return tree.start_merge(:first_level) }
 
   count = tree.level(number).files.size
-
-  // A file that begins before the next key still gets its turn, or a steady workload could have the
-  // same keys skipped on every round.
-  next = tree.level(number).files.partition_point(file => file.keys.end <= @next_keys[number])
-  for offset in 0..count {
-    at = (next + offset) % count
+  edit turns = @turns[number]
+  (from, to) = turns.still_to_go(tree.level(number).files)
+  for turn in from..to + count {
+    // After the rest of this round comes the whole of the next.
+    at = if turn < to { turn } else { turn - to }
     attempt = tree.start_merge(:file(number, at))
-    if attempt is :started { @next_keys[number] = tree.level(number).files[at].keys.end }
+    if attempt is :started {
+      files = tree.level(number).files
+      turns.next_key = files[at].keys.end
+      if turn >= to { turns.end_key = files[count - 1].keys.end }
+    }
+
     if attempt is not :conflict { return attempt }
   }
 
   :conflict
+}
+
+// Returns the positions of the files that are left in this round. They include one that begins
+// before the next key, or a steady workload could have the same keys skipped in every round.
+fn Turns.still_to_go(self, files: [File]) -> (Int, Int) {
+  from = files.partition_point(file => file.keys.end <= @next_key)
+  to = files.partition_point(file => file.keys.start < @end_key)
+  (from, to)
 }
 
 // Returns the levels that need another merge, most urgent first.

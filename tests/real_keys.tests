@@ -26,8 +26,10 @@ data RealFile { low: Int, high: Int, bytes: Int = 0, entries: Entries = Map() }
 data RealDatabase {
   buffer: Entries = Map(),
   buffered_bytes: Int = 0,
-  levels: List<List<RealFile>> = [[], [], [], []],
+  // There's an extra one at the end, which stays empty.
+  levels: List<List<RealFile>> = [[], [], [], [], []],
   last_merged_keys: List<Int> = [-1, -1, -1],
+  round_ends: List<Int> = [-1, -1, -1],
   merge_bytes: Int = 0,
   peak_bytes: Int = 0,
 }
@@ -38,10 +40,15 @@ fn entry_bytes(is_value: Bool) -> Int {
 
 fn bytes_of(files: [RealFile]) -> Int { files.sum(file => file.bytes) }
 
-fn cut(entries: Entries, limit: Int) -> List<RealFile> {
-  var files = List<RealFile>()
+fn cut(entries: Entries, limit: Int, below: [RealFile]) -> List<RealFile> {
+  var files = List<RealFile>(), stop = 0
   for key in entries.keys().sorted() {
-    if (files.last()?.bytes else limit) >= limit { files.push(RealFile { low: key, high: key }) }
+    if (files.last()?.bytes else limit) >= limit or key >= stop {
+      files.push(RealFile { low: key, high: key })
+      first = below.count(lower => lower.high < key)
+      stop = below.get(first + 25)?.low else Int.max_value()
+    }
+
     is_value = entries.get(key) == true
     edit file = files[files.size - 1]
     file.entries[key] = is_value
@@ -63,7 +70,7 @@ fn RealDatabase.put(edit self, key: Int, is_value: Bool) {
   @buffered_bytes += entry_bytes(is_value)
   if @buffered_bytes < setup.buffer_bytes { return }
 
-  @levels[0].append(cut(@buffer, Int.max_value()))
+  @levels[0].append(cut(@buffer, Int.max_value(), []))
   @buffer.clear()
   @buffered_bytes = 0
   if @levels[0].size == setup.merge_at_files { @merge_into(1, @levels[0].take()) }
@@ -73,11 +80,20 @@ fn RealDatabase.put(edit self, key: Int, is_value: Bool) {
     sizes = (bytes_of(@levels[1]) * setup.level_growth, bytes_of(@levels[2]))
     if max(sizes.0, sizes.1) <= setup.base_level_bytes * setup.level_growth { return }
     level = if sizes.0 >= sizes.1 { 1 } else { 2 }
-    at = @levels[level].find_where(file => file.high > @last_merged_keys[level]) else 0
-    chosen = @levels[level].remove(at)
-    @last_merged_keys[level] = chosen.high
+    chosen = @take_next_file(level)
     @merge_into(level + 1, [chosen])
   }
+}
+
+fn RealDatabase.take_next_file(edit self, level: Int) -> RealFile {
+  edit files = @levels[level]
+  at = files.find_where(
+    file => file.high > @last_merged_keys[level] and file.low <= @round_ends[level]
+  )
+  if at is none { @round_ends[level] = files[files.size - 1].high }
+  chosen = files.remove(at else 0)
+  @last_merged_keys[level] = chosen.high
+  chosen
 }
 
 fn RealDatabase.merge_into(edit self, level: Int, newer: List<RealFile>) {
@@ -91,7 +107,7 @@ fn RealDatabase.merge_into(edit self, level: Int, newer: List<RealFile>) {
     merged.retain((_, is_value) => is_value)
   }
 
-  output = cut(merged, setup.file_bytes)
+  output = cut(merged, setup.file_bytes, @levels[level + 1])
   is_move = inputs.size == 1 and output == inputs
   if not is_move { @merge_bytes += bytes_of(inputs) + bytes_of(output) }
   @levels[level].retain(file => not touches(file, newer))
@@ -100,8 +116,8 @@ fn RealDatabase.merge_into(edit self, level: Int, newer: List<RealFile>) {
   @peak_bytes = max(@peak_bytes, @used_bytes() + bytes_of(inputs))
 }
 
-fn really_run(phase: Phase) -> RealDatabase {
-  var database = RealDatabase {}, rng = random.new(1)
+fn really_run(phase: Phase, seed: Int) -> RealDatabase {
+  var database = RealDatabase {}, rng = random.new(seed)
   for second in 0..phase.seconds {
     for stream in phase.streams {
       width = stream.keys.end - stream.keys.start
@@ -130,17 +146,24 @@ const workloads: List<List<Stream>> = [
   [updates, Stream { ..updates, action: :delete, order: :sequential, per_second: 20 }],
 ]
 
+fn percent_off(predicted: Int, real: [Int]) -> F64 {
+  mean = F64(real.sum()) / F64(real.size)
+  100.0 * (F64(predicted) - mean).abs() / mean
+}
+
 test "space and merge work are close to those of a database with real keys" {
   phase = Phase { seconds: 1000, disk_bytes_per_second: 1 << 30, streams: workloads[each(0..6)] }
   var simulation = Simulation(setup, [])
   simulation.run(phase)
-  real = really_run(phase)
   now = simulation.snapshot()
+  peak = simulation.report().peak
 
-  expect (now.used_bytes - real.used_bytes()).abs() <= real.used_bytes() / 20
-  expect (simulation.report().peak.used_bytes - real.peak_bytes).abs() <= real.peak_bytes / 20
+  // The model predicts an average, and one real run's peak can be 8% from another's.
+  runs = List.filled_by(6, n => really_run(phase, n + 1))
+  expect percent_off(now.used_bytes, runs.map(real => real.used_bytes())) <= 5.0
+  expect percent_off(peak.used_bytes, runs.map(real => real.peak_bytes)) <= 5.0
 
-  // The model has no noise, so under a steady load its file boundaries can settle into a cycle.
-  // Depending on the range's width, that has cost up to 9% less work than real keys do.
-  expect (now.totals.merge_bytes - real.merge_bytes).abs() <= real.merge_bytes / 10
+  // The model has no noise, so under a steady load its file boundaries can settle into a cycle,
+  // which takes less work than real keys do.
+  expect percent_off(now.totals.merge_bytes, runs.map(real => real.merge_bytes)) <= 10.0
 }
