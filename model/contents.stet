@@ -58,19 +58,34 @@ pub fn Contents.new(keys: KeyRange) -> Contents { Contents { keys, spans: [] } }
 pub fn Contents.overwrite(edit self, newer: [Span]) {
   claim @keys == old @keys
 
-  var merged = List<Span>(), key = @keys.start, newer_at = 0, older_at = 0
-  while key < @keys.end {
-    invariant @keys.start <= key
-    invariant are_in_order(merged, @keys.start, min(key, @keys.end))
+  if newer.is_empty() { return }
+
+  // Only the spans that the newer ones touch are rebuilt, since a flush may lay a thousand streams.
+  from = @spans.partition_point(span => span.keys.end < newer[0].keys.start)
+  to = from
+    + @spans[from..].partition_point(span => span.keys.start <= newer[newer.size - 1].keys.end)
+  start = if from > 0 { @spans[from - 1].keys.end } else { @keys.start }
+  end = if to < @spans.size { @spans[to].keys.start } else { @keys.end }
+  @spans.replace_range(from, to, overlay(newer, @spans[from..to], KeyRange(start, end)))
+}
+
+// Returns what's left within `keys` of two layers of entries.
+fn overlay(newer: [Span], older: [Span], keys: KeyRange) -> List<Span> {
+  claim are_in_order(result, keys.start, keys.end)
+
+  var merged = List<Span>(), key = keys.start, newer_at = 0, older_at = 0
+  while key < keys.end {
+    invariant keys.start <= key
+    invariant are_in_order(merged, keys.start, min(key, keys.end))
 
     top = stretch_from(key, newer, edit newer_at)
-    bottom = stretch_from(key, @spans, edit older_at)
-    end = min(min(top.keys.end, bottom.keys.end), @keys.end)
+    bottom = stretch_from(key, older, edit older_at)
+    end = min(min(top.keys.end, bottom.keys.end), keys.end)
     append(edit merged, Span { keys: KeyRange(key, end), mix: top.mix.over(bottom.mix) })
     key = end
   }
 
-  @spans = merged
+  merged
 }
 
 pub fn Contents.drop_tombstones(edit self) {
