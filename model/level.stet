@@ -7,7 +7,10 @@ import ./keys { KeyRange }
 // few old keys and a few new ones would later make a single merge rewrite a whole level.
 const max_overlap = 25
 
-pub data File { keys: KeyRange, bytes: Size, spans: List<Span> }
+// A file or a job can be a few times the largest setting, which is too much for a Size.
+pub type ByteCount = Int where it >= 0
+
+pub data File { keys: KeyRange, bytes: ByteCount, spans: List<Span> }
 
 // Returns none if there's nothing to store.
 pub fn File.of(take spans: List<Span>, sizes: EntrySizes) -> File? {

@@ -2,7 +2,7 @@
 // the next level.
 
 import ./keys { KeyRange }
-import ./level { File, Level }
+import ./level { ByteCount, File, Level }
 
 // What a merge reads. It holds ranges of keys and not just files, so that no other merge can put a
 // file in a gap that this one's output will cover.
@@ -18,7 +18,7 @@ pub data Inputs {
 }
 
 // Work is counted in bytes read or written.
-pub data Merge { inputs: Inputs, output: Level, work_left: Size }
+pub data Merge { inputs: Inputs, output: Level, work_left: ByteCount }
 
 // Whether a file of a level below the first takes part in the merge.
 pub fn Inputs.takes(self, level: Int, file: File) -> Bool {

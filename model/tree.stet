@@ -3,12 +3,12 @@
 
 import ./contents { Contents }
 import ./keys { KeyRange }
-import ./level { File, Level }
+import ./level { ByteCount, File, Level }
 import ./merge { Inputs, Merge }
 import ./settings { Settings }
 
 // A full write buffer on its way to the first level. Work is counted in bytes read or written.
-pub data Flush { file: File, work_left: Size }
+pub data Flush { file: File, work_left: ByteCount }
 
 // What a merge moves down: all of level 0, or a deeper level's file at some position.
 pub type Source = first_level | file(level: Int, at: Int)
