@@ -1,0 +1,53 @@
+package mergedebt
+
+import (
+	"math"
+	"testing"
+)
+
+const day = 24 * 60 * 60
+
+func TestAWeekOfRandomInsertsLosesNothing(t *testing.T) {
+	// The range is so wide that two writes almost never have the same key.
+	keys := KeyRange{0, math.MaxInt64}
+	settings := DefaultSettings(8 << 40)
+	settings.MemoryLimit = 64 << 20
+	s := start(t, settings, ExistingData{Level: 5, Keys: keys, Values: 1 << 30})
+
+	inserts := Stream{Action: Write, Order: Random, Keys: keys, PerSecond: 4096}
+	for range 7 {
+		expect(t, s.Run(Phase{Seconds: day, DiskBytesPerSecond: 500e6, Streams: []Stream{inserts}}), nil)
+		files := must(s.Files())
+		for i, file := range files[1:] {
+			before := files[i]
+			if file.Level > 0 && file.Level == before.Level && file.Keys.Start < before.Keys.End {
+				t.Fatalf("%+v overlaps %+v", file, before)
+			}
+		}
+	}
+
+	// The week's writes fill a whole number of buffers, so none are left in memory.
+	values := 0.0
+	for _, file := range must(s.Files()) {
+		values += file.Values
+	}
+	if want := float64(1<<30 + 7*day*4096); math.Abs(values-want) > 10 {
+		t.Errorf("the files hold %f values, want %f", values, want)
+	}
+	expect(t, must(s.Report()).Stalls, []Stall{})
+}
+
+func TestAThousandTenantsOverloadTheDisk(t *testing.T) {
+	phase := Phase{Seconds: day / 4, DiskBytesPerSecond: 200e6}
+	for tenant := range int64(1000) {
+		keys := KeyRange{tenant << 20, (tenant + 1) << 20}
+		stream := Stream{Action: Write, Order: Random, Keys: keys, PerSecond: 1 + tenant%40}
+		phase.Streams = append(phase.Streams, stream)
+	}
+	s := start(t, DefaultSettings(1<<40))
+	expect(t, s.Run(phase), nil)
+
+	now := must(s.Snapshot())
+	expect(t, now.Totals.AcceptedWrites+now.WaitingWrites, 20_500*phase.Seconds)
+	expect(t, must(s.Report()).Stalls[0].Cause, SlowMerges)
+}
