@@ -104,7 +104,7 @@ const (
 	SlowFlush Cause = "slow_flush"
 	// Level 0 has too many files, because merging has fallen behind.
 	SlowMerges Cause = "slow_merges"
-	// The disk has no room for a flush, or for a merge that the flush is waiting for.
+	// A flush has no room, or level 0 has too many files while some merge has none.
 	NoRoom Cause = "no_room"
 )
 

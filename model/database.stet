@@ -13,7 +13,7 @@ pub type Cause =
   | slow_flush
   // Level 0 has too many files, because merging has fallen behind.
   | slow_merges
-  // The disk has no room for a flush, or for a merge that the flush is waiting for.
+  // A flush has no room, or level 0 has too many files while some merge has none.
   | no_room
 
 pub type Database {

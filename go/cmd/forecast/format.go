@@ -50,9 +50,13 @@ func formatStall(stall mergedebt.Stall) string {
 	if stall.IsOver {
 		length = "lasted"
 	}
-	return formatEvent("Write stall", stall.Start) +
-		fmt.Sprintf("  %s; %s %s; longest wait %s\n",
+	text := formatEvent("Write stall", stall.Start) +
+		fmt.Sprintf("  %s; %s %s; longest wait %s",
 			explanations[stall.Cause], length, clock(stall.Seconds), clock(stall.LongestWaitSeconds))
+	if stall.SecondsWithoutRoom > 0 {
+		text += "; short of room for " + clock(stall.SecondsWithoutRoom)
+	}
+	return text + "\n"
 }
 
 func formatEvent(name string, s mergedebt.Snapshot) string {

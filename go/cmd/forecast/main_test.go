@@ -27,7 +27,7 @@ Disk full for good at 0:00:03, with 300 B used
   backlog 300 B: L0 300 B
 Write stall at 0:00:05, with 300 B used
   backlog 300 B: L0 300 B
-  the disk had no room; still going after 1:01:35; longest wait 1:01:35
+  the disk had no room; still going after 1:01:35; longest wait 1:01:35; short of room for 1:01:35
 `
 	var out strings.Builder
 	if err := forecast(strings.NewReader(given), &out); err != nil || out.String() != want {
