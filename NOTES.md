@@ -1,6 +1,7 @@
 # Notes
 
 ## Open questions
+- **Which database is it?** SPEC.md names none. The policy below is a plain leveled one, with defaults like RocksDB's. A database that slows writers gradually, sizes its levels dynamically or merges tombstones early will behave differently.
 - **What does the application do while it waits?** SPEC.md doesn't say. Here its writes queue up, and go in as soon as they can, so a stall lasts until the queue is empty. An application that gives up on writes would recover sooner.
 - **Does a half-written output count in full?** Here it does, from the moment that its job starts, so that two jobs can't count on the same room. Peak space may therefore be a little above what the disk would show.
 
@@ -11,3 +12,17 @@
 4. No write is lost, and merging never changes which keys have a value.
 5. Readers and background work together never get more than the disk's speed, and neither is denied its share.
 6. The report hides nothing: the disk was never fuller than the peak, and every second that left writes waiting is in a stall.
+
+## Other rules
+- Time passes in whole seconds. A second's writes arrive at its start, stream by stream, and a wait that's over by its end isn't a stall.
+- There are two write buffers. Writes wait when one is full and the other hasn't been flushed yet. A buffer that isn't full is never flushed.
+- Where streams overlap within one buffer, all the entries of the one that wrote last count as newer.
+- Sizes are averages over all the keys that random streams might choose, so the same input always gives the same result.
+- A flush costs the bytes that it writes, and a merge those that it reads and writes. A lone file that would come out unchanged moves down for free, but still needs room. A write-ahead log isn't counted.
+- A flush gets room and disk time before any merge. Running merges share the remaining time evenly.
+- Reads that miss their second are counted and dropped. Readers want the same bytes however many files there are.
+- The level that's the most times over its target merges first. Level 0 merges all of its files at once, one merge at a time. A deeper level's files take turns in key order, in rounds that end where the level did when they began.
+- If a level's next merge has no room, that level waits, and doesn't look for a smaller one. So a disk can be full for good with some space still free.
+- A merge's output file ends early so as not to overlap more than 25 files of the next level.
+- Tombstones are dropped by a merge whose keys no deeper file overlaps. They don't make a merge due, so deleted data can stay for as long as the database is quiet.
+- Sizes and rates may be up to 2^56, and there may be up to 64 levels. A phase is refused if its rates could take a running total past 2^63 - 1.

@@ -1,3 +1,106 @@
 # mergedebt
 
-Predicts when a database's postponed file merging will fill its disk or make the application wait. It's a library for Go programs, and SPEC.md describes it.
+Some databases write small sorted files and merge them later, so trouble can arrive hours after a busy spell. This library for Go predicts it. You supply key ranges, write rates, deletions and disk speed. It follows imaginary files through the levels, and returns the write stalls, the peak space and the backlog behind each.
+
+## Try it
+
+The model is written in Stet, and Go calls it through cgo. You need Go 1.24 or later, and a C compiler.
+
+    stet release mergedebt.stet --lib c -o go/lib
+    cd go
+    go run ./cmd/forecast < scenarios/sale.json
+
+In that scenario a sale ends at 4:00 with no stalls. Then reports keep the disk busy until 8:00, and the backlog is never paid off. The caller prints an hourly timeline, and findings such as these:
+
+    First short of room at 6:14:57, with 325.9 GiB used
+      backlog 100.3 GiB: L0 5.0 GiB, L1 1.7 GiB, L2 16.0 GiB, L3 77.6 GiB
+    Write stall at 6:51:43, with 322.5 GiB used
+      backlog 102.3 GiB: L0 7.5 GiB, L1 1.2 GiB, L2 11.9 GiB, L3 81.6 GiB
+      merging fell behind; lasted 0:37:26; longest wait 0:35:48; short of room for 0:17:56
+
+## Call it
+
+Build the library as above, and point your module at its go/ folder:
+
+    go mod edit -require mergedebt@v0.0.0 -replace mergedebt=PATH/TO/go
+
+```go
+package main
+
+import (
+	"fmt"
+	"log"
+
+	"mergedebt"
+)
+
+func main() {
+	simulation, err := mergedebt.New(mergedebt.DefaultSettings(500 << 30))
+	if err != nil {
+		log.Fatal(err)
+	}
+	defer simulation.Close()
+
+	err = simulation.Run(mergedebt.Phase{
+		Seconds:            12 * 3600,
+		DiskBytesPerSecond: 200 << 20,
+		ReadBytesPerSecond: 50 << 20,
+		Streams: []mergedebt.Stream{{
+			Action:    mergedebt.Write,
+			Order:     mergedebt.Random,
+			Keys:      mergedebt.KeyRange{Start: 0, End: 1_000_000_000},
+			PerSecond: 5000,
+		}},
+	})
+	if err != nil {
+		log.Fatal(err)
+	}
+
+	report, err := simulation.Report()
+	if err != nil {
+		log.Fatal(err)
+	}
+	fmt.Printf("peak: %d GiB, with a backlog of %d GiB\n",
+		report.Peak.UsedBytes>>30, report.Peak.BacklogBytes>>30)
+	if len(report.Stalls) > 0 {
+		first := report.Stalls[0]
+		fmt.Printf("first stall: minute %d, %s, with a backlog of %d GiB\n",
+			first.Start.Second/60, first.Cause, first.Start.BacklogBytes>>30)
+	}
+	// Output:
+	// peak: 194 GiB, with a backlog of 158 GiB
+	// first stall: minute 460, slow_merges, with a backlog of 95 GiB
+}
+```
+
+- `New` also takes the data that the database already holds.
+- Call `Run` once for each phase of the workload. Between calls, `Snapshot` and `Files` give the present state, for a dashboard.
+- `Report` also says when the disk first ran short of room, and when it filled for good.
+- Keys are numbers, and a range's width is how many different keys it has. So a narrow range models updates, and a vast one inserts.
+- Bad input gives an `*InputError` that names the field, and changes nothing.
+
+[go/types.go](go/types.go) describes every setting and result, and [NOTES.md](NOTES.md) the database that's modeled.
+
+A run's time grows with its seconds and its merges, and its memory with its files and stalls. A month of 20,000 random writes a second to a 1 TB database takes about 13 seconds and 13 MB. A week on 10 TB takes about 10 seconds and 40 MB.
+
+## What's proved
+
+For any settings and workload:
+
+- No file takes part in two merges at once.
+- Files below the first level never overlap in key range within a level.
+- All files, together with the whole output of every running merge and flush, fit on the disk. Starting a merge removes no file, and finishing one removes none but its own.
+- The reported peak is exactly the most room that was ever in use.
+- In each second, reads, flushes and merges together get no more than the disk's speed. The rule that divides it gives each side its share.
+- A phase that's refused changes nothing.
+
+## What's only tested
+
+- Merges that are due do start, and a quiet spell clears the backlog if there's room.
+- No write is lost, and merging never loses a value or brings a deleted one back.
+- The stalls are exactly the seconds that ended with writes waiting. Their causes and backlogs are right in cases that were worked out by hand.
+- Readers and merges get their shares of the disk in a whole run, and running a phase in parts changes nothing.
+- The predictions are close. On six small workloads, space is within 5%, and merge work within 10%, of the average for a test database that stores real keys and has the same policy. Longer runs of it have peaked up to 12% above the prediction, so leave some margin. Nothing has been compared with a production database.
+- The Go package and its caller, including use from several goroutines.
+
+Arithmetic and indexes are checked as the library runs. If one fails, that simulation is lost and its calls return an error, but the Go program carries on.
