@@ -53,9 +53,7 @@ pub fn Level.of(
   var pieces = List<Span>(), bytes = 0.0, byte_limit = 0.0, key_limit = 0
   spec var filed_to = contents.keys.start
   for at, span in contents.spans {
-    invariant contents.keys.start <= filed_to
     invariant at == contents.spans.size or filed_to <= contents.spans[at].keys.start
-    invariant level.is_between(contents.keys.start, min(filed_to, contents.keys.end))
     invariant are_in_order(pieces, filed_to, contents.start_of(at))
 
     var start = span.keys.start
