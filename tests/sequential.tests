@@ -1,0 +1,82 @@
+// Keys that sequential streams both write and delete.
+
+import ../mergedebt { Simulation }
+import ../model/keys { KeyRange }
+import ../model/settings { Settings }
+import ../model/workload { Phase, Stream }
+
+const small = Settings {
+  disk_bytes: 1_000_000,
+  value_bytes: 10,
+  tombstone_bytes: 1,
+  buffer_bytes: 100,
+}
+
+// A file's keys, values, tombstones and bytes.
+type Summary = (KeyRange, F64, F64, Int)
+
+fn writes(per_second: Int, keys: KeyRange = KeyRange(0, 1000)) -> Stream {
+  Stream { action: :write, order: :sequential, keys, per_second }
+}
+
+fn deletes(per_second: Int, keys: KeyRange = KeyRange(0, 1000)) -> Stream {
+  Stream { action: :delete, order: :sequential, keys, per_second }
+}
+
+fn phase(seconds: Int, streams: [Stream], disk_bytes_per_second: Int = 1_000_000) -> Phase {
+  Phase { seconds, disk_bytes_per_second, streams }
+}
+
+fn after(settings: Settings, phases: [Phase]) -> Simulation {
+  var simulation = Simulation(settings, [])
+  for each_phase in phases { simulation.run(each_phase) }
+  simulation
+}
+
+fn flushed(phases: [Phase], settings: Settings = small) -> List<Summary> {
+  files = after(settings, phases).files()
+  expect files.all(file => file.level == 0)
+  files.map(file => (file.keys, file.values, file.tombstones, file.bytes))
+}
+
+test "keys that are deleted after they're written stay deleted when a buffer fills in mid-second" {
+  expect flushed([phase(4, [writes(3), deletes(3)])]) == [(KeyRange(0, 10), 1.0, 9.0, 19)]
+}
+
+test "keys that are written after they're deleted keep their values" {
+  expect flushed([phase(4, [deletes(3), writes(3)])]) == [(KeyRange(0, 10), 9.0, 1.0, 91)]
+}
+
+test "deletions follow the writes of an earlier phase" {
+  expect flushed([phase(1, [writes(3)]), phase(3, [writes(3), deletes(3)])])
+    == [(KeyRange(0, 10), 4.0, 6.0, 46)]
+}
+
+test "streams wrap around at different rates" {
+  keys = KeyRange(0, 4)
+  expect flushed([phase(4, [writes(3, keys), deletes(2, keys)])]) == [(keys, 3.0, 1.0, 31)]
+}
+
+test "streams with different ranges pass each other in every second" {
+  expect flushed([phase(4, [writes(3), deletes(3, KeyRange(2, 1000))])])
+    == [(KeyRange(0, 11), 7.0, 4.0, 74)]
+}
+
+test "entries that waited in a stall keep their order" {
+  expect flushed([phase(10, [writes(3), deletes(3)], 0), phase(1, [])]) == [
+    (KeyRange(0, 10), 1.0, 9.0, 19),
+    (KeyRange(9, 20), 2.0, 9.0, 29),
+    (KeyRange(18, 30), 3.0, 9.0, 39),
+  ]
+}
+
+test "a job queue doesn't fill the disk with the jobs that it has deleted" {
+  jobs = KeyRange(0, 1_000_000_000_000)
+  report = after(Settings { disk_bytes: 200 << 30 }, [
+    phase(1, [writes(5000, jobs)], 300 << 20),
+    phase(86_400, [writes(5000, jobs), deletes(5000, jobs)], 300 << 20),
+  ]).report()
+
+  expect report.stalls.is_empty() and report.short_of_room is none and report.full is none
+  expect report.peak.used_bytes < 100 << 20
+}
