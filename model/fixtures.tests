@@ -39,3 +39,20 @@ pub fn merge_now(edit tree: Tree, source: Source) {
   expect tree.start_merge(source) == :started
   finish_merges(edit tree)
 }
+
+// Looks a key up as a reader would, newest file first.
+pub fn chance_of_value(tree: Tree, key: Int) -> F64 {
+  var files = tree.first.reversed()
+  for number in 1..tree.settings.level_count {
+    files.append(tree.level(number).files.filter(file => file.keys.has(key)))
+  }
+
+  var found = 0.0, still_looking = 1.0
+  for file in files {
+    span = file.spans.first_where(candidate => candidate.keys.has(key)) else continue
+    found += still_looking * span.mix.values
+    still_looking *= 1.0 - span.mix.values - span.mix.tombstones
+  }
+
+  found
+}

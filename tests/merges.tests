@@ -2,30 +2,13 @@
 
 import random
 import ../model/contents { Mix }
-import ../model/fixtures { file_of, tiny }
+import ../model/fixtures { chance_of_value, file_of, tiny }
 import ../model/level { File }
 import ../model/settings { Settings }
 import ../model/tree { Tree }
 
 const key_count = 64
 const cramped = Settings { ..tiny, disk_bytes: 1500, file_bytes: 40 }
-
-// Looks a key up as a reader would, newest file first.
-fn chance_of_value(tree: Tree, key: Int) -> F64 {
-  var files = tree.first.reversed()
-  for number in 1..cramped.level_count {
-    files.append(tree.level(number).files.filter(file => file.keys.has(key)))
-  }
-
-  var found = 0.0, still_looking = 1.0
-  for file in files {
-    span = file.spans.first_where(candidate => candidate.keys.has(key)) else continue
-    found += still_looking * span.mix.values
-    still_looking *= 1.0 - span.mix.values - span.mix.tombstones
-  }
-
-  found
-}
 
 fn random_file(edit rng: random.Rng) -> File {
   start = rng.below(key_count)
