@@ -12,11 +12,13 @@
 4. No write is lost, and merging never changes which keys have a value.
 5. Readers and background work together never get more than the disk's speed, and neither is denied its share.
 6. The report hides nothing: the disk was never fuller than the peak, and every second that left writes waiting is in a stall.
+7. A key that only sequential streams touch has a value exactly when its last entry was a write, wherever the buffers happen to end.
+8. Running a phase in parts gives the same result as running it whole.
 
 ## Other rules
 - Time passes in whole seconds. A second's writes arrive at its start, stream by stream, and a wait that's over by its end isn't a stall.
 - There are two write buffers. Writes wait when one is full and the other hasn't been flushed yet. A buffer that isn't full is never flushed.
-- Where streams overlap within one buffer, all the entries of the one that wrote last count as newer.
+- Overwritten entries still count toward filling a buffer.
 - Sizes are averages over all the keys that random streams might choose, so the same input always gives the same result.
 - A flush costs the bytes that it writes, and a merge those that it reads and writes. A lone file that would come out unchanged moves down for free, but still needs room. A write-ahead log isn't counted.
 - A flush gets room and disk time before any merge. Running merges share the remaining time evenly.

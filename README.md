@@ -77,6 +77,8 @@ func main() {
 - Call `Run` once for each phase of the workload. Between calls, `Snapshot` and `Files` give the present state, for a dashboard.
 - `Report` also says when the disk first ran short of room, and when it filled for good.
 - Keys are numbers, and a range's width is how many different keys it has. So a narrow range models updates, and a vast one inserts.
+- Where only sequential streams touch a key, it ends with the entry that was accepted last. Entries are accepted second by second, and within a second in the order that the streams are listed.
+- That order isn't followed for random streams. Where one shares keys with another stream in one write buffer, all the entries of the one that wrote last count as newer. So a forecast can be well off if random deletions soon follow the writes to the same keys, or the other way around.
 - Bad input gives an `*InputError` that names the field, and changes nothing.
 
 [go/types.go](go/types.go) describes every setting and result, and [NOTES.md](NOTES.md) the database that's modeled.
@@ -98,6 +100,7 @@ For any settings and workload:
 
 - Merges that are due do start, and a quiet spell clears the backlog if there's room.
 - No write is lost, and merging never loses a value or brings a deleted one back.
+- A key that only sequential streams touch ends with its last entry, through stalls, wraps and changes of phase.
 - The stalls are exactly the seconds that ended with writes waiting. Their causes and backlogs are right in cases that were worked out by hand.
 - Readers and merges get their shares of the disk in a whole run, and running a phase in parts changes nothing.
 - The predictions are close. On six small workloads, space is within 5%, and merge work within 10%, of the average for a test database that stores real keys and has the same policy. Longer runs of it have peaked up to 12% above the prediction, so leave some margin. Nothing has been compared with a production database.

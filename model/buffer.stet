@@ -1,15 +1,18 @@
 // The write buffer, where entries collect in memory until there are enough for a file.
 
-import ./contents { Contents, EntrySizes, Mix, Span }
+import ./contents { Contents, EntrySizes, Span, within }
+import ./history { History }
 import ./keys { KeyRange, all_keys }
+import ./laps { Lap, are_contested, last_entries }
 import ./level { File }
 import ./workload { Action, Order, Stream }
 
 // A stream, whatever its rate.
 data Pattern { action: Action, order: Order, keys: KeyRange }
 
-// `position` is how full the buffer was after the pattern's latest entry.
-data Tally { count: Int = 0, position: Int = 0 }
+// `source` is the pattern's number in the history, and `position` is how full the buffer was after
+// its latest entry.
+data Tally { source: Int, count: Int = 0, position: Int = 0 }
 
 pub type Buffer {
   capacity: Int,
@@ -17,6 +20,8 @@ pub type Buffer {
   // Overwritten entries still count, since they're only dropped when the buffer is flushed.
   pub readonly bytes: Int = 0,
   tallies: Map<Pattern, Tally> = Map(),
+  // The order of the sequential entries.
+  history: History = History(),
   // How far into its range each sequential pattern had got when the buffer was last emptied.
   offsets: Map<Pattern, Int> = Map(),
 }
@@ -38,21 +43,43 @@ pub fn Buffer.add(edit self, stream: Stream, wanted: Int) -> Int {
   @bytes += count * entry_bytes
 
   pattern = Pattern { action: stream.action, order: stream.order, keys: stream.keys }
-  edit tally = @tallies.get_or_insert(pattern, Tally {})
+  edit tally = @tallies.get_or_insert(pattern, Tally { source: @tallies.size })
   tally.count += count
   tally.position = @bytes
+  if stream.order is :sequential { @history.add(tally.source, count) }
   count
 }
 
-// Empties the buffer into a file. Where streams overlap, the one that wrote last counts as newer.
+pub fn Buffer.end_second(edit self) { @history.end_second() }
+
+// Empties the buffer into a file. A random stream's keys aren't known, so where one overlaps
+// another stream, all the entries of the one that wrote last count as newer.
 pub fn Buffer.seal(edit self) -> File? {
+  tallies = @tallies.entry_list().sorted_by(tally => tally.value.position)
+  sweeps = tallies.map(tally => match tally.key.order {
+    :random => List<Lap>()
+    :sequential => sweep(tally.key, tally.value, edit @offsets.get_or_insert(tally.key, 0))
+  })
+
+  // Order only matters among sequential entries if some key got both kinds.
+  var laps = sweeps.flat_map(it => it)
+  laps.sort_by_int(lap => lap.keys.start)
+  history = replace(edit @history, History())
+  last: List<Span>? = if are_contested(laps) {
+    last_entries(laps, history.into_timelines(tallies.size))
+  } else {
+    none
+  }
+
   var contents = Contents(all_keys)
-  for entry in @tallies.entry_list().sorted_by(tally => tally.value.position) {
-    (pattern, count) = (entry.key, entry.value.count)
-    contents.overwrite(match pattern.order {
-      :random => scatter(pattern, count)
-      :sequential => sweep(pattern, count, edit @offsets.get_or_insert(pattern, 0))
-    })
+  for at, tally in tallies {
+    if tally.key.order is :random { contents.overwrite(scatter(tally.key, tally.value.count)) }
+    for lap in sweeps[at] {
+      match last {
+        some(spans) => contents.overwrite(within(spans, lap.keys))
+        none => contents.overwrite([Span { keys: lap.keys, mix: lap.action.mix(1.0) }])
+      }
+    }
   }
 
   @tallies.clear()
@@ -65,30 +92,25 @@ pub fn Buffer.seal(edit self) -> File? {
 fn scatter(pattern: Pattern, count: Int) -> List<Span> {
   log_of_miss = (-1.0 / F64(pattern.keys.width())).log1p()
   share = -(F64(count) * log_of_miss).expm1()
-  [Span { keys: pattern.keys, mix: mix_of(pattern.action, share) }]
+  [Span { keys: pattern.keys, mix: pattern.action.mix(share) }]
 }
 
-// Covers the next `count` keys from `offset`, which it advances.
-fn sweep(pattern: Pattern, count: Int, edit offset: Int) -> List<Span> {
-  keys = pattern.keys
-  mix = mix_of(pattern.action, 1.0)
-  start = keys.start + offset
-  ahead = min(count, keys.end - start)
-  wrapped = min(count - ahead, offset)
+// Covers the next keys from `offset`, which it advances. If that takes it around the range more
+// than once, only its last visit to each key is returned.
+fn sweep(pattern: Pattern, tally: Tally, edit offset: Int) -> List<Lap> {
+  Pattern { action, keys, .. } = pattern
+  Tally { source, count, .. } = tally
   offset = Int((i128(offset) + count) % keys.width())
+  since_wrap = min(count, offset)
+  before_wrap = min(count, keys.width()) - since_wrap
 
-  var spans = List<Span>()
-  if wrapped > 0 {
-    spans.push(Span { keys: KeyRange(keys.start, keys.start + wrapped), mix })
+  var laps = List<Lap>(), first_entry = count
+  for (end, width) in [(keys.start + offset, since_wrap), (keys.end, before_wrap)] {
+    first_entry -= width
+    if width > 0 {
+      laps.push(Lap { source, action, keys: KeyRange(end - width, end), first_entry })
+    }
   }
 
-  spans.push(Span { keys: KeyRange(start, start + ahead), mix })
-  spans
-}
-
-fn mix_of(action: Action, share: F64) -> Mix {
-  match action {
-    :write => Mix { values: share }
-    :delete => Mix { tombstones: share }
-  }
+  laps
 }

@@ -50,3 +50,16 @@ test "keys that are deleted and written again have values" {
   for action in [Action.write, :delete, :write] { _ = buffer.add(Stream { ..appends, action }, 15) }
   expect sealed(edit buffer) == file_of(100, 115)
 }
+
+test "all of a random stream's entries are newer than those of streams that stopped before it" {
+  keys = KeyRange(0, 2)
+  var buffer = Buffer(1000, tiny.entry_sizes())
+  _ = buffer.add(Stream { ..appends, keys }, 2)
+  _ = buffer.add(Stream { keys, per_second: 1 }, 1)
+  _ = buffer.add(Stream { ..appends, keys, action: :delete }, 1)
+  _ = buffer.add(Stream { keys, per_second: 1, action: :delete }, 1)
+
+  // The sequential deletion hides the random write, and the random deletion is over everything.
+  expect sealed(edit buffer).spans.map(span => (span.mix.values, span.mix.tombstones))
+    == [(0.0, 1.0), (0.5, 0.5)]
+}

@@ -101,6 +101,16 @@ pub fn Contents.drop_tombstones(edit self) {
   @spans = kept
 }
 
+// Returns the part of some ordered spans that's within `keys`.
+pub fn within(spans: [Span], keys: KeyRange) -> List<Span> {
+  from = spans.partition_point(span => span.keys.end <= keys.start)
+  to = spans.partition_point(span => span.keys.start < keys.end)
+  spans[from..to].map(span => Span {
+    ..span,
+    keys: KeyRange(max(span.keys.start, keys.start), min(span.keys.end, keys.end)),
+  })
+}
+
 // Returns the rest of the span, or of the gap between spans, that `key` is in. `at` is where to
 // start looking, and it's moved past the spans that end before `key`.
 fn stretch_from(key: Int, spans: [Span], edit at: Int) -> Span {
@@ -123,7 +133,7 @@ fn stretch_from(key: Int, spans: [Span], edit at: Int) -> Span {
 }
 
 // Joins neighbors that are alike. Otherwise every boundary that a file ever had would be kept.
-fn append(edit spans: List<Span>, span: Span) {
+pub fn append(edit spans: List<Span>, span: Span) {
   if span.mix.is_empty() { return }
 
   if spans.last() is some(last)

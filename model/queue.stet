@@ -45,6 +45,7 @@ pub fn Queue.drain_into(edit self, edit buffer: Buffer) {
       @taken = 0
     }
 
+    buffer.end_second()
     @stream_at = 0
     @seconds -= 1
     @periods[0].seconds -= 1

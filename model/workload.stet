@@ -1,9 +1,18 @@
 // What the application asks of the database.
 
+import ./contents { Mix }
 import ./input { check_keys, check_range }
 import ./keys { KeyRange }
 
 pub type Action = write | delete
+
+// What the action leaves if it's done to this share of some keys.
+pub fn Action.mix(self, share: F64) -> Mix {
+  match self {
+    :write => Mix { values: share }
+    :delete => Mix { tombstones: share }
+  }
+}
 
 pub type Order =
   // Each key in the range is equally likely, so some are chosen more than once.
