@@ -14,6 +14,9 @@ data Pattern { action: Action, order: Order, keys: KeyRange }
 // its latest entry.
 data Tally { source: Int, count: Int = 0, position: Int = 0 }
 
+// Entries of a random or a sequential pattern, as they go into a file.
+type Layer = scattered(Span) | swept(Lap)
+
 pub type Buffer {
   capacity: Int,
   sizes: EntrySizes,
@@ -55,44 +58,54 @@ pub fn Buffer.end_second(edit self) { @history.end_second() }
 // Empties the buffer into a file. A random stream's keys aren't known, so where one overlaps
 // another stream, all the entries of the one that wrote last count as newer.
 pub fn Buffer.seal(edit self) -> File? {
-  tallies = @tallies.entry_list().sorted_by(tally => tally.value.position)
-  sweeps = tallies.map(tally => match tally.key.order {
-    :random => List<Lap>()
-    :sequential => sweep(tally.key, tally.value, edit @offsets.get_or_insert(tally.key, 0))
-  })
-
-  // Order only matters among sequential entries if some key got both kinds.
-  var laps = sweeps.flat_map(it => it)
-  laps.sort_by_int(lap => lap.keys.start)
-  history = replace(edit @history, History())
-  last: List<Span>? = if are_contested(laps) {
-    last_entries(laps, history.into_timelines(tallies.size))
-  } else {
-    none
+  var layers = List<Layer>(), laps = List<Lap>()
+  for entry in @tallies.entry_list().sorted_by(tally => tally.value.position) {
+    (pattern, tally) = (entry.key, entry.value)
+    match pattern.order {
+      :random => layers.push(:scattered(scatter(pattern, tally.count)))
+      :sequential => for lap in sweep(pattern, tally, edit @offsets.get_or_insert(pattern, 0)) {
+        layers.push(:swept(lap))
+        laps.push(lap)
+      }
+    }
   }
 
-  var contents = Contents(all_keys)
-  for at, tally in tallies {
-    if tally.key.order is :random { contents.overwrite(scatter(tally.key, tally.value.count)) }
-    for lap in sweeps[at] {
-      match last {
-        some(spans) => contents.overwrite(within(spans, lap.keys))
-        none => contents.overwrite([Span { keys: lap.keys, mix: lap.action.mix(1.0) }])
-      }
+  laps.sort_by_int(lap => lap.keys.start)
+  history = replace(edit @history, History())
+  spans = if not are_contested(laps) {
+    stack(layers, lap => [Span { keys: lap.keys, mix: lap.action.mix(1.0) }])
+  } else {
+    last = last_entries(laps, history.into_timelines(@tallies.size))
+    if layers.all(layer => layer is :swept(_)) {
+      last
+    } else {
+      stack(layers, lap => within(last, lap.keys))
     }
   }
 
   @tallies.clear()
   @bytes = 0
-  File.of(contents.spans, @sizes)
+  File.of(spans, @sizes)
+}
+
+fn stack(layers: [Layer], entries_of: fn(Lap) -> List<Span>) -> List<Span> {
+  var contents = Contents(all_keys)
+  for layer in layers {
+    match layer {
+      :scattered(span) => contents.overwrite([span])
+      :swept(lap) => contents.overwrite(entries_of(lap))
+    }
+  }
+
+  contents.spans
 }
 
 // Each of `count` random entries misses a given key with a chance of 1 - 1 / width. Logarithms keep
 // that from rounding to 1 in a wide range.
-fn scatter(pattern: Pattern, count: Int) -> List<Span> {
+fn scatter(pattern: Pattern, count: Int) -> Span {
   log_of_miss = (-1.0 / F64(pattern.keys.width())).log1p()
   share = -(F64(count) * log_of_miss).expm1()
-  [Span { keys: pattern.keys, mix: pattern.action.mix(share) }]
+  Span { keys: pattern.keys, mix: pattern.action.mix(share) }
 }
 
 // Covers the next keys from `offset`, which it advances. If that takes it around the range more

@@ -63,22 +63,11 @@ fn Stint.per_second(self) -> Int { @turns.last()?.end else 0 }
 
 fn Stint.end(self) -> Int { @first_entry + @per_second() * @seconds }
 
-fn Timeline.stint_of(self, entry: Int) -> read Stint {
-  @stints[@stints.partition_point(stint => stint.first_entry <= entry) - 1]
-}
-
-pub fn Timeline.time_of(self, entry: Int) -> Int {
-  stint = @stint_of(entry)
+// Returns the time of the batch that has an entry, and how many entries it has from that one on.
+pub fn Timeline.batch_at(self, entry: Int) -> (Int, Int) {
+  stint = @stints[@stints.partition_point(it => it.first_entry <= entry) - 1]
   second = (entry - stint.first_entry) / stint.per_second()
   place = (entry - stint.first_entry) % stint.per_second()
   turn = stint.turns[stint.turns.partition_point(it => it.end <= place)]
-  turn.time + second * stint.batches_per_second
-}
-
-// Returns how many entries came before `time`.
-pub fn Timeline.count_before(self, time: Int) -> Int {
-  stint = @stints[..@stints.partition_point(it => it.turns[0].time < time)].last() else return 0
-  second = min((time - 1 - stint.turns[0].time) / stint.batches_per_second, stint.seconds - 1)
-  turns = stint.turns.partition_point(turn => turn.time + second * stint.batches_per_second < time)
-  stint.first_entry + second * stint.per_second() + stint.turns[turns - 1].end
+  (turn.time + second * stint.batches_per_second, turn.end - place)
 }

@@ -8,6 +8,9 @@ import ./workload { Action }
 // Keys that one source's entries reached in order, starting with its entry number `first_entry`.
 pub data Lap { source: Int, action: Action, keys: KeyRange, first_entry: Int }
 
+// The batch that a lap is up to, which is kept since a thousand laps may share each key.
+data Cursor { lap: Lap, time: Int = 0, batch_end: Int = 0 }
+
 // Whether some key has both a write and a deletion. The laps have to be in order of their starts.
 pub fn are_contested(laps: [Lap]) -> Bool {
   var written_to = 0, deleted_to = 0
@@ -25,40 +28,37 @@ pub fn are_contested(laps: [Lap]) -> Bool {
 
 // Returns the last entry of every key in the laps, which have to be in order of their starts.
 pub fn last_entries(laps: [Lap], timelines: [Timeline]) -> List<Span> {
-  var spans = List<Span>(), present = List<Lap>(), next = 0, key = 0
+  var spans = List<Span>(), cursors = List<Cursor>(), next = 0, key = 0
   loop {
-    present.retain(lap => lap.keys.end > key)
-    if present.is_empty() { key = laps.get(next)?.keys.start else return spans }
+    cursors.retain(cursor => cursor.lap.keys.end > key)
+    if cursors.is_empty() { key = laps.get(next)?.keys.start else return spans }
     while laps.get(next) is some(lap) and lap.keys.start == key {
-      present.push(lap)
+      cursors.push(Cursor { lap })
       next += 1
     }
 
     limit = laps.get(next)?.keys.start else Int.max_value()
-    span = newest_from(KeyRange(key, limit), present, timelines)
+    span = newest_from(KeyRange(key, limit), edit cursors, timelines)
     append(edit spans, span)
     key = span.keys.end
   }
 }
 
-// Returns the last entries of one or more keys at the start of `keys`. All of the laps have the
-// first of those keys, and no other lap has any.
-fn newest_from(keys: KeyRange, laps: [Lap], timelines: [Timeline]) -> Span {
-  newest = laps.max_by(lap => lap.time_of(keys.start, timelines)) else panic("there's a lap")
-  time = newest.time_of(keys.start, timelines)
-
-  // Its later keys are newer still, so it stays ahead while its rivals' entries are older than
-  // this.
-  var end = min(keys.end, newest.keys.end)
-  for rival in laps {
-    if rival.action == newest.action { continue }
-    older = timelines[rival.source].count_before(time) - rival.first_entry
-    if older < rival.keys.width() { end = min(end, rival.keys.start + older) }
+// Returns the last entries at the start of `keys`, as far as any batch ends. All of the cursors'
+// laps have the first of those keys, and no other lap has any.
+fn newest_from(keys: KeyRange, edit cursors: [Cursor], timelines: [Timeline]) -> Span {
+  var end = keys.end, time = -1, action = Action.write
+  for edit cursor in cursors {
+    if cursor.batch_end <= keys.start { cursor.move_to(keys.start, timelines) }
+    end = min(end, cursor.batch_end)
+    if cursor.time > time { (time, action) = (cursor.time, cursor.lap.action) }
   }
 
-  Span { keys: KeyRange(keys.start, end), mix: newest.action.mix(1.0) }
+  Span { keys: KeyRange(keys.start, end), mix: action.mix(1.0) }
 }
 
-fn Lap.time_of(self, key: Int, timelines: [Timeline]) -> Int {
-  timelines[@source].time_of(@first_entry + (key - @keys.start))
+fn Cursor.move_to(edit self, key: Int, timelines: [Timeline]) {
+  (time, count) = timelines[@lap.source].batch_at(@lap.first_entry + (key - @lap.keys.start))
+  @time = time
+  @batch_end = key + min(count, @lap.keys.end - key)
 }
