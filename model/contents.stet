@@ -3,6 +3,7 @@
 // record of a deletion.
 
 import ./keys { KeyRange }
+import ./stripes { Stripes }
 
 // Shares that are this close, relative to their size, differ only by rounding.
 const rounding_error = 1e-9
@@ -12,13 +13,94 @@ pub data EntrySizes { value_bytes: Int, tombstone_bytes: Int }
 // Shares of some keys, each from 0 to 1. The remaining keys have no entry.
 pub data Mix { values: F64 = 0.0, tombstones: F64 = 0.0 }
 
-pub data Span { keys: KeyRange, mix: Mix }
+// Its keys have the same mix, apart from any that are on stripes.
+pub data Span { keys: KeyRange, mix: Mix, striped: Frozen<Striped>? = none }
+
+// The stripes always have some entries, though the keys between them may have none.
+pub data Striped { stripes: Stripes, mix: Mix }
 
 pub fn Mix.bytes_per_key(self, sizes: EntrySizes) -> F64 {
   @values * F64(sizes.value_bytes) + @tombstones * F64(sizes.tombstone_bytes)
 }
 
-pub fn Span.bytes(self, sizes: EntrySizes) -> F64 { F64(@keys.width()) * @mix.bytes_per_key(sizes) }
+// Adds up an amount for each key.
+pub fn Span.total(self, amount: pure fn(Mix) -> F64) -> F64 {
+  striped = @striped else return F64(@keys.width()) * amount(@mix)
+  count = striped.stripes.count_in(@keys)
+  F64(count) * amount(striped.mix) + F64(@keys.width() - count) * amount(@mix)
+}
+
+pub fn Span.bytes(self, sizes: EntrySizes) -> F64 { @total(mix => mix.bytes_per_key(sizes)) }
+
+// Returns the same entries on other keys, and drops the stripes if they make no difference there.
+pub fn Span.on(self, keys: KeyRange) -> Span {
+  claim result.keys == keys
+
+  if @striped is some(striped) and not striped.mix.is_like(@mix) {
+    count = striped.stripes.count_in(keys)
+    if count == keys.width() { return Span { keys, mix: striped.mix } }
+    if count > 0 { return Span { ..self, keys } }
+  }
+
+  Span { keys, mix: @mix }
+}
+
+fn Span.with_mixes(self, change: pure fn(Mix) -> Mix) -> Span {
+  claim result.keys == @keys
+
+  striped = @striped else return Span { keys: @keys, mix: change(@mix) }
+  changed = Frozen.of(Striped { stripes: striped.stripes, mix: change(striped.mix) })
+  Span { keys: @keys, mix: change(@mix), striped: changed }.on(@keys)
+}
+
+// Returns the first key from `start` on that may have an entry, or else the span's end.
+pub fn Span.next_entry(self, start: Int) -> Int {
+  require start <= @keys.end
+  claim start <= result <= @keys.end
+
+  if @striped is none { return start }
+  start + (@keys.end - start).partition_point(n => @on(KeyRange(start, start + n + 1)).is_empty())
+}
+
+// Returns the fewest keys at its start that take `bytes`, or that have all its entries.
+pub fn Span.first_bytes(self, bytes: F64, sizes: EntrySizes) -> Span {
+  require @keys.start < @keys.end
+  claim result.keys.start == @keys.start and @keys.start < result.keys.end <= @keys.end
+
+  count = if @striped is none {
+    (bytes / @mix.bytes_per_key(sizes)).ceil().to_int_clamped(1, @keys.width())
+  } else {
+    1 + (@keys.width() - 1).partition_point(n => {
+      cut = @keys.start + n + 1
+      @on(KeyRange(@keys.start, cut)).bytes(sizes) < bytes
+        and not @on(KeyRange(cut, @keys.end)).is_empty()
+    })
+  }
+
+  @on(KeyRange(@keys.start, @keys.start + count))
+}
+
+fn Span.is_empty(self) -> Bool { @striped is none and @mix.is_empty() }
+
+fn Span.is_like(self, other: Span) -> Bool {
+  @mix.is_like(other.mix) and match (@striped, other.striped) {
+    (none, none) => true
+    (some(own), some(others)) => own.stripes == others.stripes and own.mix.is_like(others.mix)
+    else => false
+  }
+}
+
+// Lays it over older entries that have the same keys. It may return just the first of them.
+fn Span.over(self, older: Span) -> Span {
+  require @keys == older.keys and @keys.start < @keys.end
+  claim result.keys.start == @keys.start and @keys.start < result.keys.end <= @keys.end
+
+  own = @striped else return older.with_mixes(mix => @mix.over(mix))
+  if older.is_empty() or (@mix.is_full() and own.mix.is_full()) { return self }
+
+  keys = own.stripes.first_stretch(@keys)
+  older.on(keys).with_mixes(mix => @on(keys).mix.over(mix))
+}
 
 // An older entry survives only if its key has no newer one.
 fn Mix.over(self, older: Mix) -> Mix {
@@ -30,6 +112,8 @@ fn Mix.over(self, older: Mix) -> Mix {
 }
 
 fn Mix.is_empty(self) -> Bool { @values == 0.0 and @tombstones == 0.0 }
+
+fn Mix.is_full(self) -> Bool { @values + @tombstones >= 1.0 - rounding_error }
 
 fn Mix.is_like(self, other: Mix) -> Bool {
   difference = (@values - other.values).abs() + (@tombstones - other.tombstones).abs()
@@ -80,9 +164,10 @@ fn overlay(newer: [Span], older: [Span], keys: KeyRange) -> List<Span> {
 
     top = stretch_from(key, newer, edit newer_at)
     bottom = stretch_from(key, older, edit older_at)
-    end = min(min(top.keys.end, bottom.keys.end), keys.end)
-    append(edit merged, Span { keys: KeyRange(key, end), mix: top.mix.over(bottom.mix) })
-    key = end
+    both = KeyRange(key, min(min(top.keys.end, bottom.keys.end), keys.end))
+    span = top.on(both).over(bottom.on(both))
+    key = span.keys.end
+    append(edit merged, span)
   }
 
   merged
@@ -95,7 +180,7 @@ pub fn Contents.drop_tombstones(edit self) {
   for at, span in @spans {
     invariant are_in_order(kept, @keys.start, @start_of(at))
 
-    append(edit kept, Span { keys: span.keys, mix: Mix { values: span.mix.values } })
+    append(edit kept, span.with_mixes(mix => Mix { values: mix.values }))
   }
 
   @spans = kept
@@ -105,10 +190,9 @@ pub fn Contents.drop_tombstones(edit self) {
 pub fn within(spans: [Span], keys: KeyRange) -> List<Span> {
   from = spans.partition_point(span => span.keys.end <= keys.start)
   to = spans.partition_point(span => span.keys.start < keys.end)
-  spans[from..to].map(span => Span {
-    ..span,
-    keys: KeyRange(max(span.keys.start, keys.start), min(span.keys.end, keys.end)),
-  })
+  spans[from..to].map(
+    span => span.on(KeyRange(max(span.keys.start, keys.start), min(span.keys.end, keys.end)))
+  )
 }
 
 // Returns the rest of the span, or of the gap between spans, that `key` is in. `at` is where to
@@ -122,9 +206,7 @@ fn stretch_from(key: Int, spans: [Span], edit at: Int) -> Span {
       return Span { keys: KeyRange(key, span.keys.start), mix: Mix {} }
     }
 
-    if key < span.keys.end {
-      return Span { keys: KeyRange(key, span.keys.end), mix: span.mix }
-    }
+    if key < span.keys.end { return Span { ..span, keys: KeyRange(key, span.keys.end) } }
 
     at += 1
   }
@@ -133,14 +215,20 @@ fn stretch_from(key: Int, spans: [Span], edit at: Int) -> Span {
 }
 
 // Joins neighbors that are alike. Otherwise every boundary that a file ever had would be kept.
-pub fn append(edit spans: List<Span>, span: Span) {
-  if span.mix.is_empty() { return }
+pub inline fn append(edit spans: List<Span>, take span: Span) {
+  if span.is_empty() { return }
 
-  if spans.last() is some(last)
-      and last.keys.end == span.keys.start
-      and last.mix.is_like(span.mix) {
+  if spans.last() is some(last) and last.carries_on_as(span) {
     spans[spans.size - 1].keys.end = span.keys.end
   } else {
     spans.push(span)
   }
+}
+
+// Whether it would have the same entries as a later span, and none before that, if it went on.
+fn Span.carries_on_as(self, next: Span) -> Bool {
+  if @striped is none { return @keys.end == next.keys.start and @is_like(next) }
+
+  (@keys.end == next.keys.start or @on(KeyRange(@keys.end, next.keys.start)).is_empty())
+    and @on(next.keys).is_like(next)
 }

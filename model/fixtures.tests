@@ -40,6 +40,13 @@ pub fn merge_now(edit tree: Tree, source: Source) {
   finish_merges(edit tree)
 }
 
+pub fn mix_at(spans: [Span], key: Int) -> Mix {
+  span = spans.first_where(candidate => candidate.keys.has(key)) else return Mix {}
+  striped = span.striped else return span.mix
+  is_on_stripe = striped.stripes.ranges.any(range => range.has(key % striped.stripes.period))
+  if is_on_stripe { striped.mix } else { span.mix }
+}
+
 // Looks a key up as a reader would, newest file first.
 pub fn chance_of_value(tree: Tree, key: Int) -> F64 {
   var files = tree.first.reversed()
@@ -49,9 +56,9 @@ pub fn chance_of_value(tree: Tree, key: Int) -> F64 {
 
   var found = 0.0, still_looking = 1.0
   for file in files {
-    span = file.spans.first_where(candidate => candidate.keys.has(key)) else continue
-    found += still_looking * span.mix.values
-    still_looking *= 1.0 - span.mix.values - span.mix.tombstones
+    mix = mix_at(file.spans, key)
+    found += still_looking * mix.values
+    still_looking *= 1.0 - mix.values - mix.tombstones
   }
 
   found

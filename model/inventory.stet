@@ -88,7 +88,7 @@ pub fn file_statuses(tree: Tree) -> List<FileStatus> {
 }
 
 fn status_of(file: File, level: Int, is_merging: Bool) -> FileStatus {
-  values = file.spans.sum(span => F64(span.keys.width()) * span.mix.values)
-  tombstones = file.spans.sum(span => F64(span.keys.width()) * span.mix.tombstones)
+  values = file.spans.sum(span => span.total(mix => mix.values))
+  tombstones = file.spans.sum(span => span.total(mix => mix.tombstones))
   FileStatus { level, keys: file.keys, bytes: file.bytes, values, tombstones, is_merging }
 }

@@ -12,8 +12,9 @@ pub type ByteCount = Int where it >= 0
 
 pub data File { keys: KeyRange, bytes: ByteCount, spans: List<Span> }
 
-// Returns none if there's nothing to store.
-pub fn File.of(take spans: List<Span>, sizes: EntrySizes) -> File? {
+// Returns none if there's nothing to store. The spans are copied, so that the file keeps no spare
+// capacity for more.
+pub fn File.of(spans: [Span], sizes: EntrySizes) -> File? {
   claim (result is none) == spans.is_empty()
   claim if result is some(file) {
     file.keys == KeyRange(spans[0].keys.start, spans[spans.size - 1].keys.end)
@@ -56,14 +57,15 @@ pub fn Level.of(
     invariant at == contents.spans.size or filed_to <= contents.spans[at].keys.start
     invariant are_in_order(pieces, filed_to, contents.start_of(at))
 
-    var start = span.keys.start
+    var start = span.next_entry(span.keys.start)
     while start < span.keys.end {
       invariant contents.keys.start <= filed_to <= start <= span.keys.end
       invariant level.is_between(contents.keys.start, filed_to)
       invariant are_in_order(pieces, filed_to, start)
 
       if bytes.round() >= byte_limit or start >= key_limit {
-        if File.of(pieces.take(), sizes) is some(file) { level.push(file) }
+        if File.of(pieces, sizes) is some(file) { level.push(file) }
+        pieces.clear()
         spec filed_to = start
         unfiled -= bytes
         bytes = 0.0
@@ -73,12 +75,11 @@ pub fn Level.of(
         byte_limit = if unfiled < F64(file_bytes) + 1.0 { F64.infinity() } else { F64(file_bytes) }
       }
 
-      keys_to_fill = ((byte_limit - bytes) / span.mix.bytes_per_key(sizes)).ceil()
-      end = start + keys_to_fill.to_int_clamped(1, min(span.keys.end, key_limit) - start)
-      piece = Span { keys: KeyRange(start, end), mix: span.mix }
-      pieces.push(piece)
+      rest = span.on(KeyRange(start, min(span.keys.end, key_limit)))
+      piece = rest.first_bytes(byte_limit - bytes, sizes)
       bytes += piece.bytes(sizes)
-      start = end
+      start = span.next_entry(piece.keys.end)
+      pieces.push(piece)
     }
   }
 
