@@ -51,3 +51,43 @@ func TestAThousandTenantsOverloadTheDisk(t *testing.T) {
 	expect(t, now.Totals.AcceptedWrites+now.WaitingWrites, 20_500*phase.Seconds)
 	expect(t, must(s.Report()).Stalls[0].Cause, SlowMerges)
 }
+
+func TestAThousandStreamsMakeQueuesThatStayEmpty(t *testing.T) {
+	phase := Phase{Seconds: day / 4, DiskBytesPerSecond: 200e6}
+	for queue := range int64(500) {
+		jobs := Stream{Action: Write, Order: Sequential, Keys: KeyRange{queue << 40, (queue + 1) << 40}, PerSecond: 1 + queue%40}
+		deletions := jobs
+		deletions.Action = Delete
+		phase.Streams = append(phase.Streams, jobs, deletions)
+	}
+	settings := DefaultSettings(1 << 40)
+	settings.MemoryLimit = 8 << 20
+	s := start(t, settings)
+	expect(t, s.Run(phase), nil)
+
+	report := must(s.Report())
+	expect(t, report.Stalls, []Stall{})
+	if report.Peak.UsedBytes > 16<<20 {
+		t.Errorf("the peak is %d bytes", report.Peak.UsedBytes)
+	}
+}
+
+func TestMonthsOfAlternatingValuesAndTombstonesTakeLittleMemory(t *testing.T) {
+	// In each second, two keys are written after they were deleted, and one before.
+	settings := DefaultSettings(1 << 40)
+	settings.MemoryLimit = 8 << 20
+	s := start(t, settings)
+	expect(t, s.Run(Phase{Seconds: 100 * day, DiskBytesPerSecond: 200e6, Streams: []Stream{
+		{Action: Write, Order: Sequential, Keys: KeyRange{0, 1 << 40}, PerSecond: 3},
+		{Action: Delete, Order: Sequential, Keys: KeyRange{2, 1 << 40}, PerSecond: 3},
+	}}), nil)
+
+	values := 0.0
+	for _, file := range must(s.Files()) {
+		values += file.Values
+	}
+	inMemory := float64(settings.BufferBytes / settings.ValueBytes)
+	if want := float64(2 * 100 * day); values > want || values < want-inMemory {
+		t.Errorf("the files hold %f values, want nearly %f", values, want)
+	}
+}

@@ -63,3 +63,18 @@ test "all of a random stream's entries are newer than those of streams that stop
   expect sealed(edit buffer).spans.map(span => (span.mix.values, span.mix.tombstones))
     == [(0.0, 1.0), (0.5, 0.5)]
 }
+
+test "values and tombstones that alternate in every second make only a few spans" {
+  writes = Stream { ..appends, keys: all_keys }
+  deletions = Stream { ..writes, action: :delete, keys: KeyRange(2, Int.max_value()) }
+  var buffer = Buffer(1_000_000, tiny.entry_sizes())
+  for _ in 0..1000 {
+    for (stream, count) in [(writes, 2), (writes, 1), (deletions, 3)] {
+      _ = buffer.add(stream, count)
+    }
+
+    buffer.end_second()
+  }
+
+  expect sealed(edit buffer).spans.size <= 3
+}

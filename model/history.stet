@@ -19,6 +19,9 @@ data Stint { first_entry: Int, turns: List<Turn>, batches_per_second: Int, secon
 // When each of one source's entries came. They're numbered from 0.
 pub type Timeline { stints: List<Stint> }
 
+// Where an entry is in the history. The counts are of its source's entries, and include it.
+pub data Place { time: Int, left_in_batch: Int, left_in_period: Int, per_second: Int }
+
 pub fn History.new() -> History { History {} }
 
 pub fn History.add(edit self, source: Int, count: Int) {
@@ -63,11 +66,16 @@ fn Stint.per_second(self) -> Int { @turns.last()?.end else 0 }
 
 fn Stint.end(self) -> Int { @first_entry + @per_second() * @seconds }
 
-// Returns the time of the batch that has an entry, and how many entries it has from that one on.
-pub fn Timeline.batch_at(self, entry: Int) -> (Int, Int) {
+pub fn Timeline.place_of(self, entry: Int) -> Place {
   stint = @stints[@stints.partition_point(it => it.first_entry <= entry) - 1]
-  second = (entry - stint.first_entry) / stint.per_second()
-  place = (entry - stint.first_entry) % stint.per_second()
-  turn = stint.turns[stint.turns.partition_point(it => it.end <= place)]
-  (turn.time + second * stint.batches_per_second, turn.end - place)
+  per_second = stint.per_second()
+  second = (entry - stint.first_entry) / per_second
+  in_second = (entry - stint.first_entry) % per_second
+  turn = stint.turns[stint.turns.partition_point(it => it.end <= in_second)]
+  Place {
+    time: turn.time + second * stint.batches_per_second,
+    left_in_batch: turn.end - in_second,
+    left_in_period: stint.end() - entry,
+    per_second,
+  }
 }

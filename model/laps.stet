@@ -1,8 +1,9 @@
 // Finds the last entry of each key that sequential streams both wrote and deleted in one buffer.
 
-import ./contents { Span, append }
-import ./history { Timeline }
+import ./contents { Span, Striped, append }
+import ./history { Place, Timeline }
 import ./keys { KeyRange }
+import ./stripes { Stripes }
 import ./workload { Action }
 
 // Keys that one source's entries reached in order, starting with its entry number `first_entry`.
@@ -38,9 +39,11 @@ pub fn last_entries(laps: [Lap], timelines: [Timeline]) -> List<Span> {
     }
 
     limit = laps.get(next)?.keys.start else Int.max_value()
-    span = newest_from(KeyRange(key, limit), edit cursors, timelines)
-    append(edit spans, span)
+    keys = KeyRange(key, limit)
+    span =
+      repeating_from(keys, edit cursors, timelines) else newest_from(keys, edit cursors, timelines)
     key = span.keys.end
+    append(edit spans, span)
   }
 }
 
@@ -57,8 +60,41 @@ fn newest_from(keys: KeyRange, edit cursors: [Cursor], timelines: [Timeline]) ->
   Span { keys: KeyRange(keys.start, end), mix: action.mix(1.0) }
 }
 
+// The same, for as far as the laps all keep to one rate, since each second's keys then end up like
+// those of the second before. Returns none if that's too short to be worth it.
+fn repeating_from(keys: KeyRange, edit cursors: [Cursor], timelines: [Timeline]) -> Span? {
+  period = cursors[0].lap.place_of(keys.start, timelines).per_second
+  var width = keys.width()
+  for Cursor { lap, .. } in cursors {
+    place = lap.place_of(keys.start, timelines)
+    width = min(width, min(place.left_in_period, lap.keys.end - keys.start))
+    if place.per_second != period or width < 2 * period { return none }
+  }
+
+  // Stripes are counted from multiples of their period, and this width has room for a whole one.
+  start = keys.start.round_up(period)
+  var sample = List<Span>(), key = start
+  while key < start + period {
+    span = newest_from(KeyRange(key, start + period), edit cursors, timelines)
+    key = span.keys.end
+    append(edit sample, span)
+  }
+
+  steady = KeyRange(keys.start, keys.start + width)
+  if sample is [only] { return only.on(steady) }
+
+  written = sample.filter(span => span.mix.values > 0.0)
+  ranges = written.map(span => KeyRange(span.keys.start - start, span.keys.end - start))
+  striped = Striped { stripes: Stripes { period, ranges }, mix: Action.write.mix(1.0) }
+  Span { keys: steady, mix: Action.delete.mix(1.0), striped: Frozen.of(striped) }
+}
+
 fn Cursor.move_to(edit self, key: Int, timelines: [Timeline]) {
-  (time, count) = timelines[@lap.source].batch_at(@lap.first_entry + (key - @lap.keys.start))
-  @time = time
-  @batch_end = key + min(count, @lap.keys.end - key)
+  place = @lap.place_of(key, timelines)
+  @time = place.time
+  @batch_end = key + min(place.left_in_batch, @lap.keys.end - key)
+}
+
+fn Lap.place_of(self, key: Int, timelines: [Timeline]) -> Place {
+  timelines[@source].place_of(@first_entry + (key - @keys.start))
 }

@@ -4,7 +4,7 @@
 import ./keys { KeyRange }
 
 // A key is on a stripe if `key % period` is in one of the ranges, which are in order.
-pub data Stripes { period: Int, ranges: List<KeyRange> }
+pub data Stripes { period: Int, ranges: List<KeyRange> } where period > 0
 
 // Returns how many of the keys are on a stripe.
 pub fn Stripes.count_in(self, keys: KeyRange) -> Int {
