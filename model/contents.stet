@@ -165,7 +165,14 @@ fn overlay(newer: [Span], older: [Span], keys: KeyRange) -> List<Span> {
     top = stretch_from(key, newer, edit newer_at)
     bottom = stretch_from(key, older, edit older_at)
     both = KeyRange(key, min(min(top.keys.end, bottom.keys.end), keys.end))
-    span = top.on(both).over(bottom.on(both))
+
+    // Most spans have no stripes, and the first branch is just a quicker way to lay those.
+    span = if top.striped is none and bottom.striped is none {
+      Span { keys: both, mix: top.mix.over(bottom.mix) }
+    } else {
+      top.on(both).over(bottom.on(both))
+    }
+
     key = span.keys.end
     append(edit merged, span)
   }
@@ -226,8 +233,10 @@ pub inline fn append(edit spans: List<Span>, take span: Span) {
 }
 
 // Whether it would have the same entries as a later span, and none before that, if it went on.
-fn Span.carries_on_as(self, next: Span) -> Bool {
-  if @striped is none { return @keys.end == next.keys.start and @is_like(next) }
+inline fn Span.carries_on_as(self, next: Span) -> Bool {
+  if @striped is none {
+    return @keys.end == next.keys.start and next.striped is none and @mix.is_like(next.mix)
+  }
 
   (@keys.end == next.keys.start or @on(KeyRange(@keys.end, next.keys.start)).is_empty())
     and @on(next.keys).is_like(next)

@@ -12,9 +12,8 @@ pub type ByteCount = Int where it >= 0
 
 pub data File { keys: KeyRange, bytes: ByteCount, spans: List<Span> }
 
-// Returns none if there's nothing to store. The spans are copied, so that the file keeps no spare
-// capacity for more.
-pub fn File.of(spans: [Span], sizes: EntrySizes) -> File? {
+// Returns none if there's nothing to store.
+pub fn File.of(take spans: List<Span>, sizes: EntrySizes) -> File? {
   claim (result is none) == spans.is_empty()
   claim if result is some(file) {
     file.keys == KeyRange(spans[0].keys.start, spans[spans.size - 1].keys.end)
@@ -64,8 +63,8 @@ pub fn Level.of(
       invariant are_in_order(pieces, filed_to, start)
 
       if bytes.round() >= byte_limit or start >= key_limit {
-        if File.of(pieces, sizes) is some(file) { level.push(file) }
-        pieces.clear()
+        if File.of(pieces.take(), sizes) is some(file) { level.push(file) }
+        pieces.reserve_exact(1)  // Most files have one span, and would keep room for more.
         spec filed_to = start
         unfiled -= bytes
         bytes = 0.0
