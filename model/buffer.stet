@@ -53,6 +53,7 @@ pub fn Buffer.add(edit self, stream: Stream, wanted: Int) -> Int {
   count
 }
 
+// Tells it that a second's entries are all in, so that seconds that repeat can be kept as one.
 pub fn Buffer.end_second(edit self) { @history.end_second() }
 
 // Empties the buffer into a file. A random stream's keys aren't known, so where one overlaps
@@ -70,12 +71,15 @@ pub fn Buffer.seal(edit self) -> File? {
     }
   }
 
+  // The order of sequential entries only matters if some key got both kinds.
   laps.sort_by_int(lap => lap.keys.start)
   history = replace(edit @history, History())
   spans = if not are_contested(laps) {
     stack(layers, lap => [Span { keys: lap.keys, mix: lap.action.mix(1.0) }])
   } else {
     last = last_entries(laps, history.into_timelines(@tallies.size))
+
+    // Layers then only decide which random entries are over these.
     if layers.all(layer => layer is :swept(_)) {
       last
     } else {
@@ -88,6 +92,7 @@ pub fn Buffer.seal(edit self) -> File? {
   File.of(spans, @sizes)
 }
 
+// Lays each layer over those before it.
 fn stack(layers: [Layer], entries_of: fn(Lap) -> List<Span>) -> List<Span> {
   var contents = Contents(all_keys)
   for layer in layers {

@@ -60,8 +60,8 @@ fn newest_from(keys: KeyRange, edit cursors: [Cursor], timelines: [Timeline]) ->
   Span { keys: KeyRange(keys.start, end), mix: action.mix(1.0) }
 }
 
-// The same, for as far as the laps all keep to one rate, since each second's keys then end up like
-// those of the second before. Returns none if that's too short to be worth it.
+// Like `newest_from`, but goes as far as the laps all keep to one rate, since each second's keys
+// then end up like those of the second before. Returns none if that's less than two seconds' keys.
 fn repeating_from(keys: KeyRange, edit cursors: [Cursor], timelines: [Timeline]) -> Span? {
   period = cursors[0].lap.place_of(keys.start, timelines).per_second
   var width = keys.width()

@@ -62,6 +62,18 @@ test "streams with different ranges pass each other in every second" {
     == [(KeyRange(0, 11), 7.0, 4.0, 74)]
 }
 
+test "streams pass each other in the same way with trillions of keys a second, up to the last key" {
+  unit = 10_000_000_000_000
+  (start, end) = (Int.max_value() - 11 * unit, Int.max_value())
+  streams = [
+    writes(3 * unit, KeyRange(start, end)),
+    deletes(3 * unit, KeyRange(start + 2 * unit, end)),
+  ]
+  settings = Settings { ..small, disk_bytes: 100 * unit, buffer_bytes: 99 * unit }
+  expect flushed([phase(3, streams, 100 * unit)], settings)
+    == [(KeyRange(start, end), F64(6 * unit), F64(5 * unit), 65 * unit)]
+}
+
 test "entries that waited in a stall keep their order" {
   expect flushed([phase(10, [writes(3), deletes(3)], 0), phase(1, [])]) == [
     (KeyRange(0, 10), 1.0, 9.0, 19),
