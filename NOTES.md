@@ -4,6 +4,7 @@
 - **Which database is it?** SPEC.md names none. The policy below is a plain leveled one, with defaults like RocksDB's. A database that slows writers gradually, sizes its levels dynamically or merges tombstones early will behave differently.
 - **What does the application do while it waits?** SPEC.md doesn't say. Here its writes queue up, and go in as soon as they can, so a stall lasts until the queue is empty. An application that gives up on writes would recover sooner.
 - **Does a half-written output count in full?** Here it does, from the moment that its job starts, so that two jobs can't count on the same room. Peak space may therefore be a little above what the disk would show.
+- **May rounding touch a key that only sequential streams do?** Rule 7 says "exactly". But neighboring keys whose chances of a value are within a billionth share one figure, so a key beside a random stream's range can be off by that much. That stays, since changing it would change forecasts that have no sequential deletions at all.
 
 ## Rules that must always hold
 1. No file takes part in two merges at once.

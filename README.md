@@ -83,7 +83,7 @@ func main() {
 
 [go/types.go](go/types.go) describes every setting and result, and [NOTES.md](NOTES.md) the database that's modeled.
 
-A run's time grows with its seconds and its merges, and its memory with its files and stalls. A month of 20,000 random writes a second to a 1 TB database takes about 13 seconds and 13 MB. A week on 10 TB takes about 10 seconds and 40 MB.
+A run's time grows with its seconds and its merges, and its memory with its files and stalls. A write buffer also remembers each change of sequential streams until it fills. A month of 20,000 random writes a second to a 1 TB database takes about 14 seconds and 13 MB. A week on 10 TB takes about 12 seconds and 30 MB.
 
 ## What's proved
 
@@ -100,7 +100,7 @@ For any settings and workload:
 
 - Merges that are due do start, and a quiet spell clears the backlog if there's room.
 - No write is lost, and merging never loses a value or brings a deleted one back.
-- A key that only sequential streams touch ends with its last entry, through stalls, wraps and changes of phase.
+- A key that only sequential streams touch ends with its last entry, through stalls, wraps, changes of phase and merges. Beside a random stream's keys, its chance of a value can be rounded by about a billionth.
 - The stalls are exactly the seconds that ended with writes waiting. Their causes and backlogs are right in cases that were worked out by hand.
 - Readers and merges get their shares of the disk in a whole run, and running a phase in parts changes nothing.
 - The predictions are close. On six small workloads, space is within 5%, and merge work within 10%, of the average for a test database that stores real keys and has the same policy. Longer runs of it have peaked up to 12% above the prediction, so leave some margin. Nothing has been compared with a production database.
