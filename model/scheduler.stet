@@ -68,7 +68,9 @@ fn Scheduler.start_from(edit self, edit tree: Tree, number: Int) -> Attempt {
 fn Turns.still_to_go(self, files: [File]) -> (Int, Int) {
   from = files.partition_point(file => file.keys.end <= @next_key)
   to = files.partition_point(file => file.keys.start < @end_key)
-  (from, to)
+
+  // The last turn may have reached past the round's end, where there can be new files by now.
+  (min(from, to), to)
 }
 
 // Returns the levels that need another merge, most urgent first.

@@ -1,4 +1,7 @@
+import random
+import ./contents { Mix }
 import ./fixtures { file_of, finish_merges, flush_now, merge_now, tiny }
+import ./keys { KeyRange }
 import ./settings { Settings }
 
 fn tree_with_level_one(settings: Settings, files: Int) -> Tree {
@@ -66,10 +69,66 @@ test "no keys miss their turn when files are cut in new places" {
   expect sources(tree) == [(1, 5)]
 }
 
+test "a round starts from the lowest keys after a file that reached past the last round's end" {
+  var tree = Tree(tiny), scheduler = Scheduler(tiny.level_count)
+  sparse = file_of(14, 36, Mix { values: 0.125 })
+  steps: List<(List<File>, KeyRange)> = [
+    ([file_of(0, 15)], KeyRange(0, 10)),
+    ([sparse], KeyRange(10, 36)),
+    ([file_of(0, 10), file_of(20, 30)], KeyRange(0, 10)),
+  ]
+
+  for (added, turn) in steps {
+    for file in added { flush_now(edit tree, file) }
+    merge_now(edit tree, :first_level)
+    expect scheduler.start_from(edit tree, 1) == :started
+    expect tree.merges[0].inputs.upper == turn
+    finish_merges(edit tree)
+  }
+}
+
 test "a merge that lacks room doesn't hold up a smaller one in another level" {
   var tree = tree_with_level_one(Settings { ..tiny, disk_bytes: 800 }, 3)
   var scheduler = Scheduler(tiny.level_count)
   for at in 5..9 { flush_now(edit tree, file_of(at * 10, at * 10 + 10)) }
   expect scheduler.start_merges(edit tree)
   expect sources(tree) == [(1, 0)]
+}
+
+// Sparse entries make wide files, and dense ones narrow files.
+fn random_file(edit rng: random.Rng) -> File {
+  start = rng.below(100)
+  values = [1.0, 0.25, 0.0625][rng.below(3)]
+  file_of(start, start + 1 + rng.below(40), Mix { values })
+}
+
+fn is_free(tree: Tree, at: Int) -> Bool {
+  var trial = copy tree
+  trial.start_merge(:file(1, at)) is not :conflict
+}
+
+test "files take turns in key order, however their level changes during a round" (seed: u32) {
+  var rng = random.new(seed), tree = Tree(Settings { ..tiny, file_bytes: 20 + rng.below(80) })
+  var scheduler = Scheduler(tiny.level_count), reached = 0, round_end = 0
+  for _ in 0..60 {
+    if rng.below(3) > 0 { finish_merges(edit tree) }
+    flush_now(edit tree, random_file(edit rng))
+    _ = tree.start_merge(:first_level)
+    if rng.below(3) > 0 { finish_merges(edit tree) }
+
+    for _ in 0..rng.below(8) {
+      level = tree.level(1).files.map(file => file.keys)
+      free =
+        List.filled_by(level.size, at => at).filter(at => is_free(tree, at)).map(at => level[at])
+      in_round = free.first_where(keys => keys.end > reached and keys.start < round_end)
+      attempt = scheduler.start_from(edit tree, 1)
+      expect attempt == if free.is_empty() { :conflict } else { :started }
+      if free.is_empty() { break }
+
+      expected = in_round else free[0]
+      expect tree.merges.last()?.inputs.upper == expected
+      reached = expected.end
+      if in_round is none { round_end = level[level.size - 1].end }
+    }
+  }
 }
