@@ -2,13 +2,23 @@
 // can change freely.
 
 import ./backlog { target_bytes }
-import ./level { File }
+import ./keys { KeyRange }
+import ./level { Level }
 import ./tree { Attempt, Tree }
 
 // A level's files take turns in order of their keys. A round ends where the level did when it
 // began, or else a workload that keeps adding higher keys would never let the lower ones have
 // another turn.
 data Turns { next_key: Int = 0, end_key: Int = 0 }
+
+spec fn Turns.is_in_round(self, keys: KeyRange) -> Bool {
+  @next_key < keys.end and keys.start < @end_key
+}
+
+// The rest of this round comes before the next, and each is in key order.
+spec fn Turns.puts_before(self, one: KeyRange, other: KeyRange) -> Bool {
+  if @is_in_round(one) == @is_in_round(other) { one.start < other.start } else { @is_in_round(one) }
+}
 
 pub type Scheduler { turns: List<Turns> }
 
@@ -42,16 +52,50 @@ pub fn Scheduler.start_merges(edit self, edit tree: Tree) -> Bool {
 fn Scheduler.start_from(edit self, edit tree: Tree, number: Int) -> Attempt {
   claim tree.has_grown_from(old tree)
 
+  // A file only misses its turn if a running merge is in its way.
+  spec waiting = (old tree).level(number).files
+  spec earlier = (old @turns)[number]
+  claim if number > 0 and result is :conflict {
+    every at in 0..waiting.size { (old tree).is_blocked(:file(number, at)) }
+  }
+
+  claim if number > 0 and result is :started {
+    chosen = tree.merges[tree.merges.size - 1].inputs
+    end_key = if earlier.is_in_round(chosen.upper) {
+      earlier.end_key
+    } else {
+      waiting[waiting.size - 1].keys.end
+    }
+
+    chosen.level == number
+      and waiting.any(file => file.keys == chosen.upper)
+      and @turns[number] == Turns { next_key: chosen.upper.end, end_key }
+      and every at, file in waiting {
+        if earlier.puts_before(file.keys, chosen.upper) { (old tree).is_blocked(:file(number, at)) }
+      }
+  }
+
+  claim if result is not :started { @turns == old @turns }
+
   if number == 0 { return tree.start_merge(:first_level) }
 
   count = tree.level(number).files.size
   edit turns = @turns[number]
-  (from, to) = turns.still_to_go(tree.level(number).files)
+  (from, to) = turns.still_to_go(tree.level(number))
   for turn in from..to + count {
+    invariant identical(tree, old tree) and turns == earlier
+    invariant every at, file in waiting {
+      if (earlier.is_in_round(file.keys) and at < turn) or at < turn - to {
+        (old tree).is_blocked(:file(number, at))
+      }
+    }
+
     // After the rest of this round comes the whole of the next.
     at = if turn < to { turn } else { turn - to }
     attempt = tree.start_merge(:file(number, at))
     if attempt is :started {
+      prove not (old tree).is_blocked(:file(number, at))
+      prove earlier.is_in_round(waiting[at].keys) == (turn < to)
       files = tree.level(number).files
       turns.next_key = files[at].keys.end
       if turn >= to { turns.end_key = files[count - 1].keys.end }
@@ -65,9 +109,12 @@ fn Scheduler.start_from(edit self, edit tree: Tree, number: Int) -> Attempt {
 
 // Returns the positions of the files that are left in this round. They include one that begins
 // before the next key, or a steady workload could have the same keys skipped in every round.
-fn Turns.still_to_go(self, files: [File]) -> (Int, Int) {
-  from = files.partition_point(file => file.keys.end <= @next_key)
-  to = files.partition_point(file => file.keys.start < @end_key)
+fn Turns.still_to_go(self, level: Level) -> (Int, Int) {
+  claim 0 <= result.0 <= result.1 <= level.files.size
+  claim every at, file in level.files { (result.0 <= at < result.1) == @is_in_round(file.keys) }
+
+  from = level.files.partition_point(file => file.keys.end <= @next_key)
+  to = level.files.partition_point(file => file.keys.start < @end_key)
 
   // The last turn may have reached past the round's end, where there can be new files by now.
   (min(from, to), to)

@@ -2,6 +2,7 @@ import random
 import ./contents { Mix }
 import ./fixtures { file_of, finish_merges, flush_now, merge_now, tiny }
 import ./keys { KeyRange }
+import ./level { File }
 import ./settings { Settings }
 
 fn tree_with_level_one(settings: Settings, files: Int) -> Tree {

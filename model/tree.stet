@@ -130,10 +130,21 @@ pub fn Tree.work_on_flush(edit self, budget: Size) -> Int {
   spent
 }
 
+// Whether a running merge is in the way of this one.
+pub spec fn Tree.is_blocked(self, source: Source) -> Bool {
+  any merge in @merges { merge.inputs.conflicts_with(@inputs_for(source)) }
+}
+
 pub fn Tree.start_merge(edit self, source: Source) -> Attempt {
   // The inputs stay, so the output needs room beside them.
   claim identical(@first, old @first) and identical(@deeper, old @deeper)
   claim @merges.size == old @merges.size + Int(result is :started)
+  claim (result is :conflict) == (old self).is_blocked(source)
+  claim if result is :started {
+    @merges[@merges.size - 1].inputs == (old self).inputs_for(source)
+  } else {
+    identical(self, old self)
+  }
 
   inputs = @inputs_for(source)
   if @merges.any(merge => merge.inputs.conflicts_with(inputs)) { return :conflict }
