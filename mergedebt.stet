@@ -25,6 +25,8 @@ export fn default_settings(disk_bytes: Int) -> Settings { Settings { disk_bytes 
 
 export fn Simulation.new(settings: Settings, existing: [ExistingData]) -> Simulation
     fails InvalidInput {
+  claim if succeeds { result.is_now(result.findings.peak) }
+
   settings.check()
   database = Database(load_tree(settings, existing))
   Simulation { findings: Report { peak: snapshot_of(database, 0, Reads {}) }, database }
@@ -55,7 +57,15 @@ export fn Simulation.run(edit self, phase: Phase) fails InvalidInput {
 export fn Simulation.report(self) -> Report { @findings }
 
 // Returns the present state.
-export fn Simulation.snapshot(self) -> Snapshot { snapshot_of(@database, @second, @reads) }
+export fn Simulation.snapshot(self) -> Snapshot {
+  claim @is_now(result)
+
+  snapshot_of(@database, @second, @reads)
+}
+
+spec fn Simulation.is_now(self, moment: Snapshot) -> Bool {
+  moment.second == @second and moment.describes(@database.tree)
+}
 
 // Returns the finished files by level. Level 0's are oldest first, and the rest are in key order.
 export fn Simulation.files(self) -> List<FileStatus> { file_statuses(@database.tree) }
@@ -104,6 +114,18 @@ fn Simulation.run_second(edit self, streams: [Stream], time: DiskTime) {
 
 // Room is only taken when a job starts, so this is where a peak or a shortage shows.
 fn Simulation.start_jobs(edit self) {
+  // Each finding has the backlog of the moment that it was made at, and then stays as it is.
+  spec earlier = old @findings
+  claim if @database.tree.peak_bytes > earlier.peak.used_bytes {
+    @is_now(@findings.peak)
+  } else {
+    @findings.peak == earlier.peak
+  }
+
+  claim @is_first(@findings.short_of_room, earlier.short_of_room, @database.is_short_of_room())
+  claim @is_first(@findings.full, earlier.full, @database.is_full())
+  claim @findings.stalls == earlier.stalls
+
   @database.start_jobs()
   if @database.tree.peak_bytes > @findings.peak.used_bytes {
     @findings.peak = snapshot_of(@database, @second, @reads)
@@ -116,10 +138,32 @@ fn Simulation.start_jobs(edit self) {
   if @findings.full is none and @database.is_full() { @findings.full = @snapshot() }
 }
 
+spec fn Simulation.is_first(
+  self,
+  finding: Snapshot?,
+  earlier: Snapshot?,
+  is_happening: Bool,
+) -> Bool {
+  if earlier is none and is_happening {
+    finding is some(moment) and @is_now(moment)
+  } else {
+    finding == earlier
+  }
+}
+
 fn Simulation.note_stall(edit self) {
   // The stalls add up to the seconds that ended with writes waiting.
   claim @findings.stalls.sum(stall => stall.seconds)
     == (old @findings).stalls.sum(stall => stall.seconds) + Int(@database.queue.waiting != 0)
+
+  // A stall has the backlog of the second that it began in.
+  claim every at, stall in @findings.stalls {
+    if (old @findings).stalls.get(at) is some(earlier) {
+      stall.start == earlier.start
+    } else {
+      @is_now(stall.start)
+    }
+  }
 
   cause = @database.stall_cause() else {
     if edit @findings.stalls.last() is some(latest) { latest.is_over = true }
@@ -138,6 +182,8 @@ fn Simulation.note_stall(edit self) {
 }
 
 fn snapshot_of(database: Database, second: Int, reads: Reads) -> Snapshot {
+  claim result.second == second and result.describes(database.tree)
+
   levels = level_statuses(database.tree)
   Snapshot {
     second,

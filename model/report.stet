@@ -2,6 +2,7 @@
 
 import ./backlog { LevelStatus }
 import ./database { Cause }
+import ./tree { Tree }
 
 // The state of the database at one moment.
 pub data Snapshot {
@@ -15,6 +16,14 @@ pub data Snapshot {
   running_merges: Int,
   waiting_writes: Int,
   totals: Totals,
+}
+
+// Whether its space and its backlog are those of this tree.
+pub spec fn Snapshot.describes(self, tree: Tree) -> Bool {
+  @used_bytes == tree.used_bytes
+    and @levels.size == tree.settings.level_count
+    and (every number, status in @levels { status.describes(tree, number) })
+    and @backlog_bytes == @levels.sum(status => status.backlog_bytes)
 }
 
 // Counts since the simulation began.

@@ -1,7 +1,7 @@
 // Chooses which files to merge. The tree refuses any merge that would break a rule, so this policy
 // can change freely.
 
-import ./backlog { target_bytes }
+import ./backlog { backlog_of, target_bytes }
 import ./keys { KeyRange }
 import ./level { Level }
 import ./tree { Attempt, Tree }
@@ -134,6 +134,13 @@ fn due_levels(tree: Tree) -> List<Int> {
 // Returns how many times its target a level holds, apart from what running merges are moving down,
 // or none if it isn't due.
 fn urgency(tree: Tree, number: Int) -> F64? {
+  // The backlog that's reported is the one that merging goes by.
+  claim if 0 <= number < tree.settings.level_count - 1
+      and tree.merges.is_empty()
+      and tree.bytes_in(number) > 0 {
+    (result is not none) == (backlog_of(tree, number) > 0)
+  }
+
   if number == 0 {
     files = tree.first.size - tree.merges.sum(merge => merge.inputs.first_count)
     if files < tree.settings.merge_at_files { return none }
@@ -143,6 +150,8 @@ fn urgency(tree: Tree, number: Int) -> F64? {
   level = tree.level(number)
   var staying = level.bytes
   for merge in tree.merges {
+    invariant not tree.merges.is_empty() or staying == level.bytes
+
     if merge.inputs.level == number {
       staying -= level.overlapping(merge.inputs.upper).sum(file => file.bytes)
     }

@@ -34,7 +34,14 @@ pub data Settings {
   reader_percent: Int = 50,
 }
 
+// What the claims about levels need of the settings.
+pub spec fn Settings.has_sound_levels(self) -> Bool {
+  @disk_bytes >= 0 and @level_count >= 2 and @base_level_bytes >= 1 and @level_growth >= 2
+}
+
 pub fn Settings.check(self) {
+  claim if succeeds { @has_sound_levels() }
+
   check_range("disk_bytes", @disk_bytes, 1)
   check_range("value_bytes", @value_bytes, 1)
   check_range("tombstone_bytes", @tombstone_bytes, 1)

@@ -27,6 +27,8 @@ pub type Tree {
   // The most room that was ever in use.
   pub readonly peak_bytes: Int = 0,
 }
+  claim @settings.has_sound_levels()
+  claim every method { @settings == old @settings }
   claim @deeper.size == @settings.level_count - 1
   // The room in use is that of every file, and of the whole output of every running job.
   claim @used_bytes
@@ -75,11 +77,22 @@ pub spec fn Tree.has_grown_from(self, earlier: Tree) -> Bool {
 
 pub fn Tree.new(settings: Settings) -> Tree {
   require settings.level_count >= 2 and settings.disk_bytes >= 0
+  proved require settings.has_sound_levels()
 
   Tree { settings, deeper: List.filled(settings.level_count - 1, Level()) }
 }
 
 pub fn Tree.level(self, number: Int) -> read Level { @deeper[number - 1] }
+
+pub spec fn Tree.files_in(self, number: Int) -> [File] {
+  if number == 0 { @first } else { @deeper.get(number - 1)?.files else [] }
+}
+
+pub spec fn Tree.bytes_in(self, number: Int) -> Int {
+  claim 0 <= result <= @used_bytes
+
+  @files_in(number).sum(file => file.bytes)
+}
 
 fn Tree.has_room_for(self, bytes: Int) -> Bool { bytes <= @settings.disk_bytes - @used_bytes }
 
