@@ -7,7 +7,7 @@ import ./model/input { InvalidInput }
 import ./model/inventory { ExistingData, FileStatus, file_statuses, load_tree }
 import ./model/report { Report, Snapshot, Stall, Totals }
 import ./model/settings { Settings }
-import ./model/workload { Phase, Stream }
+import ./model/workload { Phase, Stream, are_sound, rate_of }
 
 data Reads { served: Int = 0, missed: Int = 0 }
 
@@ -36,6 +36,11 @@ export fn Simulation.new(settings: Settings, existing: [ExistingData]) -> Simula
 export fn Simulation.run(edit self, phase: Phase) fails InvalidInput {
   claim if fails { identical(self, old self) }
 
+  // Every write that was made has been accepted, or is still waiting.
+  claim if succeeds {
+    @database.offered() == (old @database).offered() + phase.seconds * rate_of(phase.streams, none)
+  }
+
   phase.check()
   if not @can_count(phase) {
     fail InvalidInput {
@@ -50,7 +55,11 @@ export fn Simulation.run(edit self, phase: Phase) fails InvalidInput {
     reader_percent: @database.tree.settings.reader_percent,
   }
 
-  for _ in 0..phase.seconds { @run_second(phase.streams, time) }
+  for done in 0..phase.seconds {
+    invariant @database.offered() == (old @database).offered() + done * rate_of(phase.streams, none)
+
+    @run_second(phase.streams, time)
+  }
 }
 
 // Returns the stalls and the peak so far.
@@ -64,7 +73,10 @@ export fn Simulation.snapshot(self) -> Snapshot {
 }
 
 spec fn Simulation.is_now(self, moment: Snapshot) -> Bool {
-  moment.second == @second and moment.describes(@database.tree)
+  moment.second == @second
+    and moment.describes(@database.tree)
+    and moment.waiting_writes == @database.queue.waiting
+    and moment.totals.accepted_writes == @database.queue.accepted
 }
 
 // Returns the finished files by level. Level 0's are oldest first, and the rest are in key order.
@@ -92,13 +104,16 @@ spec fn Simulation.disk_work(self) -> Int {
 }
 
 fn Simulation.run_second(edit self, streams: [Stream], time: DiskTime) {
+  proved require are_sound(streams)
   claim @disk_work() <= (old self).disk_work() + time.speed
+  claim @database.offered() == (old @database).offered() + rate_of(streams, none)
 
   @database.offer(streams)
   budget = time.background_budget()
   var spent = 0
   loop {
     invariant @disk_work() == (old self).disk_work() + spent
+    invariant @database.offered() == (old @database).offered() + rate_of(streams, none)
 
     @start_jobs()
     work = @database.work(budget - spent) else break
@@ -183,6 +198,8 @@ fn Simulation.note_stall(edit self) {
 
 fn snapshot_of(database: Database, second: Int, reads: Reads) -> Snapshot {
   claim result.second == second and result.describes(database.tree)
+  claim result.waiting_writes == database.queue.waiting
+  claim result.totals.accepted_writes == database.queue.accepted
 
   levels = level_statuses(database.tree)
   Snapshot {

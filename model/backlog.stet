@@ -12,7 +12,7 @@ pub data LevelStatus {
 
 // The size above which a level is due for merging, unless it's the first or the last.
 pub spec fn limit_of(settings: Settings, number: Int) -> Int {
-  claim if settings.has_sound_levels() { result >= 1 }
+  claim if settings.is_sound() { result >= 1 }
 
   if number <= 1 {
     settings.base_level_bytes
@@ -44,7 +44,7 @@ pub spec fn LevelStatus.describes(self, tree: Tree, number: Int) -> Bool {
 // Returns the size that a level below the first should stay within. A level that has no limit of
 // its own, or one that it could never reach, gets the size of the disk.
 pub fn target_bytes(settings: Settings, number: Int) -> Int {
-  proved require settings.has_sound_levels()
+  proved require settings.is_sound()
   claim result
     == if number == settings.level_count - 1 {
       settings.disk_bytes

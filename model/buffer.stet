@@ -5,10 +5,7 @@ import ./history { History }
 import ./keys { KeyRange, all_keys }
 import ./laps { Lap, are_contested, last_entries }
 import ./level { File }
-import ./workload { Action, Order, Stream }
-
-// A stream, whatever its rate.
-data Pattern { action: Action, order: Order, keys: KeyRange }
+import ./workload { Action, Order, Pattern, Stream }
 
 // `source` is the pattern's number in the history, and `position` is how full the buffer was after
 // its latest entry.
@@ -28,13 +25,32 @@ pub type Buffer {
   // How far into its range each sequential pattern had got when the buffer was last emptied.
   offsets: Map<Pattern, Int> = Map(),
 }
+  claim @sizes.value_bytes >= 1 and @sizes.tombstone_bytes >= 1
 
-pub fn Buffer.new(capacity: Int, sizes: EntrySizes) -> Buffer { Buffer { capacity, sizes } }
+pub fn Buffer.new(capacity: Int, sizes: EntrySizes) -> Buffer {
+  proved require sizes.value_bytes >= 1 and sizes.tombstone_bytes >= 1
+
+  Buffer { capacity, sizes }
+}
+
+// How many entries it has of a pattern, or of all of them.
+pub spec fn Buffer.entries(self, only: Pattern?) -> Int {
+  match only {
+    some(pattern) => @tallies.get(pattern)?.count else 0
+    none => @tallies.values().sum(tally => tally.count)
+  }
+}
 
 pub fn Buffer.is_full(self) -> Bool { @bytes >= @capacity }
 
 // Accepts up to `wanted` of a stream's entries, and returns how many. The last may overfill it.
 pub fn Buffer.add(edit self, stream: Stream, wanted: Int) -> Int {
+  proved require wanted >= 0
+  claim 0 <= result <= wanted and (result == wanted or @is_full())
+  claim every only: Pattern? {
+    @entries(only) == (old self).entries(only) + if stream.is_among(only) { result } else { 0 }
+  }
+
   if wanted == 0 or @is_full() { return 0 }
 
   entry_bytes = match stream.action {
@@ -45,8 +61,7 @@ pub fn Buffer.add(edit self, stream: Stream, wanted: Int) -> Int {
   count = min(wanted, (@capacity - @bytes).ceil_div(entry_bytes))
   @bytes += count * entry_bytes
 
-  pattern = Pattern { action: stream.action, order: stream.order, keys: stream.keys }
-  edit tally = @tallies.get_or_insert(pattern, Tally { source: @tallies.size })
+  edit tally = @tallies.get_or_insert(stream.pattern(), Tally { source: @tallies.size })
   tally.count += count
   tally.position = @bytes
   if stream.order is :sequential { @history.add(tally.source, count) }

@@ -5,7 +5,7 @@ import ./level { File }
 import ./queue { Queue }
 import ./scheduler { Scheduler }
 import ./tree { Tree }
-import ./workload { Stream }
+import ./workload { Stream, are_sound, rate_of }
 
 // Why writes have to wait.
 pub type Cause =
@@ -41,11 +41,24 @@ pub fn Database.new(take tree: Tree) -> Database {
   }
 }
 
-pub fn Database.offer(edit self, streams: [Stream]) { @queue.offer(streams) }
+pub spec fn Database.offered(self) -> Int { @queue.accepted + @queue.waiting }
+
+pub fn Database.offer(edit self, streams: [Stream]) {
+  proved require are_sound(streams)
+  claim @offered() == (old self).offered() + rate_of(streams, none)
+
+  @queue.offer(streams)
+}
 
 // Accepts the writes and starts the jobs that it can. A flush has the first claim on room.
 pub fn Database.start_jobs(edit self) {
   claim @tree.has_grown_from(old @tree)
+  claim @offered() == (old self).offered()
+
+  // A full buffer that's waiting isn't dropped or replaced, and only leaves to be flushed.
+  claim if old @sealed is some(file) {
+    identical(@sealed, old @sealed) or (@tree.flush is some(flush) and identical(flush.file, file))
+  }
 
   @queue.drain_into(edit @buffer)
   if @buffer.is_full() and @sealed is none and @tree.flush is none {

@@ -23,7 +23,7 @@ pub data FileStatus {
 }
 
 pub fn load_tree(settings: Settings, existing: [ExistingData]) -> Tree {
-  proved require settings.has_sound_levels()
+  proved require settings.is_sound()
   claim if succeeds { result.peak_bytes == result.used_bytes }
 
   var tree = Tree(settings)

@@ -34,13 +34,18 @@ pub data Settings {
   reader_percent: Int = 50,
 }
 
-// What the claims about levels need of the settings.
-pub spec fn Settings.has_sound_levels(self) -> Bool {
-  @disk_bytes >= 0 and @level_count >= 2 and @base_level_bytes >= 1 and @level_growth >= 2
+// What the claims need of the settings.
+pub spec fn Settings.is_sound(self) -> Bool {
+  @disk_bytes >= 0
+    and @level_count >= 2
+    and @base_level_bytes >= 1
+    and @level_growth >= 2
+    and @value_bytes >= 1
+    and @tombstone_bytes >= 1
 }
 
 pub fn Settings.check(self) {
-  claim if succeeds { @has_sound_levels() }
+  claim if succeeds { @is_sound() }
 
   check_range("disk_bytes", @disk_bytes, 1)
   check_range("value_bytes", @value_bytes, 1)

@@ -27,7 +27,7 @@ pub type Tree {
   // The most room that was ever in use.
   pub readonly peak_bytes: Int = 0,
 }
-  claim @settings.has_sound_levels()
+  claim @settings.is_sound()
   claim every method { @settings == old @settings }
   claim @deeper.size == @settings.level_count - 1
   // The room in use is that of every file, and of the whole output of every running job.
@@ -77,7 +77,7 @@ pub spec fn Tree.has_grown_from(self, earlier: Tree) -> Bool {
 
 pub fn Tree.new(settings: Settings) -> Tree {
   require settings.level_count >= 2 and settings.disk_bytes >= 0
-  proved require settings.has_sound_levels()
+  proved require settings.is_sound()
 
   Tree { settings, deeper: List.filled(settings.level_count - 1, Level()) }
 }
@@ -124,6 +124,7 @@ pub fn Tree.load_deeper(edit self, number: Int, contents: Contents) -> Bool {
 pub fn Tree.start_flush(edit self, file: File) -> Bool {
   require @flush is none
   claim result == (old @used_bytes + file.bytes <= @settings.disk_bytes)
+  claim if result { @flush is some(flush) and identical(flush.file, file) }
 
   if not @has_room_for(file.bytes) { return false }
   @used_bytes += file.bytes
@@ -135,6 +136,14 @@ pub fn Tree.start_flush(edit self, file: File) -> Bool {
 // Spends up to `budget` bytes of disk time on the flush, and returns how many it spent.
 pub fn Tree.work_on_flush(edit self, budget: Size) -> Int {
   claim 0 <= result <= budget
+
+  // A flush only ends by adding its file to level 0.
+  claim if old @flush is some(running) {
+    match @flush {
+      some(flush) => identical(flush.file, running.file)
+      none => identical(@first, old @first + [running.file])
+    }
+  }
 
   edit flush = @flush else return 0
   spent = min(budget, flush.work_left)

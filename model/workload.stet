@@ -24,6 +24,25 @@ pub type Order =
 // the same action and keys stopped.
 pub data Stream { action: Action = :write, order: Order = :random, keys: KeyRange, per_second: Int }
 
+// A stream, whatever its rate.
+pub data Pattern { action: Action, order: Order, keys: KeyRange }
+
+pub fn Stream.pattern(self) -> Pattern { Pattern { action: @action, order: @order, keys: @keys } }
+
+pub spec fn are_sound(streams: [Stream]) -> Bool {
+  every stream in streams { stream.per_second >= 0 }
+}
+
+// Whether its entries are counted, when only those of one pattern may be wanted.
+pub spec fn Stream.is_among(self, only: Pattern?) -> Bool { only is none or only == @pattern() }
+
+// The entries that one second of the streams has.
+pub spec fn rate_of(streams: [Stream], only: Pattern?) -> Int {
+  claim if are_sound(streams) { result >= 0 }
+
+  streams.sum(stream => if stream.is_among(only) { stream.per_second } else { 0 })
+}
+
 // A stretch of time in which the workload and the disk's speed don't change.
 pub data Phase {
   seconds: Int,
@@ -35,6 +54,8 @@ pub data Phase {
 }
 
 pub fn Phase.check(self) {
+  claim if succeeds { are_sound(@streams) }
+
   check_range("seconds", @seconds, 0)
   check_range("disk_bytes_per_second", @disk_bytes_per_second, 0)
   check_range("read_bytes_per_second", @read_bytes_per_second, 0)
