@@ -1,6 +1,8 @@
 // A database that's small enough to work out by hand: ten writes fill a buffer or a file.
 
+import random
 import ./contents { Mix, Span }
+import ./inventory { ExistingData, load_tree }
 import ./keys { KeyRange }
 import ./level { File }
 import ./settings { Settings }
@@ -21,6 +23,36 @@ pub const tiny = Settings {
 
 pub fn file_of(start: Int, end: Int, mix: Mix = Mix { values: 1.0 }) -> File {
   File.of([Span { keys: KeyRange(start, end), mix }], tiny.entry_sizes()) else panic("has a span")
+}
+
+// Draws data for any of the levels, in no order. Some ranges are full of values or of tombstones,
+// and the rest have any mix.
+pub fn random_existing(
+  edit rng: random.Rng,
+  settings: Settings,
+  within: KeyRange,
+) -> List<ExistingData> {
+  var existing = List<ExistingData>()
+  for _ in 0..rng.below(10) {
+    level = rng.below(settings.level_count)
+    start = within.start + rng.below(within.width())
+    keys = KeyRange(start, start + 1 + rng.below(min(within.end - start, [10, 100][rng.below(2)])))
+    if level > 0 and existing.any(other => other.level == level and other.keys.overlaps(keys)) {
+      continue
+    }
+
+    values = [keys.width(), 0, rng.below(keys.width())][rng.below(3)]
+    unused = keys.width() - values
+    tombstones = [unused, rng.below(unused + 1)][rng.below(2)]
+    existing.push(ExistingData { level, keys, values, tombstones })
+  }
+
+  existing
+}
+
+// The room that the data takes once it's in files.
+pub fn room_for(settings: Settings, existing: [ExistingData]) -> Int {
+  load_tree(Settings { ..settings, disk_bytes: 1 << 40 }, existing).used_bytes
 }
 
 pub fn flush_now(edit tree: Tree, file: File) {

@@ -3,7 +3,8 @@
 import random
 import ../mergedebt { Simulation }
 import ../model/database { Database }
-import ../model/fixtures { chance_of_value, tiny }
+import ../model/fixtures { chance_of_value, random_existing, tiny }
+import ../model/inventory { ExistingData, load_tree }
 import ../model/keys { KeyRange }
 import ../model/settings { Settings }
 import ../model/tree { Tree }
@@ -109,8 +110,18 @@ test "each flushed file has its keys' last entries, whether phases run whole or 
   }
 }
 
-fn Scenario.final_tree(self) -> Tree {
-  var database = Database(Tree(@settings))
+// Returns each key's last entry in any buffer that fills.
+fn Scenario.last_actions(self) -> Map<Int, Action> {
+  var last = Map<Int, Action>()
+  for buffer in @buffers() {
+    for key, action in buffer { last[key] = action }
+  }
+
+  last
+}
+
+fn Scenario.final_tree(self, existing: [ExistingData]) -> Tree {
+  var database = Database(load_tree(@settings, existing))
   for phase in @single_seconds() {
     database.offer(phase.streams)
     var budget = phase.disk_bytes_per_second
@@ -128,13 +139,8 @@ test "a key that only sequential streams touch has a value exactly when it was w
   seed: u32,
 ) {
   given = scenario(seed, [:sequential, :sequential, :sequential, :random])
-  tree = given.final_tree()
-
-  var last = Map<Int, Action>()
-  for buffer in given.buffers() {
-    for key, action in buffer { last[key] = action }
-  }
-
+  tree = given.final_tree([])
+  last = given.last_actions()
   streams = given.phases.flat_map(phase => phase.streams)
 
   // A span takes on the shares of a neighbor that's within a billionth of it, as one that a random
@@ -146,5 +152,38 @@ test "a key that only sequential streams touch has a value exactly when it was w
       chance = if last.get(key) == :write { 1.0 } else { 0.0 }
       expect (chance_of_value(tree, key) - chance).abs() <= rounding
     }
+  }
+}
+
+// The chance that the existing data gave a key a value. Deeper levels are older.
+fn first_chance(existing: [ExistingData], key: Int) -> F64 {
+  var chance = 0.0
+  for ExistingData { keys, values, tombstones, .. } in existing.sorted_by(it => -it.level) {
+    if keys.has(key) {
+      chance = (F64(values) + chance * F64(keys.width() - values - tombstones)) / F64(keys.width())
+    }
+  }
+
+  chance
+}
+
+test "existing data keeps its values through merges, until newer entries replace them" (seed: u32) {
+  given = scenario(seed, [:sequential])
+  lowest = given.phases.flat_map(it => it.streams).first()?.keys.start else 0
+  keys = KeyRange(lowest, lowest + 200)
+  var rng = random.new(seed)
+  existing = random_existing(edit rng, given.settings, keys)
+  tree = given.final_tree(existing)
+  last = given.last_actions()
+
+  for key in keys.start..keys.end {
+    chance = match last.get(key) {
+      some(action) => if action is :write { 1.0 } else { 0.0 }
+      none => first_chance(existing, key)
+    }
+
+    // Only a share that's neither 0 nor 1 can be rounded.
+    rounding = if 0.0 < chance < 1.0 { 1e-8 } else { 0.0 }
+    expect (chance_of_value(tree, key) - chance).abs() <= rounding
   }
 }

@@ -2,13 +2,14 @@
 
 import random
 import ../mergedebt { Simulation }
-import ../model/fixtures { tiny }
+import ../model/fixtures { random_existing, room_for, tiny }
+import ../model/inventory { ExistingData }
 import ../model/keys { KeyRange }
 import ../model/report { Totals }
 import ../model/settings { Settings }
 import ../model/workload { Action, Order, Phase, Stream }
 
-data Scenario { settings: Settings, phases: List<Phase> }
+data Scenario { settings: Settings, existing: List<ExistingData>, phases: List<Phase> }
 
 fn random_stream(edit rng: random.Rng) -> Stream {
   start = rng.below(300)
@@ -43,11 +44,21 @@ fn scenario(seed: u32) -> Scenario {
     streams: List.filled_by(rng.below(4), _ => random_stream(edit rng)),
   })
 
-  Scenario { settings, phases }
+  // A disk that starts with data may be nearly full.
+  existing = if rng.below(4) == 0 {
+    []
+  } else {
+    random_existing(edit rng, settings, KeyRange(0, 600))
+  }
+
+  disk_bytes = room_for(settings, existing) + settings.disk_bytes
+  Scenario { settings: Settings { ..settings, disk_bytes }, existing, phases }
 }
 
+fn Scenario.started(self) -> Simulation { Simulation(@settings, @existing) }
+
 fn Scenario.finished(self) -> Simulation {
-  var simulation = Simulation(@settings, [])
+  var simulation = @started()
   for phase in @phases { simulation.run(phase) }
   simulation
 }
@@ -60,8 +71,9 @@ fn background_bytes(totals: Totals) -> Int { totals.flush_bytes + totals.merge_b
 
 test "the report agrees with watching every second" (seed: u32) {
   given = scenario(seed)
-  report = given.finished().report()
-  var simulation = Simulation(given.settings, []), offered = 0, stalled = List<Int>()
+  whole = given.finished()
+  report = whole.report()
+  var simulation = given.started(), offered = 0, stalled = List<Int>()
   for second, phase in given.single_seconds() {
     simulation.run(phase)
     now = simulation.snapshot()
@@ -72,15 +84,35 @@ test "the report agrees with watching every second" (seed: u32) {
   }
 
   expect simulation.report() == report
+  expect simulation.snapshot() == whole.snapshot() and simulation.files() == whole.files()
   expect report.stalls.flat_map(stall => List.filled_by(stall.seconds, n => stall.start.second + n))
     == stalled
+}
+
+test "the listed files add up to the levels, and don't overlap below the first" (seed: u32) {
+  given = scenario(seed)
+  var simulation = given.started()
+  for phase in given.single_seconds() {
+    files = simulation.files()
+    now = simulation.snapshot()
+    for number, level in now.levels {
+      own = files.filter(file => file.level == number)
+      expect own.size == level.files and own.sum(file => file.bytes) == level.bytes
+      for at in 1..own.size {
+        expect number == 0 or own[at - 1].keys.end <= own[at].keys.start
+      }
+    }
+
+    expect files.any(file => file.is_merging) == (now.running_merges > 0)
+    simulation.run(phase)
+  }
 }
 
 test "in each second, readers and merges get their shares and no more than the disk has" (
   seed: u32,
 ) {
   given = scenario(seed)
-  var simulation = Simulation(given.settings, [])
+  var simulation = given.started()
   for phase in given.single_seconds() {
     before = simulation.snapshot().totals
     simulation.run(phase)
