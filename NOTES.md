@@ -22,10 +22,11 @@
 - Overwritten entries still count toward filling a buffer.
 - Sizes are averages over all the keys that random streams might choose, so the same input always gives the same result.
 - A flush costs the bytes that it writes, and a merge those that it reads and writes. A lone file that would come out unchanged moves down for free, but still needs room. A write-ahead log isn't counted.
-- A flush gets room and disk time before any merge. Running merges share the remaining time evenly.
+- A flush gets room and disk time before any merge. Running merges share the remaining time evenly. Shares are rounded up to a byte, and the newest merges make up the difference.
 - Reads that miss their second are counted and dropped. Readers want the same bytes however many files there are.
 - The level that's the most times over its target merges first. Level 0 merges all of its files at once, one merge at a time. A deeper level's files take turns in key order, in rounds that end where the level did when they began.
-- If a level's next merge has no room, that level waits, and doesn't look for a smaller one. So a disk can be full for good with some space still free.
+- A merge holds all the keys between its inputs' first and last in the level that it writes to, gaps included. A file that a running merge is in the way of is passed over, and if a later one goes instead, it waits for the next round.
+- If a level's next merge has no room, that level waits, and doesn't look for a smaller one. So a disk can be full for good with some space still free. A merge that was refused room counts as a shortage until the next job ends.
 - A merge's output file ends early so as not to overlap more than 25 files of the next level.
 - Tombstones are dropped by a merge whose keys no deeper file overlaps. They don't make a merge due, so deleted data can stay for as long as the database is quiet.
 - Sizes and rates may be up to 2^56, and there may be up to 64 levels. A phase is refused if its rates could take a running total past 2^63 - 1.

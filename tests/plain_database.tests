@@ -1,0 +1,372 @@
+// A slow, plain database that stores every key, and follows NOTES.md to the byte and the second.
+// It takes only sequential streams, and existing data that has an entry on every key. It shares no
+// code with the model.
+
+import ../model/backlog { LevelStatus }
+import ../model/database { Cause }
+import ../model/inventory { ExistingData, FileStatus }
+import ../model/keys { KeyRange }
+import ../model/report { Report, Snapshot, Stall, Totals }
+import ../model/settings { Settings }
+import ../model/workload { Action, Phase }
+
+type Entries = Map<Int, Action>
+
+data Write { second: Int, key: Int, action: Action }
+data PlainFile { keys: KeyRange, bytes: Int, entries: Entries }
+data PlainFlush { file: PlainFile, work: Int }
+
+data PlainMerge {
+  level: Int,
+  newer: List<PlainFile>,
+  older: List<PlainFile>,
+  output: List<PlainFile>,
+  work: Int,
+}
+
+pub data PlainDatabase {
+  settings: Settings,
+  levels: List<List<PlainFile>>,
+  second: Int = 0,
+  made: Map<(Action, KeyRange), Int> = Map(),
+  queue: Deque<Write> = Deque(),
+  buffer: Entries = Map(),
+  buffered_bytes: Int = 0,
+  sealed: PlainFile? = none,
+  flush: PlainFlush? = none,
+  merges: List<PlainMerge> = [],
+  // The keys of each level that are left in its round.
+  rounds: Map<Int, KeyRange> = Map(),
+  // Whether a merge has been refused room since a job last ended.
+  was_refused: Bool = false,
+  totals: Totals = Totals {
+    accepted_writes: 0,
+    flush_bytes: 0,
+    merge_bytes: 0,
+    read_bytes: 0,
+    missed_read_bytes: 0,
+  },
+  report: Report? = none,
+}
+
+fn bytes_of(files: [PlainFile]) -> Int { files.sum(file => file.bytes) }
+
+fn meet(one: KeyRange, other: KeyRange) -> Bool { one.start < other.end and other.start < one.end }
+
+fn extent(files: [PlainFile]) -> KeyRange {
+  edges = files.flat_map(file => [file.keys.start, file.keys.end]).sorted()
+  KeyRange(edges[0], edges[edges.size - 1])
+}
+
+pub fn PlainDatabase.new(settings: Settings, existing: [ExistingData]) -> PlainDatabase {
+  var database = PlainDatabase { settings, levels: List.filled(settings.level_count, []) }
+  for ExistingData { level, keys, values, .. } in existing {
+    var entries: Entries = Map()
+    for key in keys.start..keys.end {
+      entries[key] = if values > 0 { :write } else { :delete }
+    }
+
+    limit = if level == 0 { Int.max_value() } else { settings.file_bytes }
+    database.add_files(level, database.cut(entries, limit, []))
+  }
+
+  database.report = Report { peak: database.snapshot() }
+  database
+}
+
+fn PlainDatabase.add_files(edit self, level: Int, files: [PlainFile]) {
+  @levels[level].extend(files)
+  if level > 0 { @levels[level].sort_by(file => file.keys.start) }
+}
+
+fn PlainDatabase.entry_bytes(self, action: Action) -> Int {
+  if action is :write { @settings.value_bytes } else { @settings.tombstone_bytes }
+}
+
+fn PlainDatabase.cut(self, entries: Entries, limit: Int, below: [PlainFile]) -> List<PlainFile> {
+  var files = List<PlainFile>()
+  for entry in entries.entry_list().sorted_by(entry => entry.key) {
+    (key, action) = (entry.key, entry.value)
+    fits = files.last() is some(last)
+      and last.bytes < limit
+      and below.count(lower => meet(lower.keys, KeyRange(last.keys.start, key + 1))) <= 25
+    if not fits {
+      files.push(PlainFile { keys: KeyRange(key, key), bytes: 0, entries: Map() })
+    }
+
+    edit file = files[files.size - 1]
+    file.entries[key] = action
+    file.keys.end = key + 1
+    file.bytes += @entry_bytes(action)
+  }
+
+  files
+}
+
+fn PlainDatabase.used_bytes(self) -> Int {
+  @levels.sum(files => bytes_of(files))
+    + (@flush?.file.bytes else 0)
+    + @merges.sum(merge => bytes_of(merge.output))
+}
+
+fn PlainDatabase.has_room(self, bytes: Int) -> Bool {
+  @used_bytes() + bytes <= @settings.disk_bytes
+}
+
+fn PlainDatabase.target(self, level: Int) -> Int {
+  @settings.base_level_bytes * @settings.level_growth.pow(level - 1)
+}
+
+pub fn PlainDatabase.run_second(edit self, phase: Phase) {
+  for stream in phase.streams {
+    edit made = @made.get_or_insert((stream.action, stream.keys), 0)
+    for _ in 0..stream.per_second {
+      key = stream.keys.start + made % (stream.keys.end - stream.keys.start)
+      @queue.push_back(Write { second: @second, key, action: stream.action })
+      made += 1
+    }
+  }
+
+  kept_for_readers =
+    min(phase.read_bytes_per_second, phase.disk_bytes_per_second * @settings.reader_percent / 100)
+  var left = phase.disk_bytes_per_second - kept_for_readers
+  loop {
+    @start_flush()
+    while @start_a_merge() {}
+    @note_room()
+    if @finish_a_merge() { continue }
+    if left == 0 or @is_idle() { break }
+    @work(edit left)
+  }
+
+  served = min(phase.read_bytes_per_second, kept_for_readers + left)
+  @totals.read_bytes += served
+  @totals.missed_read_bytes += phase.read_bytes_per_second - served
+  @note_stall()
+  @second += 1
+}
+
+fn PlainDatabase.start_flush(edit self) {
+  loop {
+    if @buffered_bytes < @settings.buffer_bytes {
+      write = @queue.pop_front() else break
+      @buffer[write.key] = write.action
+      @buffered_bytes += @entry_bytes(write.action)
+      @totals.accepted_writes += 1
+    } else {
+      if @sealed is not none or @flush is not none { break }
+      @sealed = @cut(@buffer, Int.max_value(), [])[0]
+      (@buffer, @buffered_bytes) = (Map(), 0)
+    }
+  }
+
+  if @sealed is some(file) and not @is_crowded() and @has_room(file.bytes) {
+    @flush = PlainFlush { file, work: file.bytes }
+    @sealed = none
+  }
+}
+
+fn PlainDatabase.is_crowded(self) -> Bool { @levels[0].size >= @settings.stall_at_files }
+
+fn PlainDatabase.is_idle(self) -> Bool { @flush is none and @merges.is_empty() }
+
+// What a level holds that isn't on its way down, and the target for that, or none if it isn't due.
+fn PlainDatabase.pressure(self, level: Int) -> (Int, Int)? {
+  leaving = @merges.filter(merge => merge.level == level).flat_map(merge => merge.newer)
+  if level == 0 {
+    files = @levels[0].size - leaving.size
+    return if files >= @settings.merge_at_files { (files, @settings.merge_at_files) } else { none }
+  }
+
+  bytes = bytes_of(@levels[level]) - bytes_of(leaving)
+  if bytes > @target(level) { (bytes, @target(level)) } else { none }
+}
+
+fn PlainDatabase.start_a_merge(edit self) -> Bool {
+  if @merges.size == @settings.max_merges { return false }
+
+  var due = List<(Int, Int, Int)>()
+  for level in 0..@levels.size - 1 {
+    if @pressure(level) is some((held, target)) { due.push((level, held, target)) }
+  }
+
+  due.sort_with((a, b) => a.1 * b.2 > b.1 * a.2)
+  for (level, _, _) in due {
+    files = @levels[level]
+    round = @rounds.get(level) else KeyRange(0, 0)
+    turns = files.filter(file => meet(file.keys, round)) + files
+    choices: List<List<PlainFile>> = if level == 0 { [files] } else { turns.map(file => [file]) }
+    newer = choices.first_where(choice => @is_free(level, choice)) else continue
+    merge = @plan(level, newer)
+    if not @has_room(bytes_of(merge.output)) {
+      @was_refused = true
+      continue
+    }
+
+    taken = extent(newer)
+    @rounds[level] =
+      KeyRange(taken.end, if meet(taken, round) { round.end } else { extent(files).end })
+    @merges.push(merge)
+    return true
+  }
+
+  false
+}
+
+fn PlainDatabase.under(self, level: Int, keys: KeyRange) -> List<PlainFile> {
+  @levels[level + 1].filter(file => meet(file.keys, keys))
+}
+
+// A merge holds its own files' keys in their level, and all of its inputs' keys in the next.
+fn PlainDatabase.is_free(self, level: Int, newer: [PlainFile]) -> Bool {
+  (upper, lower) = (extent(newer), extent(@under(level, extent(newer)) + newer))
+  not @merges.any(other => match other.level - level {
+    -1 => meet(extent(other.older + other.newer), upper)
+    0 => level == 0 or meet(extent(other.older + other.newer), lower)
+    1 => meet(extent(other.newer), lower)
+    else => false
+  })
+}
+
+fn PlainDatabase.plan(self, level: Int, newer: List<PlainFile>) -> PlainMerge {
+  older = @under(level, extent(newer))
+  inputs = older + newer
+  var merged: Entries = Map()
+  for file in inputs {
+    for key, action in file.entries { merged[key] = action }
+  }
+
+  keys = extent(inputs)
+  if not @levels[level + 2..].any(files => files.any(file => meet(file.keys, keys))) {
+    merged.retain((_, action) => action is :write)
+  }
+
+  output = @cut(merged, @settings.file_bytes, @levels.get(level + 2) else [])
+  work = if inputs.size == 1 and output == inputs { 0 } else { bytes_of(inputs) + bytes_of(output) }
+  PlainMerge { level, newer, older, output, work }
+}
+
+fn PlainDatabase.work(edit self, edit left: Int) {
+  if edit @flush is some(flush) {
+    spent = min(left, flush.work)
+    flush.work -= spent
+    left -= spent
+    @totals.flush_bytes += spent
+    if flush.work == 0 {
+      @levels[0].push(flush.file)
+      (@flush, @was_refused) = (none, false)
+    }
+
+    return
+  }
+
+  var share = left.ceil_div(@merges.size)
+  for merge in @merges { share = min(share, merge.work) }
+  for edit merge in @merges {
+    spent = min(left, share)
+    merge.work -= spent
+    left -= spent
+    @totals.merge_bytes += spent
+  }
+}
+
+fn PlainDatabase.finish_a_merge(edit self) -> Bool {
+  at = @merges.find_where(merge => merge.work == 0) else return false
+  PlainMerge { level, newer, older, output, .. } = @merges.remove(at)
+  for file in newer {
+    @levels[level].remove(@levels[level].find(file) else panic("it's there"))
+  }
+
+  @levels[level + 1].retain(file => not older.has(file))
+  @add_files(level + 1, output)
+  @was_refused = false
+  true
+}
+
+fn PlainDatabase.is_short_of_room(self) -> Bool {
+  @was_refused or (@sealed is not none and not @is_crowded())
+}
+
+fn PlainDatabase.note_room(edit self) {
+  now = @snapshot()
+  (is_short, is_full) = (@is_short_of_room(), @sealed is not none and @is_idle())
+  edit report = @report else panic("it's made at the start")
+  if now.used_bytes > report.peak.used_bytes { report.peak = now }
+  if is_short { report.short_of_room = report.short_of_room else now }
+  if is_full { report.full = report.full else now }
+}
+
+fn PlainDatabase.note_stall(edit self) {
+  now = @snapshot()
+  cause: Cause = if @flush is not none {
+    :slow_flush
+  } else if @is_short_of_room() {
+    :no_room
+  } else {
+    :slow_merges
+  }
+
+  edit report = @report else panic("it's made at the start")
+  oldest = @queue.first() else {
+    for edit stall in report.stalls { stall.is_over = true }
+    return
+  }
+
+  if report.stalls.all(stall => stall.is_over) { report.stalls.push(Stall { start: now, cause }) }
+  edit stall = report.stalls[report.stalls.size - 1]
+  stall.seconds += 1
+  stall.seconds_without_room += Int(cause is :no_room)
+  stall.most_waiting_writes = max(stall.most_waiting_writes, @queue.size)
+  stall.longest_wait_seconds = max(stall.longest_wait_seconds, @second + 1 - oldest.second)
+}
+
+pub fn PlainDatabase.snapshot(self) -> Snapshot {
+  levels = List.filled_by(@levels.size, level => {
+    (files, bytes) = (@levels[level].size, bytes_of(@levels[level]))
+    backlog_bytes = if level == 0 {
+      if files >= @settings.merge_at_files { bytes } else { 0 }
+    } else if level < @levels.size - 1 {
+      max(bytes - @target(level), 0)
+    } else {
+      0
+    }
+
+    LevelStatus { files, bytes, backlog_bytes }
+  })
+
+  Snapshot {
+    second: @second,
+    used_bytes: @used_bytes(),
+    backlog_bytes: levels.sum(level => level.backlog_bytes),
+    levels,
+    running_merges: @merges.size,
+    waiting_writes: @queue.size,
+    totals: @totals,
+  }
+}
+
+pub fn PlainDatabase.files(self) -> List<FileStatus> {
+  var statuses = List<FileStatus>()
+  for level, files in @levels {
+    merging = @merges.flat_map(merge => if merge.level == level {
+      merge.newer
+    } else if merge.level + 1 == level {
+      merge.older
+    } else {
+      []
+    })
+
+    for at, file in files {
+      statuses.push(FileStatus {
+        level,
+        keys: file.keys,
+        bytes: file.bytes,
+        values: F64(file.entries.count((_, action) => action is :write)),
+        tombstones: F64(file.entries.count((_, action) => action is :delete)),
+        is_merging: if level == 0 { at < merging.size } else { merging.has(file) },
+      })
+    }
+  }
+
+  statuses
+}

@@ -1,0 +1,100 @@
+// Whole runs on slow and cramped disks, which have to match the plain database exactly.
+
+import random
+import ../mergedebt { Simulation }
+import ../model/database { Cause }
+import ../model/fixtures { random_existing, room_for }
+import ../model/inventory { ExistingData }
+import ../model/keys { KeyRange }
+import ../model/settings { Settings }
+import ../model/workload { Action, Phase, Stream }
+import ./plain_database { PlainDatabase }
+
+data Scenario { settings: Settings, existing: List<ExistingData>, phases: List<Phase> }
+
+fn scenario(seed: Int) -> Scenario {
+  var rng = random.new(seed)
+  merge_at_files = 1 + rng.below(3)
+  settings = Settings {
+    disk_bytes: 1 << 40,
+    value_bytes: 1 + rng.below(12),
+    tombstone_bytes: 1 + rng.below(6),
+    buffer_bytes: 1 + rng.below(150),
+    file_bytes: 1 + rng.below([10, 150][rng.below(2)]),
+    level_count: 2 + rng.below(4),
+    base_level_bytes: 1 + rng.below(300),
+    level_growth: 2 + rng.below(3),
+    merge_at_files,
+    stall_at_files: merge_at_files + rng.below(4),
+    max_merges: 1 + rng.below(4),
+    reader_percent: rng.below(101),
+  }
+
+  existing = random_existing(edit rng, settings, KeyRange(0, 300))
+    .filter(it => max(it.values, it.tombstones) == it.keys.width())
+
+  // In narrow ranges, merges free room.
+  widest = [20, 150][rng.below(2)]
+  ranges = List.filled_by(1 + rng.below(5), _ => {
+    start = rng.below(widest)
+    KeyRange(start, start + 1 + rng.below(widest))
+  })
+
+  usual_rate = 1 + rng.below(6)
+  phases = List.filled_by(1 + rng.below(5), _ => Phase {
+    seconds: rng.below(25),
+    disk_bytes_per_second: rng.below([1, 150, 600, 3000][rng.below(4)]),
+    read_bytes_per_second: rng.below(300),
+    streams: List.filled_by(rng.below(5), _ => Stream {
+      action: if rng.below(3) == 0 { :delete } else { :write },
+      order: :sequential,
+      keys: ranges[rng.below(ranges.size)],
+      per_second: if rng.below(2) == 0 { rng.below(12) } else { usual_rate },
+    }),
+  })
+
+  // A disk that's a little too small runs short of room and may recover, where a far smaller one
+  // just fills.
+  needed = Scenario { settings, existing, phases }.finished().report().peak.used_bytes
+  percent = [100, 90 + rng.below(10), 70 + rng.below(30), rng.below(70)][rng.below(4)]
+  disk_bytes = max(needed * percent / 100, max(room_for(settings, existing), 1))
+  Scenario { settings: Settings { ..settings, disk_bytes }, existing, phases }
+}
+
+fn Scenario.finished(self) -> Simulation {
+  var simulation = Simulation(@settings, @existing)
+  for phase in @phases { simulation.run(phase) }
+  simulation
+}
+
+fn Scenario.compare(self) {
+  var simulation = Simulation(@settings, @existing), plain = PlainDatabase(@settings, @existing)
+  for phase in @phases {
+    for _ in 0..phase.seconds {
+      simulation.run(Phase { ..phase, seconds: 1 })
+      plain.run_second(phase)
+      expect simulation.snapshot() == plain.snapshot()
+      expect simulation.files() == plain.files()
+    }
+  }
+
+  expect @finished().report() == plain.report
+}
+
+test "every second's files and totals, and the report, are those of the plain database" (
+  seed: u32,
+) {
+  scenario(seed).compare()
+}
+
+test "the drawn runs have every kind of finding" {
+  reports = List.filled_by(200, seed => scenario(seed).finished().report())
+  stalls = reports.flat_map(report => report.stalls)
+  for cause in Cause.all {
+    expect stalls.any(stall => stall.cause == cause and stall.is_over)
+  }
+
+  expect reports.any(report => report.full is not none)
+  expect reports.any(report => report.short_of_room is not none and report.full is none)
+  expect reports.any(report => report.peak.running_merges >= 3)
+}
