@@ -19,6 +19,10 @@ pub type Simulation {
   findings: Report,
 }
   claim @findings.peak.used_bytes == @database.tree.peak_bytes
+  claim every stall in @findings.stalls { stall.seconds > 0 and stall.end() <= @second }
+  claim if @findings.stalls.last() is some(latest) and not latest.is_over {
+    latest.end() == @second
+  }
 
 // Returns the usual settings for a disk of this size.
 export fn default_settings(disk_bytes: Int) -> Settings { Settings { disk_bytes } }
@@ -103,8 +107,22 @@ spec fn Simulation.disk_work(self) -> Int {
   @database.flush_work + @database.merge_work + @reads.served
 }
 
+// The second since then is in a stall if it left writes waiting, and no other second has changed.
+spec fn Simulation.has_noted_stall_since(self, earlier: Simulation) -> Bool {
+  every second: Int {
+    @findings.has_stall_in(second)
+      == if second == earlier.second {
+        @database.queue.waiting != 0
+      } else {
+        earlier.findings.has_stall_in(second)
+      }
+  }
+}
+
 fn Simulation.run_second(edit self, streams: [Stream], time: DiskTime) {
   proved require are_sound(streams)
+  claim @second == old @second + 1
+  claim @has_noted_stall_since(old self)
   claim @disk_work() <= (old self).disk_work() + time.speed
   claim @database.offered() == (old @database).offered() + rate_of(streams, none)
 
@@ -113,6 +131,7 @@ fn Simulation.run_second(edit self, streams: [Stream], time: DiskTime) {
   var spent = 0
   loop {
     invariant @disk_work() == (old self).disk_work() + spent
+    invariant @findings.stalls == (old @findings).stalls
     invariant @database.offered() == (old @database).offered() + rate_of(streams, none)
 
     @start_jobs()
@@ -123,8 +142,7 @@ fn Simulation.run_second(edit self, streams: [Stream], time: DiskTime) {
   served = time.reads_served(spent)
   @reads.served += served
   @reads.missed += time.reads_wanted - served
-  @note_stall()
-  @second += 1
+  @end_second()
 }
 
 // Room is only taken when a job starts, so this is where a peak or a shortage shows.
@@ -166,7 +184,10 @@ spec fn Simulation.is_first(
   }
 }
 
-fn Simulation.note_stall(edit self) {
+fn Simulation.end_second(edit self) {
+  claim @second == old @second + 1
+  claim @has_noted_stall_since(old self)
+
   // The stalls add up to the seconds that ended with writes waiting.
   claim @findings.stalls.sum(stall => stall.seconds)
     == (old @findings).stalls.sum(stall => stall.seconds) + Int(@database.queue.waiting != 0)
@@ -176,12 +197,13 @@ fn Simulation.note_stall(edit self) {
     if (old @findings).stalls.get(at) is some(earlier) {
       stall.start == earlier.start
     } else {
-      @is_now(stall.start)
+      (old self).is_now(stall.start)
     }
   }
 
   cause = @database.stall_cause() else {
     if edit @findings.stalls.last() is some(latest) { latest.is_over = true }
+    @second += 1
     return
   }
 
@@ -194,6 +216,13 @@ fn Simulation.note_stall(edit self) {
   if cause is :no_room { stall.seconds_without_room += 1 }
   stall.most_waiting_writes = max(stall.most_waiting_writes, @database.queue.waiting)
   stall.longest_wait_seconds = max(stall.longest_wait_seconds, @database.queue.seconds)
+  @second += 1
+  spec last = @findings.stalls.size - 1
+  prove @findings.stalls[last].start.second <= old @second < @findings.stalls[last].end()
+  prove every at, earlier in (old @findings).stalls {
+    @findings.stalls[at].start.second == earlier.start.second
+      and @findings.stalls[at].end() >= earlier.end()
+  }
 }
 
 fn snapshot_of(database: Database, second: Int, reads: Reads) -> Snapshot {

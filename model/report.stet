@@ -63,3 +63,9 @@ pub data Report {
   // The moment after which nothing can ever be flushed, since no job has room to run.
   full: Snapshot? = none,
 }
+
+pub spec fn Stall.end(self) -> Int { @start.second + @seconds }
+
+pub spec fn Report.has_stall_in(self, second: Int) -> Bool {
+  any stall in @stalls { stall.start.second <= second < stall.end() }
+}
