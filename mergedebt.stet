@@ -1,5 +1,7 @@
 // Predicts when a database's postponed file merging will fill its disk or make writers wait.
 
+part proofs/in_parts
+
 import ./model/backlog { level_statuses }
 import ./model/database { Database }
 import ./model/disk { DiskTime }
@@ -38,11 +40,13 @@ export fn Simulation.new(settings: Settings, existing: [ExistingData]) -> Simula
 
 // Runs a phase after those that have run. Running it in several parts gives the same result.
 export fn Simulation.run(edit self, phase: Phase) fails InvalidInput {
+  claim succeeds == (phase.is_valid() and (old self).has_range_for(phase))
   claim if fails { identical(self, old self) }
+  claim if succeeds { @has_counted(old self, phase.seconds, phase) }
 
-  // Every write that was made has been accepted, or is still waiting.
+  // A phase is nothing more than its seconds, one after another.
   claim if succeeds {
-    @database.offered() == (old @database).offered() + phase.seconds * rate_of(phase.streams, none)
+    identical(self, (old self).after(phase.seconds, phase.streams, (old self).disk_time(phase)))
   }
 
   phase.check()
@@ -53,14 +57,10 @@ export fn Simulation.run(edit self, phase: Phase) fails InvalidInput {
     }
   }
 
-  time = DiskTime {
-    speed: phase.disk_bytes_per_second,
-    reads_wanted: phase.read_bytes_per_second,
-    reader_percent: @database.tree.settings.reader_percent,
-  }
-
+  time = @disk_time(phase)
   for done in 0..phase.seconds {
-    invariant @database.offered() == (old @database).offered() + done * rate_of(phase.streams, none)
+    invariant @has_counted(old self, done, phase)
+    invariant identical(self, (old self).after(done, phase.streams, time))
 
     @run_second(phase.streams, time)
   }
@@ -86,7 +86,34 @@ spec fn Simulation.is_now(self, moment: Snapshot) -> Bool {
 // Returns the finished files by level. Level 0's are oldest first, and the rest are in key order.
 export fn Simulation.files(self) -> List<FileStatus> { file_statuses(@database.tree) }
 
+fn Simulation.disk_time(self, phase: Phase) -> DiskTime {
+  DiskTime {
+    speed: phase.disk_bytes_per_second,
+    reads_wanted: phase.read_bytes_per_second,
+    reader_percent: @database.tree.settings.reader_percent,
+  }
+}
+
+// Whether the totals are right for so many seconds of a phase since `earlier`. Every write that was
+// made has been accepted or is still waiting, and every read was served or missed.
+spec fn Simulation.has_counted(self, earlier: Simulation, seconds: Int, phase: Phase) -> Bool {
+  @second == earlier.second + seconds
+    and @database.offered() == earlier.database.offered() + seconds * rate_of(phase.streams, none)
+    and @reads.wanted() == earlier.reads.wanted() + seconds * phase.read_bytes_per_second
+    and @background_work() <= earlier.background_work() + seconds * phase.disk_bytes_per_second
+    and @database.tree.settings == earlier.database.tree.settings
+}
+
+spec fn Simulation.has_range_for(self, phase: Phase) -> Bool {
+  @second + phase.seconds <= Int.max_value()
+    and @database.offered() + phase.seconds * rate_of(phase.streams, none) <= Int.max_value()
+    and @background_work() + phase.seconds * phase.disk_bytes_per_second <= Int.max_value()
+    and @reads.wanted() + phase.seconds * phase.read_bytes_per_second <= Int.max_value()
+}
+
 fn Simulation.can_count(self, phase: Phase) -> Bool {
+  claim if phase.is_valid() { result == @has_range_for(phase) }
+
   queue = @database.queue
   writes_per_second = phase.streams.sum(stream => i128(stream.per_second))
   stays_in_range(@second, 1, phase)
@@ -100,12 +127,18 @@ fn Simulation.can_count(self, phase: Phase) -> Bool {
 }
 
 fn stays_in_range(total: Int, per_second: i128, phase: Phase) -> Bool {
+  claim if phase.seconds >= 0 {
+    result == (total + phase.seconds * per_second <= Int.max_value())
+  }
+
   phase.seconds == 0 or per_second <= (Int.max_value() - total) / phase.seconds
 }
 
-spec fn Simulation.disk_work(self) -> Int {
-  @database.flush_work + @database.merge_work + @reads.served
-}
+spec fn Reads.wanted(self) -> Int { @served + @missed }
+
+spec fn Simulation.background_work(self) -> Int { @database.flush_work + @database.merge_work }
+
+spec fn Simulation.disk_work(self) -> Int { @background_work() + @reads.served }
 
 // The second since then is in a stall if it left writes waiting, and no other second has changed.
 spec fn Simulation.has_noted_stall_since(self, earlier: Simulation) -> Bool {
@@ -124,6 +157,9 @@ fn Simulation.run_second(edit self, streams: [Stream], time: DiskTime) {
   claim @second == old @second + 1
   claim @has_noted_stall_since(old self)
   claim @disk_work() <= (old self).disk_work() + time.speed
+  claim @reads.wanted() == (old @reads).wanted() + time.reads_wanted
+    and @reads.served >= old @reads.served
+  claim @database.tree.settings == old @database.tree.settings
   claim @database.offered() == (old @database).offered() + rate_of(streams, none)
 
   @database.offer(streams)

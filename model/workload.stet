@@ -1,7 +1,7 @@
 // What the application asks of the database.
 
 import ./contents { Mix }
-import ./input { check_keys, check_range }
+import ./input { check_keys, check_range, max_amount }
 import ./keys { KeyRange }
 
 pub type Action = write | delete
@@ -53,8 +53,17 @@ pub data Phase {
   streams: List<Stream> = [],
 }
 
+pub spec fn Phase.is_valid(self) -> Bool {
+  0 <= @seconds <= max_amount
+    and 0 <= @disk_bytes_per_second <= max_amount
+    and 0 <= @read_bytes_per_second <= max_amount
+    and every stream in @streams {
+      stream.keys.is_valid() and 0 <= stream.per_second <= max_amount
+    }
+}
+
 pub fn Phase.check(self) {
-  claim if succeeds { are_sound(@streams) }
+  claim succeeds == @is_valid()
 
   check_range("seconds", @seconds, 0)
   check_range("disk_bytes_per_second", @disk_bytes_per_second, 0)
