@@ -6,6 +6,6 @@ test "steady seconds are kept as one period, even if a source has several turns 
   }
 
   expect history.periods.size == 1
-  expect history.into_timelines(2)[0].place_of(5)
+  expect history.into_timelines(2).place_of(0, 5)
     == Place { time: 5, left_in_batch: 1, left_in_period: 2995, per_second: 3 }
 }

@@ -1,7 +1,7 @@
 // Finds the last entry of each key that sequential streams both wrote and deleted in one buffer.
 
 import ./contents { Span, Striped, append }
-import ./history { Place, Timeline }
+import ./history { Place, Timelines }
 import ./keys { KeyRange }
 import ./stripes { Stripes }
 import ./workload { Action }
@@ -28,7 +28,7 @@ pub fn are_contested(laps: [Lap]) -> Bool {
 }
 
 // Returns the last entry of every key in the laps, which have to be in order of their starts.
-pub fn last_entries(laps: [Lap], timelines: [Timeline]) -> List<Span> {
+pub fn last_entries(laps: [Lap], timelines: Timelines) -> List<Span> {
   var spans = List<Span>(), cursors = List<Cursor>(), next = 0, key = 0
   loop {
     cursors.retain(cursor => cursor.lap.keys.end > key)
@@ -49,7 +49,7 @@ pub fn last_entries(laps: [Lap], timelines: [Timeline]) -> List<Span> {
 
 // Returns the last entries at the start of `keys`, as far as any batch ends. All of the cursors'
 // laps have the first of those keys, and no other lap has any.
-fn newest_from(keys: KeyRange, edit cursors: [Cursor], timelines: [Timeline]) -> Span {
+fn newest_from(keys: KeyRange, edit cursors: [Cursor], timelines: Timelines) -> Span {
   var end = keys.end, time = -1, action = Action.write
   for edit cursor in cursors {
     if cursor.batch_end <= keys.start { cursor.move_to(keys.start, timelines) }
@@ -62,7 +62,7 @@ fn newest_from(keys: KeyRange, edit cursors: [Cursor], timelines: [Timeline]) ->
 
 // Like `newest_from`, but goes as far as the laps all keep to one rate, since each second's keys
 // then end up like those of the second before. Returns none if that's less than two seconds' keys.
-fn repeating_from(keys: KeyRange, edit cursors: [Cursor], timelines: [Timeline]) -> Span? {
+fn repeating_from(keys: KeyRange, edit cursors: [Cursor], timelines: Timelines) -> Span? {
   period = cursors[0].lap.place_of(keys.start, timelines).per_second
   var width = keys.width()
   for Cursor { lap, .. } in cursors {
@@ -89,12 +89,12 @@ fn repeating_from(keys: KeyRange, edit cursors: [Cursor], timelines: [Timeline])
   Span { keys: steady, mix: Action.delete.mix(1.0), striped: Frozen.of(striped) }
 }
 
-fn Cursor.move_to(edit self, key: Int, timelines: [Timeline]) {
+fn Cursor.move_to(edit self, key: Int, timelines: Timelines) {
   place = @lap.place_of(key, timelines)
   @time = place.time
   @batch_end = key + min(place.left_in_batch, @lap.keys.end - key)
 }
 
-fn Lap.place_of(self, key: Int, timelines: [Timeline]) -> Place {
-  timelines[@source].place_of(@first_entry + (key - @keys.start))
+fn Lap.place_of(self, key: Int, timelines: Timelines) -> Place {
+  timelines.place_of(@source, @first_entry + (key - @keys.start))
 }

@@ -1,0 +1,308 @@
+// Why the periods and stints give the same times as a plain list of every batch.
+
+part of history
+
+spec fn repeated(batches: [Batch], times: Int) -> [Batch] {
+  claim result.size == batches.size * max(times, 0)
+
+  if times <= 0 { [] } else { repeated(batches, times - 1) + batches }
+}
+
+spec fn in_full(periods: [Period]) -> [Batch] {
+  period = periods.last() else return []
+  in_full(periods[..periods.size - 1]) + repeated(period.batches, period.seconds)
+}
+
+spec fn is_steady_in(
+  periods: [Period],
+  source: Int,
+  start: Int,
+  end: Int,
+  per_second: Int,
+) -> Bool {
+  period = periods.last() else return false
+  earlier = periods[..periods.size - 1]
+  before = count_in(in_full(earlier), source)
+  if start < before { return is_steady_in(earlier, source, start, end, per_second) }
+  per_second == count_in(period.batches, source)
+    and start < end <= before + per_second * period.seconds
+}
+
+// Whether there's a turn for each of a source's batches, in a second that begins at `start`.
+spec fn are_turns_of(turns: [Turn], batches: [Batch], source: Int, start: Int) -> Bool {
+  batch = batches.last() else return turns.is_empty()
+  earlier = batches[..batches.size - 1]
+  if batch.source != source { return are_turns_of(turns, earlier, source, start) }
+  turn = turns.last() else return false
+  turn.time == start + earlier.size
+    and turn.end == count_in(batches, source)
+    and are_turns_of(turns[..turns.size - 1], earlier, source, start)
+}
+
+// Whether there's a stint for each period that a source has entries in.
+spec fn are_stints_of(stints: [Stint], periods: [Period], source: Int) -> Bool {
+  decreases (periods.size, 0)
+
+  period = periods.last() else return stints.is_empty()
+  are_stints_so_far(stints, periods[..periods.size - 1], period, period.batches, source)
+}
+
+// The same, when only the batches that are `done` have been added of the last period.
+spec fn are_stints_so_far(
+  stints: [Stint],
+  earlier: [Period],
+  period: Period,
+  done: [Batch],
+  source: Int,
+) -> Bool {
+  decreases (earlier.size, 1)
+
+  if count_in(done, source) == 0 { return are_stints_of(stints, earlier, source) }
+  stint = stints.last() else return false
+  stint.first_entry == count_in(in_full(earlier), source)
+    and stint.batches_per_second == period.batches.size
+    and stint.seconds == period.seconds
+    and are_turns_of(stint.turns, done, source, in_full(earlier).size)
+    and are_stints_of(stints[..stints.size - 1], earlier, source)
+}
+
+spec fn entries_before(turns: [Turn], at: Int) -> Int { turns.get(at - 1)?.end else 0 }
+
+spec fn entries_through(stints: [Stint], at: Int) -> Int {
+  stint = stints.get(at) else return 0
+  stint.first_entry + entries_before(stint.turns, stint.turns.size) * stint.seconds
+}
+
+proof fn count_in_repeated(batches: [Batch], times: Int, source: Int) {
+  require times >= 0
+  claim count_in(repeated(batches, times), source) == count_in(batches, source) * times
+}
+
+proof fn turns_end(turns: [Turn], batches: [Batch], source: Int, start: Int) {
+  claim are_turns_of([], batches, source, start) == (count_in(batches, source) == 0)
+  claim if are_turns_of(turns, batches, source, start) {
+    entries_before(turns, turns.size) == count_in(batches, source)
+      and every turn in turns { start <= turn.time < start + batches.size }
+  }
+
+  if not batches.is_empty() {
+    turns_end(turns, batches[..batches.size - 1], source, start)
+    if not turns.is_empty() {
+      turns_end(turns[..turns.size - 1], batches[..batches.size - 1], source, start)
+    }
+  }
+}
+
+proof fn stints_end(stints: [Stint], periods: [Period], source: Int) {
+  claim if are_stints_of(stints, periods, source) {
+    entries_through(stints, stints.size - 1) == count_in(in_full(periods), source)
+      and if stints.last() is some(stint) {
+        every turn in stint.turns { turn.time < in_full(periods).size }
+      }
+  }
+
+  if periods.last() is some(period) {
+    earlier = periods[..periods.size - 1]
+    stints_end(stints, earlier, source)
+    count_in_repeated(period.batches, period.seconds, source)
+    prove count_in(in_full(periods), source)
+      == count_in(in_full(earlier), source) + count_in(period.batches, source) * period.seconds
+    prove in_full(periods).size >= in_full(earlier).size + period.batches.size
+    if stints.last() is some(stint) {
+      turns_end(stint.turns, period.batches, source, in_full(earlier).size)
+    }
+  }
+}
+
+proof fn others_turn_changes_nothing(
+  stints: [Stint],
+  earlier: [Period],
+  period: Period,
+  at: Int,
+  source: Int,
+) {
+  require 0 <= at < period.batches.size and period.batches[at].source != source
+  require are_stints_so_far(stints, earlier, period, period.batches[..at], source)
+  claim are_stints_so_far(stints, earlier, period, period.batches[..at + 1], source)
+
+  prove period.batches[..at + 1][..at] == period.batches[..at]
+  prove count_in(period.batches[..at + 1], source) == count_in(period.batches[..at], source)
+}
+
+proof fn time_in_join(first: [Batch], rest: [Batch], source: Int, entry: Int) {
+  require 0 <= entry < count_in(first, source) + count_in(rest, source)
+
+  spec before = count_in(first, source)
+  claim time_of(first + rest, source, entry)
+    == if entry < before {
+      time_of(first, source, entry)
+    } else {
+      first.size + time_of(rest, source, entry - before)
+    }
+
+  if not rest.is_empty() {
+    shorter = rest[..rest.size - 1]
+    prove (first + rest)[..(first + rest).size - 1] == first + shorter
+    prove count_in(first + shorter, source) == before + count_in(shorter, source)
+    if entry < before + count_in(shorter, source) { time_in_join(first, shorter, source, entry) }
+  }
+}
+
+proof fn time_in_repeated(batches: [Batch], times: Int, source: Int, second: Int, in_second: Int) {
+  require 0 <= second < times and 0 <= in_second < count_in(batches, source)
+  claim time_of(repeated(batches, times), source, second * count_in(batches, source) + in_second)
+    == second * batches.size + time_of(batches, source, in_second)
+
+  count_in_repeated(batches, times - 1, source)
+  time_in_join(
+    repeated(batches, times - 1),
+    batches,
+    source,
+    second * count_in(batches, source) + in_second,
+  )
+  if second < times - 1 {
+    time_in_repeated(batches, times - 1, source, second, in_second)
+  }
+}
+
+// The time of an entry in the last period.
+proof fn time_in_last(periods: [Period], source: Int, second: Int, in_second: Int) {
+  require periods.size > 0
+
+  spec period = periods[periods.size - 1]
+  spec before = in_full(periods[..periods.size - 1])
+  spec per_second = count_in(period.batches, source)
+
+  require 0 <= second < period.seconds and 0 <= in_second < per_second
+
+  claim time_of(
+    in_full(periods),
+    source,
+    count_in(before, source) + second * per_second + in_second,
+  ) == before.size + second * period.batches.size + time_of(period.batches, source, in_second)
+
+  count_in_repeated(period.batches, period.seconds, source)
+  time_in_repeated(period.batches, period.seconds, source, second, in_second)
+  time_in_join(
+    before,
+    repeated(period.batches, period.seconds),
+    source,
+    count_in(before, source) + second * per_second + in_second,
+  )
+}
+
+// A later period doesn't change the time of an entry.
+proof fn time_in_earlier(periods: [Period], source: Int, entry: Int) {
+  require periods.size > 0
+
+  spec before = in_full(periods[..periods.size - 1])
+
+  require 0 <= entry < count_in(before, source)
+
+  claim time_of(in_full(periods), source, entry) == time_of(before, source, entry)
+
+  period = periods[periods.size - 1]
+  time_in_join(before, repeated(period.batches, period.seconds), source, entry)
+}
+
+proof fn turn_has_time(
+  turns: [Turn],
+  batches: [Batch],
+  source: Int,
+  start: Int,
+  at: Int,
+  entry: Int,
+) {
+  require are_turns_of(turns, batches, source, start) and 0 <= at < turns.size
+  require entries_before(turns, at) <= entry < turns[at].end
+  claim 0 <= entry < count_in(batches, source)
+    and turns[at].time == start + time_of(batches, source, entry)
+
+  earlier = batches[..batches.size - 1]
+  if batches[batches.size - 1].source != source {
+    turn_has_time(turns, earlier, source, start, at, entry)
+  } else if at < turns.size - 1 {
+    turn_has_time(turns[..turns.size - 1], earlier, source, start, at, entry)
+  } else {
+    turns_end(turns[..at], earlier, source, start)
+  }
+}
+
+proof fn stints_adjoin(stints: [Stint], periods: [Period], source: Int, at: Int) {
+  require are_stints_of(stints, periods, source) and 0 <= at < stints.size
+  claim if at + 1 < stints.size { stints[at + 1].first_entry == entries_through(stints, at) }
+  claim entries_through(stints, at) <= count_in(in_full(periods), source)
+  claim stints[at].first_entry >= 0 and stints[at].seconds > 0
+
+  (earlier, period) = (periods[..periods.size - 1], periods[periods.size - 1])
+  stints_end(stints, periods, source)
+  prove count_in(in_full(earlier), source) <= count_in(in_full(periods), source)
+  if count_in(period.batches, source) == 0 {
+    stints_adjoin(stints, earlier, source, at)
+  } else if at < stints.size - 1 {
+    stints_end(stints[..stints.size - 1], earlier, source)
+    stints_adjoin(stints[..stints.size - 1], earlier, source, at)
+  }
+}
+
+proof fn stint_is_steady(stints: [Stint], periods: [Period], source: Int, at: Int, entry: Int) {
+  require are_stints_of(stints, periods, source) and 0 <= at < stints.size
+  require stints[at].first_entry <= entry < entries_through(stints, at)
+  claim is_steady_in(
+    periods,
+    source,
+    entry,
+    entries_through(stints, at),
+    entries_before(stints[at].turns, stints[at].turns.size),
+  )
+
+  (earlier, period) = (periods[..periods.size - 1], periods[periods.size - 1])
+  if count_in(period.batches, source) == 0 {
+    stints_adjoin(stints, earlier, source, at)
+    stint_is_steady(stints, earlier, source, at, entry)
+  } else if at < stints.size - 1 {
+    stints_adjoin(stints[..stints.size - 1], earlier, source, at)
+    stint_is_steady(stints[..stints.size - 1], earlier, source, at, entry)
+  } else {
+    turns_end(stints[at].turns, period.batches, source, in_full(earlier).size)
+  }
+}
+
+proof fn stint_has_time(
+  stints: [Stint],
+  periods: [Period],
+  source: Int,
+  at: Int,
+  second: Int,
+  turn_at: Int,
+  in_second: Int,
+) {
+  require are_stints_of(stints, periods, source) and 0 <= at < stints.size
+
+  spec stint = stints[at]
+  spec entry =
+    stint.first_entry + second * entries_before(stint.turns, stint.turns.size) + in_second
+
+  require 0 <= second < stint.seconds and 0 <= turn_at < stint.turns.size
+  require entries_before(stint.turns, turn_at) <= in_second < stint.turns[turn_at].end
+
+  claim 0 <= entry < count_in(in_full(periods), source)
+  claim time_of(in_full(periods), source, entry)
+    == stint.turns[turn_at].time + second * stint.batches_per_second
+
+  (earlier, period) = (periods[..periods.size - 1], periods[periods.size - 1])
+  count_in_repeated(period.batches, period.seconds, source)
+  prove count_in(in_full(periods), source)
+    == count_in(in_full(earlier), source) + count_in(period.batches, source) * period.seconds
+  if count_in(period.batches, source) == 0 {
+    stint_has_time(stints, earlier, source, at, second, turn_at, in_second)
+    time_in_earlier(periods, source, entry)
+  } else if at < stints.size - 1 {
+    stint_has_time(stints[..stints.size - 1], earlier, source, at, second, turn_at, in_second)
+    time_in_earlier(periods, source, entry)
+  } else {
+    turns_end(stint.turns, period.batches, source, in_full(earlier).size)
+    turn_has_time(stint.turns, period.batches, source, in_full(earlier).size, turn_at, in_second)
+    time_in_last(periods, source, second, in_second)
+  }
+}
