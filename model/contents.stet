@@ -2,8 +2,11 @@
 // is expected to have a value, and the share that is expected to have a tombstone, which is the
 // record of a deletion.
 
+part proofs/contents
+
 import ./keys { KeyRange }
 import ./stripes { Stripes }
+import ./workload { Action }
 
 // Shares that are this close, relative to their size, differ only by rounding.
 const rounding_error = 1e-9
@@ -18,6 +21,44 @@ pub data Span { keys: KeyRange, mix: Mix, striped: Frozen<Striped>? = none }
 
 // The stripes always have some entries, though the keys between them may have none.
 pub data Striped { stripes: Stripes, mix: Mix }
+
+// Whether all of the keys have a value, or all a tombstone, or all nothing. Only a random stream or
+// existing data leaves that in doubt, and the claims about each key's entry are for when it isn't.
+pub spec fn Mix.is_certain(self) -> Bool {
+  self == Mix {} or self == Mix { values: 1.0 } or self == Mix { tombstones: 1.0 }
+}
+
+pub spec fn Span.is_certain(self) -> Bool {
+  0 <= @keys.start < @keys.end
+    and @mix.is_certain()
+    and if @striped is some(striped) { striped.mix.is_certain() and striped.stripes.is_sound() }
+}
+
+pub spec fn are_certain(spans: [Span]) -> Bool {
+  every span in spans { span.is_certain() }
+}
+
+pub spec fn Mix.entry(self) -> Action? {
+  if @values == 1.0 { :write } else if @tombstones == 1.0 { :delete } else { none }
+}
+
+pub spec fn Span.mix_of(self, key: Int) -> Mix {
+  if @striped is some(striped) and striped.stripes.has(key) { striped.mix } else { @mix }
+}
+
+pub spec fn Span.entry_of(self, key: Int) -> Action? { @mix_of(key).entry() }
+
+// What some ordered spans hold for a key.
+pub spec fn entry_in(spans: [Span], key: Int) -> Action? {
+  span = spans.last() else return none
+  if key < span.keys.start {
+    entry_in(spans[..spans.size - 1], key)
+  } else if key < span.keys.end {
+    span.entry_of(key)
+  } else {
+    none
+  }
+}
 
 pub fn Mix.bytes_per_key(self, sizes: EntrySizes) -> F64 {
   @values * F64(sizes.value_bytes) + @tombstones * F64(sizes.tombstone_bytes)
@@ -35,6 +76,10 @@ pub fn Span.bytes(self, sizes: EntrySizes) -> F64 { @total(mix => mix.bytes_per_
 // Returns the same entries on other keys, and drops the stripes if they make no difference there.
 pub fn Span.on(self, keys: KeyRange) -> Span {
   claim result.keys == keys
+  claim if @is_certain() and keys.is_valid() {
+    result.is_certain()
+      and every key in keys.start..keys.end { result.entry_of(key) == @entry_of(key) }
+  }
 
   if @striped is some(striped) and not striped.mix.is_like(@mix) {
     count = striped.stripes.count_in(keys)
@@ -47,6 +92,13 @@ pub fn Span.on(self, keys: KeyRange) -> Span {
 
 fn Span.with_mixes(self, change: pure fn(Mix) -> Mix) -> Span {
   claim result.keys == @keys
+  claim if @is_certain()
+      and change(@mix).is_certain()
+      and change(@striped?.mix else @mix).is_certain() {
+    result.is_certain() and every key in @keys.start..@keys.end {
+      result.entry_of(key) == change(@mix_of(key)).entry()
+    }
+  }
 
   striped = @striped else return Span { keys: @keys, mix: change(@mix) }
   changed = Frozen.of(Striped { stripes: striped.stripes, mix: change(striped.mix) })
@@ -94,6 +146,11 @@ fn Span.is_like(self, other: Span) -> Bool {
 fn Span.over(self, older: Span) -> Span {
   require @keys == older.keys and @keys.start < @keys.end
   claim result.keys.start == @keys.start and @keys.start < result.keys.end <= @keys.end
+  claim if @is_certain() and older.is_certain() {
+    result.is_certain() and every key in result.keys.start..result.keys.end {
+      result.entry_of(key) == (@entry_of(key) else older.entry_of(key))
+    }
+  }
 
   own = @striped else return older.with_mixes(mix => @mix.over(mix))
   if older.is_empty() or (@mix.is_full() and own.mix.is_full()) { return self }
@@ -104,6 +161,10 @@ fn Span.over(self, older: Span) -> Span {
 
 // An older entry survives only if its key has no newer one.
 fn Mix.over(self, older: Mix) -> Mix {
+  claim if @is_certain() and older.is_certain() {
+    result.is_certain() and result.entry() == (@entry() else older.entry())
+  }
+
   untouched = max(1.0 - @values - @tombstones, 0.0)  // Rounding can take the sum just past 1.
   Mix {
     values: @values + older.values * untouched,
@@ -116,6 +177,8 @@ fn Mix.is_empty(self) -> Bool { @values == 0.0 and @tombstones == 0.0 }
 fn Mix.is_full(self) -> Bool { @values + @tombstones >= 1.0 - rounding_error }
 
 fn Mix.is_like(self, other: Mix) -> Bool {
+  claim if @is_certain() and other.is_certain() { result == (@entry() == other.entry()) }
+
   difference = (@values - other.values).abs() + (@tombstones - other.tombstones).abs()
   difference <= (@values + @tombstones) * rounding_error
 }
@@ -141,6 +204,15 @@ pub fn Contents.new(keys: KeyRange) -> Contents { Contents { keys, spans: [] } }
 // Lays newer entries over the present ones. The newer spans have to be in order of their keys.
 pub fn Contents.overwrite(edit self, newer: [Span]) {
   claim @keys == old @keys
+  spec is_known = are_certain(old @spans)
+    and are_certain(newer)
+    and old @keys.start >= 0
+    and are_in_order(newer, old @keys.start, old @keys.end)
+  claim if is_known {
+    are_certain(@spans) and every key: Int {
+      entry_in(@spans, key) == (entry_in(newer, key) else entry_in(old @spans, key))
+    }
+  }
 
   if newer.is_empty() { return }
 
@@ -150,17 +222,41 @@ pub fn Contents.overwrite(edit self, newer: [Span]) {
     + @spans[from..].partition_point(span => span.keys.start <= newer[newer.size - 1].keys.end)
   start = if from > 0 { @spans[from - 1].keys.end } else { @keys.start }
   end = if to < @spans.size { @spans[to].keys.start } else { @keys.end }
-  @spans.replace_range(from, to, overlay(newer, @spans[from..to], KeyRange(start, end)))
+  laid = overlay(newer, @spans[from..to], KeyRange(start, end))
+  proof if is_known {
+    splice(@spans[..from], @spans[from..to], @spans[to..], newer, laid, KeyRange(start, end))
+  }
+
+  prove identical(@spans, @spans[..from] + @spans[from..to] + @spans[to..])
+  @spans.replace_range(from, to, laid)
 }
 
 // Returns what's left within `keys` of two layers of entries.
 fn overlay(newer: [Span], older: [Span], keys: KeyRange) -> List<Span> {
   claim are_in_order(result, keys.start, keys.end)
+  spec is_known = are_certain(newer)
+    and are_certain(older)
+    and keys.start >= 0
+    and are_in_order(newer, keys.start, keys.end)
+    and are_in_order(older, keys.start, keys.end)
+  claim if is_known {
+    are_certain(result) and every k in keys.start..keys.end {
+      entry_in(result, k) == (entry_in(newer, k) else entry_in(older, k))
+    }
+  }
 
   var merged = List<Span>(), key = keys.start, newer_at = 0, older_at = 0
   while key < keys.end {
     invariant keys.start <= key
     invariant are_in_order(merged, keys.start, min(key, keys.end))
+    invariant if is_known {
+      are_certain(merged)
+        and are_behind(newer, newer_at, key)
+        and are_behind(older, older_at, key)
+        and every k in keys.start..key {
+          entry_in(merged, k) == (entry_in(newer, k) else entry_in(older, k))
+        }
+    }
 
     top = stretch_from(key, newer, edit newer_at)
     bottom = stretch_from(key, older, edit older_at)
@@ -206,9 +302,21 @@ pub fn within(spans: [Span], keys: KeyRange) -> List<Span> {
 // start looking, and it's moved past the spans that end before `key`.
 fn stretch_from(key: Int, spans: [Span], edit at: Int) -> Span {
   require key < Int.max_value()
-  claim result.keys.end > key
+  claim result.keys.start == key and result.keys.end > key
+  spec is_known = key >= 0
+    and are_certain(spans)
+    and are_in_order(spans, 0, Int.max_value())
+    and are_behind(spans, old at, key)
+  claim if is_known {
+    result.is_certain()
+      and are_behind(spans, at, key)
+      and every k in key..result.keys.end { result.entry_of(k) == entry_in(spans, k) }
+  }
 
+  proof if is_known { look_up(spans) }
   while spans.get(at) is some(span) {
+    invariant if is_known { are_behind(spans, at, key) }
+
     if key < span.keys.start {
       return Span { keys: KeyRange(key, span.keys.start), mix: Mix {} }
     }
@@ -223,6 +331,21 @@ fn stretch_from(key: Int, spans: [Span], edit at: Int) -> Span {
 
 // Joins neighbors that are alike. Otherwise every boundary that a file ever had would be kept.
 pub inline fn append(edit spans: List<Span>, take span: Span) {
+  claim if are_certain(old spans)
+      and span.is_certain()
+      and ((old spans).last()?.keys.end else 0) <= span.keys.start {
+    are_certain(spans) and every key: Int {
+      entry_in(spans, key)
+        == if key < span.keys.start {
+          entry_in(old spans, key)
+        } else if key < span.keys.end {
+          span.entry_of(key)
+        } else {
+          none
+        }
+    }
+  }
+
   if span.is_empty() { return }
 
   if spans.last() is some(last) and last.carries_on_as(span) {
@@ -234,6 +357,11 @@ pub inline fn append(edit spans: List<Span>, take span: Span) {
 
 // Whether it would have the same entries as a later span, and none before that, if it went on.
 inline fn Span.carries_on_as(self, next: Span) -> Bool {
+  claim if result and @is_certain() and next.is_certain() and @keys.end <= next.keys.start {
+    (every key in @keys.end..next.keys.start { @entry_of(key) is none })
+      and every key in next.keys.start..next.keys.end { @entry_of(key) == next.entry_of(key) }
+  }
+
   if @striped is none {
     return @keys.end == next.keys.start and next.striped is none and @mix.is_like(next.mix)
   }
