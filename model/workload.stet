@@ -8,6 +8,8 @@ pub type Action = write | delete
 
 // What the action leaves if it's done to this share of some keys.
 pub fn Action.mix(self, share: F64) -> Mix {
+  claim if share == 1.0 { result.is_certain() and result.entry() == self }
+
   match self {
     :write => Mix { values: share }
     :delete => Mix { tombstones: share }

@@ -306,3 +306,140 @@ proof fn stint_has_time(
     time_in_last(periods, source, second, in_second)
   }
 }
+
+proof fn steady_bounds(periods: [Period], source: Int, start: Int, end: Int, per_second: Int) {
+  require is_steady_in(periods, source, start, end, per_second)
+  claim per_second > 0 and 0 <= start < end <= count_in(in_full(periods), source)
+  claim every sooner in start + 1..end { is_steady_in(periods, source, start, sooner, per_second) }
+
+  (earlier, period) = (periods[..periods.size - 1], periods[periods.size - 1])
+  count_in_repeated(period.batches, period.seconds, source)
+  if start < count_in(in_full(earlier), source) {
+    steady_bounds(earlier, source, start, end, per_second)
+  }
+}
+
+pub proof fn stays_steady(
+  timelines: Timelines,
+  source: Int,
+  start: Int,
+  end: Int,
+  sooner: Int,
+  per_second: Int,
+) {
+  require timelines.is_steady(source, start, end, per_second) and start < sooner <= end
+  claim timelines.is_steady(source, start, sooner, per_second)
+
+  steady_bounds(timelines.periods, source, start, end, per_second)
+}
+
+// In the last period, an entry that's some seconds' entries later comes as many seconds later.
+proof fn shift_in_last(periods: [Period], source: Int, entry: Int, seconds: Int) {
+  require periods.size > 0
+
+  spec period = periods[periods.size - 1]
+  spec before = in_full(periods[..periods.size - 1])
+  spec per_second = count_in(period.batches, source)
+  spec first = count_in(before, source)
+
+  require first <= entry < first + per_second * period.seconds
+  require first <= entry + seconds * per_second < first + per_second * period.seconds
+
+  claim time_of(in_full(periods), source, entry) >= before.size
+  claim time_of(in_full(periods), source, entry + seconds * per_second)
+    == time_of(in_full(periods), source, entry) + seconds * period.batches.size
+
+  (second, in_second) = ((entry - first) / per_second, (entry - first) % per_second)
+  time_in_last(periods, source, second, in_second)
+  time_in_last(periods, source, second + seconds, in_second)
+}
+
+proof fn order_repeats_in(
+  periods: [Period],
+  one: (Int, Int),
+  other: (Int, Int),
+  width: Int,
+  per_second: Int,
+  at: Int,
+  seconds: Int,
+) {
+  require is_steady_in(periods, one.0, one.1, one.1 + width, per_second)
+  require is_steady_in(periods, other.0, other.1, other.1 + width, per_second)
+
+  spec later = at + seconds * per_second
+  spec batches = in_full(periods)
+
+  require 0 <= at < width and 0 <= later < width
+
+  claim (time_of(batches, one.0, one.1 + at) <= time_of(batches, other.0, other.1 + at))
+    == (time_of(batches, one.0, one.1 + later) <= time_of(batches, other.0, other.1 + later))
+
+  earlier = periods[..periods.size - 1]
+  place_in_periods(periods, one.0, one.1, width, per_second, at, seconds)
+  place_in_periods(periods, other.0, other.1, width, per_second, at, seconds)
+  if one.1 < count_in(in_full(earlier), one.0) and other.1 < count_in(in_full(earlier), other.0) {
+    order_repeats_in(earlier, one, other, width, per_second, at, seconds)
+  }
+}
+
+// Two steady entries are either both before the last period, or both in it.
+proof fn place_in_periods(
+  periods: [Period],
+  source: Int,
+  start: Int,
+  width: Int,
+  per_second: Int,
+  at: Int,
+  seconds: Int,
+) {
+  require periods.size > 0 and is_steady_in(periods, source, start, start + width, per_second)
+
+  spec later = at + seconds * per_second
+  spec before = in_full(periods[..periods.size - 1])
+  spec time = time_of(in_full(periods), source, start + at)
+  spec later_time = time_of(in_full(periods), source, start + later)
+
+  require 0 <= at < width and 0 <= later < width
+
+  claim if start < count_in(before, source) {
+    time == time_of(before, source, start + at)
+      and later_time == time_of(before, source, start + later)
+      and max(time, later_time) < before.size
+  } else {
+    later_time == time + seconds * periods[periods.size - 1].batches.size
+      and min(time, later_time) >= before.size
+  }
+
+  if start < count_in(before, source) {
+    steady_bounds(periods[..periods.size - 1], source, start, start + width, per_second)
+    time_in_earlier(periods, source, start + at)
+    time_in_earlier(periods, source, start + later)
+  } else {
+    shift_in_last(periods, source, start + at, seconds)
+    shift_in_last(periods, source, start + later, 0)
+  }
+}
+
+// While two sources keep to the same rate, their entries come in the same order in every second.
+// Each is given as a source and the first of its entries.
+pub proof fn order_repeats(
+  timelines: Timelines,
+  one: (Int, Int),
+  other: (Int, Int),
+  width: Int,
+  per_second: Int,
+  at: Int,
+  seconds: Int,
+) {
+  require timelines.is_steady(one.0, one.1, one.1 + width, per_second)
+  require timelines.is_steady(other.0, other.1, other.1 + width, per_second)
+
+  spec later = at + seconds * per_second
+
+  require 0 <= at < width and 0 <= later < width
+
+  claim (timelines.time(one.0, one.1 + at) <= timelines.time(other.0, other.1 + at))
+    == (timelines.time(one.0, one.1 + later) <= timelines.time(other.0, other.1 + later))
+
+  order_repeats_in(timelines.periods, one, other, width, per_second, at, seconds)
+}
