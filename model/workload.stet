@@ -32,7 +32,7 @@ pub data Pattern { action: Action, order: Order, keys: KeyRange }
 pub fn Stream.pattern(self) -> Pattern { Pattern { action: @action, order: @order, keys: @keys } }
 
 pub spec fn are_sound(streams: [Stream]) -> Bool {
-  every stream in streams { stream.per_second >= 0 }
+  every stream in streams { stream.keys.is_valid() and stream.per_second >= 0 }
 }
 
 // Whether its entries are counted, when only those of one pattern may be wanted.

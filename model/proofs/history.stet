@@ -443,3 +443,11 @@ pub proof fn order_repeats(
 
   order_repeats_in(timelines.periods, one, other, width, per_second, at, seconds)
 }
+
+pub proof fn later_entries_come_later(batches: [Batch], source: Int, entry: Int, later: Int) {
+  require 0 <= entry <= later < count_in(batches, source)
+  claim time_of(batches, source, entry) <= time_of(batches, source, later)
+
+  earlier = batches[..batches.size - 1]
+  if later < count_in(earlier, source) { later_entries_come_later(earlier, source, entry, later) }
+}
