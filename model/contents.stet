@@ -109,6 +109,9 @@ fn Span.with_mixes(self, change: pure fn(Mix) -> Mix) -> Span {
 pub fn Span.next_entry(self, start: Int) -> Int {
   require start <= @keys.end
   claim start <= result <= @keys.end
+  claim if @is_certain() and start >= 0 {
+    every key in start..result { @entry_of(key) is none }
+  }
 
   if @striped is none { return start }
   start + (@keys.end - start).partition_point(n => @on(KeyRange(start, start + n + 1)).is_empty())
@@ -118,6 +121,10 @@ pub fn Span.next_entry(self, start: Int) -> Int {
 pub fn Span.first_bytes(self, bytes: F64, sizes: EntrySizes) -> Span {
   require @keys.start < @keys.end
   claim result.keys.start == @keys.start and @keys.start < result.keys.end <= @keys.end
+  claim if @is_certain() {
+    result.is_certain()
+      and every key in result.keys.start..result.keys.end { result.entry_of(key) == @entry_of(key) }
+  }
 
   count = if @striped is none {
     (bytes / @mix.bytes_per_key(sizes)).ceil().to_int_clamped(1, @keys.width())
@@ -276,13 +283,28 @@ fn overlay(newer: [Span], older: [Span], keys: KeyRange) -> List<Span> {
   merged
 }
 
+pub spec fn value_only(entry: Action?) -> Action? {
+  if entry == Action.write { entry } else { none }
+}
+
 pub fn Contents.drop_tombstones(edit self) {
   claim @keys == old @keys
+  claim if are_certain(old @spans) {
+    are_certain(@spans) and every key: Int {
+      entry_in(@spans, key) == value_only(entry_in(old @spans, key))
+    }
+  }
 
   var kept = List<Span>()
   for at, span in @spans {
     invariant are_in_order(kept, @keys.start, @start_of(at))
+    invariant if are_certain(@spans) {
+      are_certain(kept) and every key: Int {
+        entry_in(kept, key) == value_only(entry_in(@spans[..at], key))
+      }
+    }
 
+    prove identical(@spans[..at + 1][..at], @spans[..at])
     append(edit kept, span.with_mixes(mix => Mix { values: mix.values }))
   }
 

@@ -1,7 +1,12 @@
 // Files, and the levels that keep them in order of their keys.
 
-import ./contents { Contents, EntrySizes, Span, are_in_order }
+part proofs/level
+
+import ./contents {
+  Contents, EntrySizes, Span, are_certain, are_in_order, entry_in, look_up, look_up_in_join,
+}
 import ./keys { KeyRange }
+import ./workload { Action }
 
 // How many files of the next level a merge's output file may overlap. With no limit, one that had a
 // few old keys and a few new ones would later make a single merge rewrite a whole level.
@@ -12,11 +17,26 @@ pub type ByteCount = Int where it >= 0
 
 pub data File { keys: KeyRange, bytes: ByteCount, spans: List<Span> }
 
+pub spec fn File.is_certain(self) -> Bool {
+  @keys.start >= 0 and are_certain(@spans) and are_in_order(@spans, @keys.start, @keys.end)
+}
+
+pub spec fn are_all_certain(files: [File]) -> Bool {
+  every file in files { file.is_certain() }
+}
+
+// What a reader finds for a key in some files, which are listed oldest first.
+pub spec fn newest_entry(files: [File], key: Int) -> Action? {
+  file = files.last() else return none
+  entry_in(file.spans, key) else newest_entry(files[..files.size - 1], key)
+}
+
 // Returns none if there's nothing to store.
 pub fn File.of(take spans: List<Span>, sizes: EntrySizes) -> File? {
   claim (result is none) == spans.is_empty()
   claim if result is some(file) {
     file.keys == KeyRange(spans[0].keys.start, spans[spans.size - 1].keys.end)
+      and identical(file.spans, old spans)
   }
 
   keys = KeyRange((try spans.first()).keys.start, (try spans.last()).keys.end)
@@ -47,6 +67,15 @@ pub fn Level.of(
 ) -> Level {
   claim every file in result.files { contents.keys.covers(file.keys) }
 
+  // Cutting neither loses an entry nor makes one up.
+  spec is_known = are_certain(contents.spans) and contents.keys.start >= 0
+  claim if is_known {
+    are_all_certain(result.files) and every key: Int {
+      newest_entry(result.files, key) == entry_in(contents.spans, key)
+    }
+  }
+
+  proof if is_known { look_up(contents.spans) }
   var level = Level(), unfiled = contents.spans.sum(span => span.bytes(sizes))
 
   // The file that's being filled, and the size and the key at which it ends.
@@ -55,15 +84,20 @@ pub fn Level.of(
   for at, span in contents.spans {
     invariant at == contents.spans.size or filed_to <= contents.spans[at].keys.start
     invariant are_in_order(pieces, filed_to, contents.start_of(at))
+    invariant if is_known {
+      has_filed(level.files, pieces, contents.spans, contents.start_of(at))
+    }
 
     var start = span.next_entry(span.keys.start)
     while start < span.keys.end {
       invariant contents.keys.start <= filed_to <= start <= span.keys.end
       invariant level.is_between(contents.keys.start, filed_to)
       invariant are_in_order(pieces, filed_to, start)
+      invariant if is_known { has_filed(level.files, pieces, contents.spans, start) }
 
       if bytes.round() >= byte_limit or start >= key_limit {
         if File.of(pieces.take(), sizes) is some(file) { level.push(file) }
+        prove if is_known { has_filed(level.files, pieces, contents.spans, start) }
         pieces.reserve_exact(1)  // Most files have one span, and would keep room for more.
         spec filed_to = start
         unfiled -= bytes
@@ -78,7 +112,17 @@ pub fn Level.of(
       piece = rest.first_bytes(byte_limit - bytes, sizes)
       bytes += piece.bytes(sizes)
       start = span.next_entry(piece.keys.end)
+      proof if is_known {
+        file_a_piece(level.files, pieces, piece, contents.spans, at, start)
+      }
+
       pieces.push(piece)
+    }
+
+    prove if is_known {
+      every key in span.keys.end..contents.start_of(at + 1) {
+        entry_in(contents.spans, key) is none
+      }
     }
   }
 
@@ -99,6 +143,11 @@ spec fn Level.is_between(self, start: Int, end: Int) -> Bool {
 fn Level.push(edit self, take file: File) {
   proved require file.keys.start < file.keys.end
   proved require every earlier in @files { earlier.keys.end <= file.keys.start }
+  claim identical(@files, old @files + [old file])
+  claim every key: Int {
+    newest_entry(@files, key)
+      == (entry_in((old file).spans, key) else newest_entry(old @files, key))
+  }
 
   @bytes += file.bytes
   @files.push(file)

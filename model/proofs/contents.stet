@@ -19,7 +19,7 @@ pub proof fn look_up(spans: [Span]) {
   if not spans.is_empty() { look_up(spans[..spans.size - 1]) }
 }
 
-proof fn look_up_in_join(left: [Span], right: [Span], middle: Int, key: Int) {
+pub proof fn look_up_in_join(left: [Span], right: [Span], middle: Int, key: Int) {
   require every span in left { span.keys.start < span.keys.end <= middle }
   require every span in right { middle <= span.keys.start }
   claim entry_in(left + right, key) == entry_in(if key < middle { left } else { right }, key)
