@@ -132,11 +132,10 @@ pub fn Buffer.end_second(edit self) { @history.end_second() }
 // Empties the buffer into a file. A random stream's keys aren't known, so where one overlaps
 // another stream, all the entries of the one that wrote last count as newer.
 pub fn Buffer.seal(edit self) -> File? {
-  spec kept = result?.spans else []
   claim if (old self).is_all_sequential() {
-    are_certain(kept)
-      and are_in_order(kept, 0, Int.max_value())
-      and every key: Int { (old self).is_last_entry(entry_in(kept, key), key) }
+    (if result is some(file) { file.is_certain() }) and every key: Int {
+      (old self).is_last_entry(entry_in(result?.spans else [], key), key)
+    }
   }
 
   // Each sequential pattern carries on from the key after its last, wherever the buffer ended.

@@ -166,8 +166,31 @@ fn Level.positions(self, keys: KeyRange) -> (Int, Int) {
 }
 
 pub fn Level.overlapping(self, keys: KeyRange) -> [File] {
+  claim if are_all_certain(@files) and @splits_no_file(keys) { @has_within(result, keys) }
+  claim if result.is_empty() {
+    every file in @files { not keys.overlaps(file.keys) }
+  }
+
   (from, to) = @positions(keys)
+  proof if are_all_certain(@files) and @splits_no_file(keys) {
+    look_up_in_thirds(self, keys, from, to)
+  }
+
   @files[from..to]
+}
+
+// Whether the files are in order, and have just the entries that the level has within `keys`.
+pub spec fn Level.has_within(self, files: [File], keys: KeyRange) -> Bool {
+  are_all_certain(files) and are_apart(files, keys) and every key: Int {
+    newest_entry(files, key) == if keys.has(key) { newest_entry(@files, key) } else { none }
+  }
+}
+
+pub spec fn are_apart(files: [File], keys: KeyRange) -> Bool {
+  (every file in files { keys.start <= file.keys.start < file.keys.end <= keys.end })
+    and every j in 0..files.size {
+      every i in 0..j { files[i].keys.end <= files[j].keys.start }
+    }
 }
 
 pub spec fn Level.holds(self, file: File) -> Bool {
@@ -195,8 +218,24 @@ pub fn Level.replace(edit self, keys: KeyRange, take added: Level) -> Int {
   claim result >= 0 and @bytes == old @bytes + added.bytes - result
   claim every file in old @files { keys.overlaps(file.keys) or @holds(file) }
   claim every file in @files { added.holds(file) or (old self).holds(file) }
+  spec is_known = are_all_certain(old @files)
+    and are_all_certain((old added).files)
+    and (old self).splits_no_file(keys)
+  claim if is_known {
+    are_all_certain(@files) and every key: Int {
+      newest_entry(@files, key)
+        == newest_entry(if keys.has(key) { (old added).files } else { old @files }, key)
+    }
+  }
 
   (from, to) = @positions(keys)
+  proof if is_known {
+    look_up_in_thirds(self, keys, from, to)
+    look_up_in_files(added.files)
+    join_files(@files[..from], added.files)
+    join_files(@files[..from] + added.files, @files[to..])
+  }
+
   removed = @files[from..to].sum(file => file.bytes)
   @bytes += added.bytes - removed
   @files.replace_range(from, to, added.files)

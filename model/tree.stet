@@ -1,11 +1,17 @@
 // The files on the disk, and the jobs that are writing new ones. Only this module changes them, so
 // the rules about files and room are stated here.
 
-import ./contents { Contents }
+part proofs/tree
+
+import ./contents { Contents, are_certain, entry_in, value_only }
 import ./keys { KeyRange }
-import ./level { ByteCount, File, Level }
+import ./level {
+  ByteCount, File, Level, are_all_certain, join_files, look_up_in_files, newest_entry,
+  spans_of_files,
+}
 import ./merge { Inputs, Merge }
 import ./settings { Settings }
+import ./workload { Action }
 
 // A full write buffer on its way to the first level. Work is counted in bytes read or written.
 pub data Flush { file: File, work_left: ByteCount }
@@ -26,6 +32,8 @@ pub type Tree {
   pub readonly used_bytes: Int = 0,
   // The most room that was ever in use.
   pub readonly peak_bytes: Int = 0,
+  // Whether every file that it was ever given left no doubt about any key's entry.
+  pub readonly is_certain: ProofOnly<Bool> = proof_only(true),
 }
   claim @settings.is_sound()
   claim every method { @settings == old @settings }
@@ -42,6 +50,33 @@ pub type Tree {
   claim every j in 0..@merges.size {
     every i in 0..j { not @merges[i].inputs.conflicts_with(@merges[j].inputs) }
   }
+  claim if @is_certain {
+    are_all_certain(@first)
+      and (every level in @deeper { are_all_certain(level.files) })
+      and (if @flush is some(flush) { flush.file.is_certain() })
+      and every merge in @merges { is_faithful(merge, @first, @deeper) }
+  }
+  claim every method except [load_first, load_deeper, start_flush] {
+    @is_certain == old @is_certain
+  }
+  // Only new files change which keys have a value, and merging never does.
+  claim every method except [load_first, load_deeper, work_on_flush] {
+    if @is_certain {
+      every key: Int { @has_value(key) == (old self).has_value(key) }
+    }
+  }
+
+// Whether a reader would find a value, looking from the newest file to the oldest.
+pub spec fn Tree.has_value(self, key: Int) -> Bool {
+  (newest_entry(@first, key) else entry_from(@deeper, 0, key)) == Action.write
+}
+
+spec fn entry_from(deeper: [Level], at: Int, key: Int) -> Action? {
+  decreases deeper.size - at
+
+  level = deeper.get(at) else return none
+  newest_entry(level.files, key) else entry_from(deeper, at + 1, key)
+}
 
 spec fn is_well_formed(merge: Merge, first_size: Int, deeper: [Level]) -> Bool {
   Inputs { level, first_count, upper, lower } = merge.inputs
@@ -99,10 +134,12 @@ fn Tree.has_room_for(self, bytes: Int) -> Bool { bytes <= @settings.disk_bytes -
 // Adds a file that level 0 starts with. Returns false if there's no room for it.
 pub fn Tree.load_first(edit self, take file: File) -> Bool {
   claim @has_grown_from(old self)
+  claim if old @is_certain and (old file).is_certain() { @is_certain }
 
   if not @has_room_for(file.bytes) { return false }
   @used_bytes += file.bytes
   @peak_bytes = max(@peak_bytes, @used_bytes)
+  @is_certain = proof_only(@is_certain and file.is_certain())
   @first.push(file)
   true
 }
@@ -111,11 +148,15 @@ pub fn Tree.load_first(edit self, take file: File) -> Bool {
 pub fn Tree.load_deeper(edit self, number: Int, contents: Contents) -> Bool {
   require @merges.is_empty() and @level(number).overlapping(contents.keys).is_empty()
   claim @has_grown_from(old self)
+  claim if old @is_certain and contents.keys.start >= 0 and are_certain(contents.spans) {
+    @is_certain
+  }
 
   added = Level.of(contents, @settings.entry_sizes(), @settings.file_bytes)
   if not @has_room_for(added.bytes) { return false }
   @used_bytes += added.bytes
   @peak_bytes = max(@peak_bytes, @used_bytes)
+  @is_certain = proof_only(@is_certain and contents.keys.start >= 0 and are_certain(contents.spans))
   _ = @deeper[number - 1].replace(contents.keys, added)
   true
 }
@@ -125,10 +166,12 @@ pub fn Tree.start_flush(edit self, file: File) -> Bool {
   require @flush is none
   claim result == (old @used_bytes + file.bytes <= @settings.disk_bytes)
   claim if result { @flush is some(flush) and identical(flush.file, file) }
+  claim if old @is_certain and file.is_certain() { @is_certain }
 
   if not @has_room_for(file.bytes) { return false }
   @used_bytes += file.bytes
   @peak_bytes = max(@peak_bytes, @used_bytes)
+  @is_certain = proof_only(@is_certain and file.is_certain())
   @flush = Flush { file, work_left: file.bytes }
   true
 }
@@ -183,7 +226,13 @@ fn Tree.inputs_for(self, source: Source) -> Inputs {
   match source {
     :first_level => {
       var upper = @first[0].keys
-      for file in @first { upper = upper.joined(file.keys) }
+      for at, file in @first {
+        invariant every earlier in @first[..at] { upper.covers(earlier.keys) }
+        invariant if @is_certain { upper.start >= 0 }
+
+        upper = upper.joined(file.keys)
+      }
+
       Inputs { level: 0, first_count: @first.size, upper, lower: @level(1).widened(upper) }
     }
     :file(level, at) => {
@@ -197,6 +246,8 @@ fn Tree.inputs_for(self, source: Source) -> Inputs {
 fn Tree.plan(self, inputs: Inputs) -> Merge {
   claim result.inputs == inputs
   claim every file in result.output.files { inputs.lower.covers(file.keys) }
+  spec is_known = @is_certain and can_merge(inputs, @first, @deeper)
+  claim if is_known { is_faithful(result, @first, @deeper) }
 
   older = @level(inputs.level + 1).overlapping(inputs.lower)
   newer = if inputs.level == 0 {
@@ -206,8 +257,32 @@ fn Tree.plan(self, inputs: Inputs) -> Merge {
   }
 
   var contents = Contents(inputs.lower)
+  proof if is_known { spans_of_files(older, inputs.lower) }
   contents.overwrite(older.flat_map(file => file.spans))
-  for file in newer { contents.overwrite(file.spans) }
+  prove if is_known {
+    are_all_certain(newer) and every file in newer { inputs.lower.covers(file.keys) }
+  }
+
+  for at, file in newer {
+    invariant contents.keys == inputs.lower
+    invariant if is_known {
+      are_certain(contents.spans) and every key: Int {
+        entry_in(contents.spans, key)
+          == (newest_entry(newer[..at], key) else newest_entry(older, key))
+      }
+    }
+
+    contents.overwrite(file.spans)
+    prove identical(newer[..at + 1][..at], newer[..at])
+  }
+
+  prove if is_known {
+    every key in inputs.lower.start..inputs.lower.end {
+      entry_in(contents.spans, key)
+        == (moving(inputs, @first, @deeper, key)
+          else newest_entry(@deeper[inputs.level].files, key))
+    }
+  }
 
   // A tombstone has to stay while a deeper file may hold the value that it hides.
   if not @has_files_below(inputs.level + 1, inputs.lower) { contents.drop_tombstones() }
@@ -228,6 +303,12 @@ fn Tree.plan(self, inputs: Inputs) -> Merge {
 }
 
 fn Tree.has_files_below(self, number: Int, keys: KeyRange) -> Bool {
+  claim if @is_certain and not result {
+    every key in keys.start..keys.end { entry_from(@deeper, number, key) is none }
+  } by {
+    nothing_below(@deeper, number, keys)
+  }
+
   @deeper[number..].any(level => not level.overlapping(keys).is_empty())
 }
 
@@ -273,4 +354,5 @@ pub fn Tree.finish_merge(edit self, at: Int) {
   }
 
   @used_bytes -= @deeper[inputs.level].replace(inputs.lower, output)
+  proof if @is_certain { finishing_keeps_values(old self, at, @first, @deeper) }
 }
