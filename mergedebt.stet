@@ -142,6 +142,8 @@ spec fn Simulation.disk_work(self) -> Int { @background_work() + @reads.served }
 
 // The second since then is in a stall if it left writes waiting, and no other second has changed.
 spec fn Simulation.has_noted_stall_since(self, earlier: Simulation) -> Bool {
+  opaque
+
   every second: Int {
     @findings.has_stall_in(second)
       == if second == earlier.second {
@@ -152,6 +154,19 @@ spec fn Simulation.has_noted_stall_since(self, earlier: Simulation) -> Bool {
   }
 }
 
+// If readers went short, or a job is still running, that side had its share of a busy disk.
+spec fn Simulation.has_shared_since(self, earlier: Simulation, time: DiskTime) -> Bool {
+  opaque
+
+  served = @reads.served - earlier.reads.served
+  worked = @background_work() - earlier.background_work()
+  is_busy = served + worked == time.speed
+  (served == time.reads_wanted
+      or (is_busy and (served + 1) * 100 > time.speed * time.reader_percent))
+    and (@database.is_idle()
+      or (is_busy and worked * 100 >= time.speed * (100 - time.reader_percent)))
+}
+
 fn Simulation.run_second(edit self, streams: [Stream], time: DiskTime) {
   proved require are_sound(streams)
   claim @second == old @second + 1
@@ -160,7 +175,7 @@ fn Simulation.run_second(edit self, streams: [Stream], time: DiskTime) {
   claim @reads.wanted() == (old @reads).wanted() + time.reads_wanted
     and @reads.served >= old @reads.served
   claim @database.tree.settings == old @database.tree.settings
-  claim @database.offered() == (old @database).offered() + rate_of(streams, none)
+  claim @has_shared_since(old self, time)
 
   @database.offer(streams)
   budget = time.background_budget()

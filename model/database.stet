@@ -79,6 +79,7 @@ pub fn Database.start_jobs(edit self) {
 pub fn Database.work(edit self, budget: Size) -> Int? {
   claim if result is some(spent) { 0 <= spent <= budget }
   claim @flush_work + @merge_work == old @flush_work + old @merge_work + (result else 0)
+  claim if result is none { budget == 0 or @is_idle() }
 
   if @tree.merges.find_where(merge => merge.work_left == 0) is some(at) {
     @tree.finish_merge(at)
@@ -100,7 +101,7 @@ pub fn Database.work(edit self, budget: Size) -> Int? {
   spent
 }
 
-fn Database.is_idle(self) -> Bool { @tree.flush is none and @tree.merges.is_empty() }
+pub fn Database.is_idle(self) -> Bool { @tree.flush is none and @tree.merges.is_empty() }
 
 fn Database.is_crowded(self) -> Bool { @tree.first.size >= @tree.settings.stall_at_files }
 
