@@ -182,7 +182,6 @@ fn Simulation.run_second(edit self, streams: [Stream], time: DiskTime) {
   var spent = 0
   loop {
     invariant @disk_work() == (old self).disk_work() + spent
-    invariant @findings.stalls == (old @findings).stalls
     invariant @database.offered() == (old @database).offered() + rate_of(streams, none)
 
     @start_jobs()

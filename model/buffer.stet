@@ -148,11 +148,9 @@ pub fn Buffer.seal(edit self) -> File? {
   claim @tallies.is_empty()
 
   var (layers, laps) = layers_of(@tallies, edit @offsets)
-  spec unsorted = laps
 
   // The order of sequential entries only matters if some key got both kinds.
   laps.sort_by_int(lap => lap.keys.start)
-  prove (every lap in laps { unsorted.has(lap) }) and every lap in unsorted { laps.has(lap) }
   prove are_laps_of(laps, @tallies, old @offsets)
   history = replace(edit @history, History())
   spans = if not are_contested(laps) {
@@ -213,16 +211,12 @@ fn layers_of(
   var layers = List<Layer>(), laps = List<Lap>()
   entries = tallies.entry_list().sorted_by(tally => tally.value.position)
   prove every entry in entries { tallies.get(entry.key) == entry.value }
-  prove every pattern, _ in tallies {
-    any entry in entries { entry.key == pattern }
-  }
 
   prove every j in 0..entries.size {
     every i in 0..j { entries[i].key != entries[j].key }
   }
 
   for at, entry in entries {
-    invariant every _, offset in offsets { offset >= 0 }
     invariant every i in 0..at {
       has_advanced(entries[i].key, entries[i].value, offsets, old offsets)
     }
@@ -235,8 +229,6 @@ fn layers_of(
     invariant every i in 0..at {
       reach_all(laps, entries[i].key, entries[i].value, (old offsets).get(entries[i].key) else 0)
     }
-
-    invariant if every other, _ in tallies { other.order is :sequential } { are_just(layers, laps) }
 
     (pattern, tally) = (entry.key, entry.value)
     match pattern.order {
@@ -273,7 +265,6 @@ fn stack(layers: [Layer], entries_of: pure fn(Lap) -> List<Span>) -> List<Span> 
 
   var contents = Contents(all_keys)
   for at, layer in layers {
-    invariant contents.keys == all_keys
     invariant if are_whole {
       are_certain(contents.spans)
         and every key: Int { is_in_some(entry_in(contents.spans, key), key, layers[..at]) }
@@ -325,18 +316,12 @@ fn sweep(pattern: Pattern, tally: Tally, edit offset: Int) -> List<Lap> {
   prove every back in 1..=min(count, keys.end - keys.start) {
     key_at(keys, old offset + count - back)
       == if back <= offset { keys.start + offset - back } else { keys.end + offset - back }
-  } by {
-    count_back(old offset + count, back, keys.end - keys.start)
   }
 
   prove every number in 0..count {
     any lap in laps {
       reaches(lap, tally.source, key_at(keys, old offset + number), number)
     }
-  } by {
-    back = (count - 1 - number) % (keys.end - keys.start) + 1
-    last_visit(old offset, number, count, keys.end - keys.start)
-    prove key_at(keys, old offset + number) == key_at(keys, old offset + count - back)
   }
 
   laps

@@ -234,7 +234,6 @@ pub fn Contents.overwrite(edit self, newer: [Span]) {
     splice(@spans[..from], @spans[from..to], @spans[to..], newer, laid, KeyRange(start, end))
   }
 
-  prove identical(@spans, @spans[..from] + @spans[from..to] + @spans[to..])
   @spans.replace_range(from, to, laid)
 }
 
@@ -304,7 +303,6 @@ pub fn Contents.drop_tombstones(edit self) {
       }
     }
 
-    prove identical(@spans[..at + 1][..at], @spans[..at])
     append(edit kept, span.with_mixes(mix => Mix { values: mix.values }))
   }
 
@@ -335,10 +333,7 @@ fn stretch_from(key: Int, spans: [Span], edit at: Int) -> Span {
       and every k in key..result.keys.end { result.entry_of(k) == entry_in(spans, k) }
   }
 
-  proof if is_known { look_up(spans) }
   while spans.get(at) is some(span) {
-    invariant if is_known { are_behind(spans, at, key) }
-
     if key < span.keys.start {
       return Span { keys: KeyRange(key, span.keys.start), mix: Mix {} }
     }

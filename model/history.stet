@@ -85,11 +85,11 @@ pub fn History.into_timelines(take self, source_count: Int) -> Timelines {
   @end_second()
   var stints = List.filled(source_count, List<Stint>()), start = 0
   for done, period in @periods {
-    invariant start == in_full(@periods[..done]).size
+    // The stints follow the periods so far, and the next one starts after all of their batches.
     invariant every source, own in stints { are_stints_of(own, @periods[..done], source) }
+    invariant start == in_full(@periods[..done]).size
 
     add_period(edit stints, period, start, proof_only(@periods[..done]))
-    prove @periods[..done + 1] == @periods[..done] + [period]
     start += period.batches.size * period.seconds
   }
 
@@ -113,13 +113,6 @@ fn add_period(
     }
 
     add_turn(edit stints[batch.source], period, start, at, earlier)
-    prove every source, own in stints {
-      are_stints_so_far(own, earlier, period, period.batches[..at + 1], source)
-    } by {
-      if source != batch.source {
-        others_turn_changes_nothing(own, earlier, period, at, source)
-      }
-    }
   }
 }
 
@@ -159,8 +152,6 @@ fn add_turn(
   prove are_turns_of(stint.turns, batches[..at], source, start)
     and stint.per_second() == count_in(batches[..at], source)
   stint.turns.push(Turn { time: start + at, end: stint.per_second() + batches[at].count })
-  prove batches[..at + 1][..at] == batches[..at]
-  prove are_turns_of(stint.turns, batches[..at + 1], source, start)
 }
 
 fn Stint.per_second(self) -> Int { @turns.last()?.end else 0 }
@@ -196,17 +187,13 @@ pub fn Timelines.place_of(self, source: Int, entry: Int) -> Place {
   proof if exists {
     stints_end(stints, @periods, source)
     stints_adjoin(stints, @periods, source, at)
-    prove stint.first_entry <= entry < entries_through(stints, at)
     stint_is_steady(stints, @periods, source, at, entry)
     prove per_second > 0 and 0 <= second < stint.seconds
-    prove entries_before(stint.turns, turn_at) <= in_second < turn.end
     prove every later in entry..entry + turn.end - in_second {
       @time(source, later) == turn.time + second * stint.batches_per_second
     } by {
       stint_has_time(stints, @periods, source, at, second, turn_at, in_second + later - entry)
     }
-
-    prove @time(source, entry) >= 0
   }
 
   Place {

@@ -52,11 +52,6 @@ pub fn are_contested(laps: [Lap]) -> Bool {
   var written_to = 0, deleted_to = 0
   for at, lap in laps {
     invariant is_reach(written_to, laps[..at], :write) and is_reach(deleted_to, laps[..at], :delete)
-    invariant every j in 0..at {
-      every i in 0..j {
-        laps[i].action == laps[j].action or laps[i].keys.end <= laps[j].keys.start
-      }
-    }
 
     match lap.action {
       :write => written_to = max(written_to, lap.keys.end)
@@ -85,15 +80,10 @@ pub fn last_entries(laps: [Lap], timelines: Timelines) -> List<Span> {
     invariant are_following(cursors, laps, next, key, timelines)
 
     cursors.retain(cursor => cursor.lap.keys.end > key)
-    prove are_following(cursors, laps, next, key, timelines)
     if cursors.is_empty() { key = laps.get(next)?.keys.start else return spans }
-    prove every k: Int {
-      if k < key { is_last(entry_in(spans, k), k, laps, timelines) }
-    }
 
     while laps.get(next) is some(lap) and lap.keys.start == key {
       invariant are_following(cursors, laps, next, key, timelines)
-      invariant every cursor in cursors { cursor.lap.keys.end > key }
       invariant not cursors.is_empty() or laps.get(next)?.keys.start == key
 
       cursors.push(Cursor { lap })
@@ -110,7 +100,6 @@ pub fn last_entries(laps: [Lap], timelines: Timelines) -> List<Span> {
     }
 
     key = span.keys.end
-    prove are_following(cursors, laps, next, key, timelines)
     append(edit spans, span)
   }
 }
@@ -126,7 +115,6 @@ fn newest_from(keys: KeyRange, edit cursors: [Cursor], timelines: Timelines) -> 
   spec var newest = -1
   for at, edit cursor in cursors {
     invariant are_at(cursors, keys.start, timelines) and laps_of(cursors) == laps_of(old cursors)
-    invariant keys.start < end <= keys.end
     invariant every i in 0..at { end <= cursors[i].batch_end and cursors[i].time <= time }
     invariant if at == 0 {
       time == -1

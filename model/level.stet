@@ -112,17 +112,8 @@ pub fn Level.of(
       piece = rest.first_bytes(byte_limit - bytes, sizes)
       bytes += piece.bytes(sizes)
       start = span.next_entry(piece.keys.end)
-      proof if is_known {
-        file_a_piece(level.files, pieces, piece, contents.spans, at, start)
-      }
 
       pieces.push(piece)
-    }
-
-    prove if is_known {
-      every key in span.keys.end..contents.start_of(at + 1) {
-        entry_in(contents.spans, key) is none
-      }
     }
   }
 

@@ -63,20 +63,6 @@ spec fn is_in_some(entry: Action?, key: Int, layers: [Layer]) -> Bool {
   }
 }
 
-proof fn count_back(total: Int, back: Int, width: Int) {
-  require 1 <= back <= width and back <= total
-  claim (total - back) % width
-    == if back <= total % width { total % width - back } else { width + total % width - back }
-}
-
-proof fn last_visit(offset: Int, number: Int, count: Int, width: Int) {
-  require offset >= 0 and 0 <= number < count and width > 0
-  claim (offset + number) % width == (offset + count - 1 - (count - 1 - number) % width) % width
-
-  prove offset + count - 1 - (count - 1 - number) % width
-    == offset + number + (count - 1 - number) / width * width
-}
-
 proof fn last_lap_has_last_entry(
   buffer: Buffer,
   laps: [Lap],
@@ -126,13 +112,6 @@ proof fn lap_has_last_entry(buffer: Buffer, laps: [Lap], last: Lap, key: Int) {
       }
     } by {
       later_entries_come_later(batches, tally.source, number, lap.entry_at(key))
-    }
-  }
-
-  prove buffer.has_none_after(time_in(last, buffer, key), key)
-  prove every pattern, tally in buffer.tallies {
-    if is_of(last, pattern, tally, buffer.offsets.get(pattern) else 0) {
-      buffer.key_of(pattern, last.entry_at(key)) == key
     }
   }
 }

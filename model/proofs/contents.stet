@@ -24,10 +24,7 @@ pub proof fn look_up_in_join(left: [Span], right: [Span], middle: Int, key: Int)
   require every span in right { middle <= span.keys.start }
   claim entry_in(left + right, key) == entry_in(if key < middle { left } else { right }, key)
 
-  if not right.is_empty() {
-    prove identical((left + right)[..(left + right).size - 1], left + right[..right.size - 1])
-    look_up_in_join(left, right[..right.size - 1], middle, key)
-  }
+  if not right.is_empty() { look_up_in_join(left, right[..right.size - 1], middle, key) }
 }
 
 // Laying newer spans over just the ones in the middle is the same as laying them over all.

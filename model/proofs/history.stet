@@ -105,28 +105,10 @@ proof fn stints_end(stints: [Stint], periods: [Period], source: Int) {
     earlier = periods[..periods.size - 1]
     stints_end(stints, earlier, source)
     count_in_repeated(period.batches, period.seconds, source)
-    prove count_in(in_full(periods), source)
-      == count_in(in_full(earlier), source) + count_in(period.batches, source) * period.seconds
-    prove in_full(periods).size >= in_full(earlier).size + period.batches.size
     if stints.last() is some(stint) {
       turns_end(stint.turns, period.batches, source, in_full(earlier).size)
     }
   }
-}
-
-proof fn others_turn_changes_nothing(
-  stints: [Stint],
-  earlier: [Period],
-  period: Period,
-  at: Int,
-  source: Int,
-) {
-  require 0 <= at < period.batches.size and period.batches[at].source != source
-  require are_stints_so_far(stints, earlier, period, period.batches[..at], source)
-  claim are_stints_so_far(stints, earlier, period, period.batches[..at + 1], source)
-
-  prove period.batches[..at + 1][..at] == period.batches[..at]
-  prove count_in(period.batches[..at + 1], source) == count_in(period.batches[..at], source)
 }
 
 proof fn time_in_join(first: [Batch], rest: [Batch], source: Int, entry: Int) {
@@ -142,8 +124,6 @@ proof fn time_in_join(first: [Batch], rest: [Batch], source: Int, entry: Int) {
 
   if not rest.is_empty() {
     shorter = rest[..rest.size - 1]
-    prove (first + rest)[..(first + rest).size - 1] == first + shorter
-    prove count_in(first + shorter, source) == before + count_in(shorter, source)
     if entry < before + count_in(shorter, source) { time_in_join(first, shorter, source, entry) }
   }
 }
@@ -235,8 +215,6 @@ proof fn stints_adjoin(stints: [Stint], periods: [Period], source: Int, at: Int)
   claim stints[at].first_entry >= 0 and stints[at].seconds > 0
 
   (earlier, period) = (periods[..periods.size - 1], periods[periods.size - 1])
-  stints_end(stints, periods, source)
-  prove count_in(in_full(earlier), source) <= count_in(in_full(periods), source)
   if count_in(period.batches, source) == 0 {
     stints_adjoin(stints, earlier, source, at)
   } else if at < stints.size - 1 {
@@ -299,7 +277,6 @@ proof fn stint_has_time(
     time_in_earlier(periods, source, entry)
   } else if at < stints.size - 1 {
     stint_has_time(stints[..stints.size - 1], earlier, source, at, second, turn_at, in_second)
-    time_in_earlier(periods, source, entry)
   } else {
     turns_end(stint.turns, period.batches, source, in_full(earlier).size)
     turn_has_time(stint.turns, period.batches, source, in_full(earlier).size, turn_at, in_second)
@@ -413,7 +390,6 @@ proof fn place_in_periods(
   if start < count_in(before, source) {
     steady_bounds(periods[..periods.size - 1], source, start, start + width, per_second)
     time_in_earlier(periods, source, start + at)
-    time_in_earlier(periods, source, start + later)
   } else {
     shift_in_last(periods, source, start + at, seconds)
     shift_in_last(periods, source, start + later, 0)

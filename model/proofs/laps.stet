@@ -73,12 +73,6 @@ proof fn cursors_decide(
   require every at in next..laps.size { laps[at].keys.start > key }
   require is_last(entry, key, laps_of(cursors), timelines)
   claim is_last(entry, key, laps, timelines)
-
-  prove every lap in laps {
-    if lap.keys.has(key) { laps_of(cursors).has(lap) }
-  }
-
-  prove every lap in laps_of(cursors) { laps.has(lap) }
 }
 
 proof fn last_repeats(
@@ -103,7 +97,6 @@ proof fn last_repeats(
   claim is_last(entry, key, laps, timelines)
 
   seconds = key / period - known / period
-  prove key == known + seconds * period
   prove every one in laps {
     every other in laps {
       (one.time_at(known, timelines) <= other.time_at(known, timelines))

@@ -10,37 +10,12 @@ spec fn has_filed(files: [File], pieces: [Span], spans: [Span], end: Int) -> Boo
   }
 }
 
-proof fn file_a_piece(
-  files: [File],
-  pieces: [Span],
-  piece: Span,
-  spans: [Span],
-  at: Int,
-  next: Int,
-) {
-  require are_in_order(spans, 0, Int.max_value()) and 0 <= at < spans.size
-  require has_filed(files, pieces, spans, piece.keys.start) and piece.is_certain()
-  require spans[at].keys.start <= piece.keys.start and piece.keys.end <= next <= spans[at].keys.end
-  require every key in piece.keys.start..piece.keys.end {
-    piece.entry_of(key) == spans[at].entry_of(key)
-  }
-
-  require every key in piece.keys.end..next { spans[at].entry_of(key) is none }
-  claim has_filed(files, pieces + [piece], spans, next)
-
-  look_up(spans)
-  prove identical((pieces + [piece])[..pieces.size], pieces)
-}
-
 pub proof fn join_files(older: [File], newer: [File]) {
   claim every key: Int {
     newest_entry(older + newer, key) == (newest_entry(newer, key) else newest_entry(older, key))
   }
 
-  if not newer.is_empty() {
-    prove identical((older + newer)[..(older + newer).size - 1], older + newer[..newer.size - 1])
-    join_files(older, newer[..newer.size - 1])
-  }
+  if not newer.is_empty() { join_files(older, newer[..newer.size - 1]) }
 }
 
 pub proof fn look_up_in_files(files: [File]) {
@@ -49,10 +24,7 @@ pub proof fn look_up_in_files(files: [File]) {
     newest_entry(files, key) is none or any file in files { file.keys.has(key) }
   }
 
-  if files.last() is some(file) {
-    look_up(file.spans)
-    look_up_in_files(files[..files.size - 1])
-  }
+  if files.last() is some(file) { look_up_in_files(files[..files.size - 1]) }
 }
 
 // The files from `from` up to `to` have the level's entries within `keys`, and the rest have the
@@ -71,8 +43,6 @@ proof fn look_up_in_thirds(level: Level, keys: KeyRange, from: Int, to: Int) {
       == if keys.has(key) { none } else { newest_entry(files, key) }
   }
 
-  prove identical(files, files[..from] + files[from..to] + files[to..])
-  prove are_apart(files[from..to], keys)
   look_up_in_files(files[..from])
   look_up_in_files(files[from..to])
   look_up_in_files(files[to..])
@@ -91,8 +61,6 @@ pub proof fn spans_of_files(files: [File], keys: KeyRange) {
     earlier = files[..files.size - 1]
     before = earlier.flat_map(file => file.spans)
     spans_of_files(earlier, KeyRange(keys.start, last.keys.start))
-    prove identical(spans, before + last.spans)
-    look_up(before)
     look_up(last.spans)
     prove every key: Int { entry_in(spans, key) == newest_entry(files, key) } by {
       look_up_in_join(before, last.spans, last.keys.start, key)

@@ -36,11 +36,6 @@ proof fn counts_each_key(stripes: Stripes, start: Int, end: Int) {
     counts_each_key(stripes, start, key)
     one_more_key(ranges, key / period, key % period)
     prove keys_below(ranges, key / period, period) == keys_below(ranges, key / period + 1, 0)
-    prove if key % period + 1 == period {
-      end / period == key / period + 1 and end % period == 0
-    } else {
-      end / period == key / period and end % period == key % period + 1
-    }
   }
 }
 

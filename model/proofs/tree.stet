@@ -121,7 +121,6 @@ proof fn finishing_keeps_values(tree: Tree, at: Int, first: [File], deeper: [Lev
   } by {
     levels_keep_values(merge, tree.first, tree.deeper, deeper, 0, key)
     taken = tree.first[..merge.inputs.first_count]
-    prove identical(tree.first, taken + first)
     join_files(taken, first)
     look_up_in_files(taken)
   }
@@ -156,8 +155,6 @@ proof fn stays_faithful(
       moving(other.inputs, rest, after, key) else entry_from(after, level, key),
     )
   } by {
-    levels_keep_values(merge, first, before, after, level, key)
     levels_keep_values(merge, first, before, after, level + 1, key)
-    prove moving(other.inputs, rest, after, key) == moving(other.inputs, first, before, key)
   }
 }
