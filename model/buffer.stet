@@ -155,24 +155,13 @@ pub fn Buffer.seal(edit self) -> File? {
   history = replace(edit @history, History())
   spans = if not are_contested(laps) {
     stacked = stack(layers, lap => [Span { keys: lap.keys, mix: lap.action.mix(1.0) }])
-    prove if (old self).is_all_sequential() {
-      every key: Int { (old self).is_last_entry(entry_in(stacked, key), key) }
-    } by {
-      prove every key: Int { (old self).is_last_entry(entry_in(stacked, key), key) } by {
-        any_lap_has_last_entry(old self, laps, entry_in(stacked, key), key)
-      }
-    }
-
+    proof if (old self).is_all_sequential() { any_laps_have_last_entries(old self, laps, stacked) }
     stacked
   } else {
     timelines = history.into_timelines(@tallies.size)
     last = last_entries(laps, timelines)
-    prove if (old self).is_all_sequential() {
-      every key: Int { (old self).is_last_entry(entry_in(last, key), key) }
-    } by {
-      prove every key: Int { (old self).is_last_entry(entry_in(last, key), key) } by {
-        last_lap_has_last_entry(old self, laps, timelines, entry_in(last, key), key)
-      }
+    proof if (old self).is_all_sequential() {
+      last_laps_have_last_entries(old self, laps, timelines, last)
     }
 
     // Layers then only decide which random entries are over these.

@@ -63,25 +63,25 @@ spec fn is_in_some(entry: Action?, key: Int, layers: [Layer]) -> Bool {
   }
 }
 
-proof fn last_lap_has_last_entry(
+proof fn last_laps_have_last_entries(
   buffer: Buffer,
   laps: [Lap],
   timelines: Timelines,
-  entry: Action?,
-  key: Int,
+  spans: [Span],
 ) {
   require buffer.is_all_sequential() and are_laps_of(laps, buffer.tallies, buffer.offsets)
-  require timelines.batches() == buffer.history.batches() and is_last(entry, key, laps, timelines)
-  claim buffer.is_last_entry(entry, key)
-
-  prove every last in laps {
-    if last.keys.has(key) and last.action == entry and every lap in laps {
-      not lap.keys.has(key) or lap.time_at(key, timelines) <= last.time_at(key, timelines)
-    } {
-      buffer.is_last_entry(entry, key)
+  require timelines.batches() == buffer.history.batches()
+  require every key: Int { is_last(entry_in(spans, key), key, laps, timelines) }
+  claim every key: Int { buffer.is_last_entry(entry_in(spans, key), key) } by {
+    prove every last in laps {
+      if last.keys.has(key) and every lap in laps {
+        not lap.keys.has(key) or lap.time_at(key, timelines) <= last.time_at(key, timelines)
+      } {
+        buffer.is_last_entry(last.action, key)
+      }
+    } by {
+      lap_has_last_entry(buffer, laps, last, key)
     }
-  } by {
-    lap_has_last_entry(buffer, laps, last, key)
   }
 }
 
@@ -117,14 +117,17 @@ proof fn lap_has_last_entry(buffer: Buffer, laps: [Lap], last: Lap, key: Int) {
 }
 
 // If all the laps that have a key agree, it doesn't matter which was last.
-proof fn any_lap_has_last_entry(buffer: Buffer, laps: [Lap], entry: Action?, key: Int) {
+proof fn any_laps_have_last_entries(buffer: Buffer, laps: [Lap], spans: [Span]) {
   require buffer.is_all_sequential() and are_laps_of(laps, buffer.tallies, buffer.offsets)
-  require every lap in laps { not lap.keys.has(key) or lap.action == entry }
-  require entry is none or any lap in laps { lap.keys.has(key) }
-  claim buffer.is_last_entry(entry, key)
+  require every key: Int {
+    (every lap in laps { not lap.keys.has(key) or lap.action == entry_in(spans, key) })
+      and (entry_in(spans, key) is none or any lap in laps { lap.keys.has(key) })
+  }
 
-  if entry is not none {
-    lap_has_last_entry(buffer, laps, laps[latest(buffer, laps, key)], key)
+  claim every key: Int { buffer.is_last_entry(entry_in(spans, key), key) } by {
+    if entry_in(spans, key) is not none {
+      lap_has_last_entry(buffer, laps, laps[latest(buffer, laps, key)], key)
+    }
   }
 }
 
