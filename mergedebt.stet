@@ -31,7 +31,9 @@ export fn default_settings(disk_bytes: Int) -> Settings { Settings { disk_bytes 
 
 export fn Simulation.new(settings: Settings, existing: [ExistingData]) -> Simulation
     fails InvalidInput {
-  claim if succeeds { result.is_now(result.findings.peak) }
+  claim if succeeds {
+    result.is_now(result.findings.peak) and result.findings.stalls.is_empty()
+  }
 
   settings.check()
   database = Database(load_tree(settings, existing))
@@ -235,6 +237,7 @@ spec fn Simulation.is_first(
 }
 
 fn Simulation.end_second(edit self) {
+  claim identical(@findings, Report { ..old @findings, stalls: @findings.stalls })
   claim @second == old @second + 1
   claim @has_noted_stall_since(old self)
 
