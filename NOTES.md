@@ -4,7 +4,7 @@
 - **Which database is it?** SPEC.md names none. The policy below is a plain leveled one, with defaults like RocksDB's. A database that slows writers gradually, sizes its levels dynamically or merges tombstones early will behave differently.
 - **What does the application do while it waits?** SPEC.md doesn't say. Here its writes queue up, and go in as soon as they can, so a stall lasts until the queue is empty. An application that gives up on writes would recover sooner.
 - **Does a half-written output count in full?** Here it does, from the moment that its job starts, so that two jobs can't count on the same room. Peak space may therefore be a little above what the disk would show.
-- **May rounding touch a key that only sequential streams do?** Rule 7 says "exactly". But neighboring keys whose chances of a value are within a billionth share one figure, so a key beside a random stream's range can be off by that much. That stays, since changing it would change forecasts that have no sequential deletions at all.
+- **May rounding touch a key that only sequential streams do?** Rule 7 says "exactly". But neighboring keys whose chances of a value are within a billionth share one figure, so a key beside a random stream's range, or beside existing data that's very nearly full, can be off by that much. That stays, since changing it would change forecasts that have no sequential deletions at all.
 
 ## Rules that must always hold
 1. No file takes part in two merges at once.
@@ -29,4 +29,4 @@
 - If a level's next merge has no room, that level waits, and doesn't look for a smaller one. So a disk can be full for good with some space still free. A merge that was refused room counts as a shortage until the next job ends.
 - A merge's output file ends early so as not to overlap more than 25 files of the next level.
 - Tombstones are dropped by a merge whose keys no deeper file overlaps. They don't make a merge due, so deleted data can stay for as long as the database is quiet.
-- Sizes and rates may be up to 2^56, and there may be up to 64 levels. A phase is refused if its rates could take a running total past 2^63 - 1.
+- Sizes and rates may be up to 2^56, and there may be up to 64 levels. A phase is refused if its rates could take a running total past 2^63 - 1. That counts on the disk being busy throughout, so its parts may still be accepted.

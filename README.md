@@ -87,23 +87,32 @@ A run's time grows with its seconds and its merges, and its memory with its file
 
 ## What's proved
 
-For any settings and workload:
+The proofs are about calls that return. For any settings, existing data and workload:
 
 - No file takes part in two merges at once.
 - Files below the first level never overlap in key range within a level.
 - All files, together with the whole output of every running merge and flush, fit on the disk. Starting a merge removes no file, and finishing one removes none but its own.
 - The reported peak is exactly the most room that was ever in use.
-- In each second, reads, flushes and merges together get no more than the disk's speed. The rule that divides it gives each side its share.
-- A phase that's refused changes nothing.
+- The backlog is all of level 0 once that has enough files to merge, plus what each deeper level but the last holds over its target. A snapshot, a stall, the peak, the first shortage and a full disk each have the backlog of their own moment.
+- The stalls are exactly the seconds that ended with writes waiting.
+- Every write or deletion that was made has been accepted or is still waiting. Between the queue and the buffer, none is lost, repeated or counted for other keys, and the queue only holds any back from a full buffer.
+- In each second, reads, flushes and merges together get no more than the disk's speed. If readers went short or a job is still running, the disk was fully used and that side had its share.
+- When a deeper level starts a merge, it takes the next file of its round that no running merge is in the way of.
+- If a phase runs whole, it also runs in parts, and leaves exactly the same state. A phase that's refused changes nothing.
+
+Two more hold where no key's entry is left to chance:
+
+- A buffer that has only sequential entries becomes a file with exactly the last entry that it accepted for each key. Each stream carries on in the next buffer from the key after its last.
+- Merging never changes which keys have a value, in whatever order merges start and finish. This stops applying once the database has had a file from a random stream, or existing data that leaves some keys in doubt.
 
 ## What's only tested
 
+- Whole runs match a plain database that stores every key, to the byte and the second, on thousands of drawn scenarios with slow, stopped and cramped disks. They have sequential streams, and existing data that's all values or all tombstones in each range. This is what checks when a stall begins, its cause and longest wait, when room runs short, which level merges next, the sizes of files and the work that they take.
+- The steps between the proofs above: the queue hands entries over in the order that they were made, existing data is loaded as it was given, and each full buffer reaches level 0.
+- A key that only sequential streams touch also ends with its last entry when there are random streams or sparse existing data. Beside their keys, its chance of a value can be rounded by about a billionth.
+- Where entries are left to chance, flushing and merging keep each key's chance of a value.
 - Merges that are due do start, and a quiet spell clears the backlog if there's room.
-- No write is lost, and merging never loses a value or brings a deleted one back.
-- A key that only sequential streams touch ends with its last entry, through stalls, wraps, changes of phase and merges. Beside a random stream's keys, its chance of a value can be rounded by about a billionth.
-- The stalls are exactly the seconds that ended with writes waiting. Their causes and backlogs are right in cases that were worked out by hand.
-- Readers and merges get their shares of the disk in a whole run, and running a phase in parts changes nothing.
-- The predictions are close. On six small workloads, space is within 5%, and merge work within 10%, of the average for a test database that stores real keys and has the same policy. Longer runs of it have peaked up to 12% above the prediction, so leave some margin. Nothing has been compared with a production database.
-- The Go package and its caller, including use from several goroutines.
+- With random streams, the predictions are close. On six small workloads with a fast disk, space is within 5%, and merge work within 10%, of the average for a test database that stores real keys and has the same policy. Longer runs of it have peaked up to 12% above the prediction, so leave some margin. Their stalls haven't been compared with real keys, and nothing has been compared with a production database.
+- The list of files, and the Go package and its caller, including use from several goroutines.
 
 Arithmetic and indexes are checked as the library runs. If one fails, that simulation is lost and its calls return an error, but the Go program carries on.
