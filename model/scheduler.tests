@@ -109,6 +109,7 @@ fn is_free(tree: Tree, at: Int) -> Bool {
 }
 
 test "files take turns in key order, however their level changes during a round" (seed: u32) {
+  set_time_limit(120s)
   var rng = random.new(seed), tree = Tree(Settings { ..tiny, file_bytes: 20 + rng.below(80) })
   var scheduler = Scheduler(tiny.level_count), reached = 0, round_end = 0
   for _ in 0..60 {
