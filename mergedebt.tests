@@ -1,4 +1,5 @@
 import ./model/backlog { LevelStatus }
+import ./model/database { Cause }
 import ./model/fixtures { tiny }
 import ./model/keys { KeyRange }
 
@@ -42,6 +43,25 @@ test "a stall comes with the backlog behind it" {
   expect stall.cause == :slow_merges and stall.start.second == 6
   expect stall.start.levels[0] == LevelStatus { files: 4, bytes: 400, backlog_bytes: 400 }
   expect stall.start.backlog_bytes == 400 and stall.seconds_without_room == 0
+}
+
+test "a stall behind a flush that started late is blamed on what held the flush up" {
+  (settings, cause) = each(
+    (tiny, Cause.slow_merges),
+    (Settings { ..tiny, disk_bytes: 800, stall_at_files: 5 }, Cause.no_room),
+  )
+
+  // The disk is four times as fast as the writes. But merging these takes it 20 seconds, and by
+  // then both buffers are full.
+  existing = List.filled_by(4, n => {
+    ExistingData { level: 0, keys: KeyRange(n * 10, n * 10 + 10), values: 10 }
+  })
+
+  var simulation = Simulation(settings, existing)
+  simulation.run(appending(23, 1, 40))
+  [stall] = simulation.report().stalls else panic("there's one stall")
+  expect stall.start.second == 20 and stall.seconds == 2 and stall.seconds_without_room == 0
+  expect stall.cause == cause
 }
 
 test "a disk runs short of room, then fills, and then stalls writes for good" {
