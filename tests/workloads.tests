@@ -2,6 +2,7 @@
 
 import random
 import ../mergedebt { Simulation }
+import ../model/database { Cause }
 import ../model/fixtures { random_existing, room_for, tiny }
 import ../model/inventory { ExistingData }
 import ../model/keys { KeyRange }
@@ -128,6 +129,32 @@ test "in each second, readers and merges get their shares and no more than the d
       expect reads + work == speed and work >= speed - reader_share
     }
   }
+}
+
+// Returns the phase on a disk that has time for its reads, and for its entries `times` over.
+fn with_time_for(phase: Phase, settings: Settings, times: Int) -> Phase {
+  bytes = phase.streams.sum(stream => match stream.action {
+    :write => stream.per_second * settings.value_bytes
+    :delete => stream.per_second * settings.tombstone_bytes
+  })
+
+  Phase { ..phase, disk_bytes_per_second: phase.read_bytes_per_second + bytes * times }
+}
+
+test "a stall is never blamed on something that was ample" (seed: u32) {
+  given = scenario(seed)
+  Scenario { settings, phases, .. } = given
+  cause = each(Cause.all)
+  eased = match cause {
+    :slow_flush => Scenario {
+      ..given,
+      phases: phases.map(phase => with_time_for(phase, settings, 1 + seed % 4)),
+    }
+    :slow_merges => Scenario { ..given, settings: Settings { ..settings, stall_at_files: 1 << 40 } }
+    :no_room => Scenario { ..given, settings: Settings { ..settings, disk_bytes: 1 << 40 } }
+  }
+
+  expect eased.finished().report().stalls.all(stall => stall.cause != cause)
 }
 
 test "a quiet spell clears every stall and backlog, unless room ran short" (seed: u32) {
