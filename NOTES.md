@@ -19,6 +19,7 @@
 ## Other rules
 - Time passes in whole seconds. A second's writes arrive at its start, stream by stream, and a wait that's over by its end isn't a stall.
 - There are two write buffers. Writes wait when one is full and the other hasn't been flushed yet. A buffer that isn't full is never flushed.
+- A stall is blamed on the disk's speed only if flushes have lost no time to merges since they were last up to date. Otherwise it's blamed on what last held one up, even if that has just cleared.
 - Overwritten entries still count toward filling a buffer.
 - Sizes are averages over all the keys that random streams might choose, so the same input always gives the same result.
 - A flush costs the bytes that it writes, and a merge those that it reads and writes. A lone file that would come out unchanged moves down for free, but still needs room. A write-ahead log isn't counted.

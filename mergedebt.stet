@@ -266,7 +266,7 @@ fn Simulation.end_second(edit self) {
 
   edit stall = @findings.stalls[@findings.stalls.size - 1]
   stall.seconds += 1
-  if cause is :no_room { stall.seconds_without_room += 1 }
+  if @database.obstacle() == :no_room { stall.seconds_without_room += 1 }
   stall.most_waiting_writes = max(stall.most_waiting_writes, @database.queue.waiting)
   stall.longest_wait_seconds = max(stall.longest_wait_seconds, @database.queue.seconds)
   @second += 1

@@ -96,7 +96,8 @@ type Report struct {
 	Full *Snapshot `json:"full"`
 }
 
-// Cause is why writes have to wait.
+// Cause is why writes have to wait. If a flush was held up, that stays the cause until flushes
+// catch up.
 type Cause string
 
 const (
@@ -115,7 +116,7 @@ type Stall struct {
 	// Why it began.
 	Cause   Cause `json:"cause"`
 	Seconds int64 `json:"seconds"`
-	// In how many of those seconds the cause was NoRoom.
+	// How many of those seconds ended with a flush held up for want of room.
 	SecondsWithoutRoom int64 `json:"seconds_without_room"`
 	MostWaitingWrites  int64 `json:"most_waiting_writes"`
 	LongestWaitSeconds int64 `json:"longest_wait_seconds"`

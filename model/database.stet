@@ -7,7 +7,7 @@ import ./scheduler { Scheduler }
 import ./tree { Tree }
 import ./workload { Stream, are_sound, rate_of }
 
-// Why writes have to wait.
+// Why writes have to wait. If a flush was held up, that stays the cause until flushes catch up.
 pub type Cause =
   // They arrive faster than the disk can flush them.
   | slow_flush
@@ -22,6 +22,8 @@ pub type Database {
   // A full buffer whose flush hasn't started. There's memory for one full buffer, here or being
   // flushed, beside the one that's filling.
   sealed: File? = none,
+  // Why flushes have lost disk time to merges, if they haven't caught up since.
+  late_from: Cause? = none,
   pub readonly tree: Tree,
   scheduler: Scheduler,
   // The scheduler would make the same choices until a job ends, so it's only asked again then.
@@ -67,6 +69,7 @@ pub fn Database.start_jobs(edit self) {
   }
 
   if @sealed is some(file) and not @is_crowded() and @tree.start_flush(file) { @sealed = none }
+  if @sealed is none and @tree.flush is none { @late_from = none }
 
   if @needs_scheduling {
     @merge_lacks_room = @scheduler.start_merges(edit @tree)
@@ -90,6 +93,7 @@ pub fn Database.work(edit self, budget: Size) -> Int? {
   if budget == 0 or @is_idle() { return none }
 
   if @tree.flush is none {
+    if @obstacle() is some(cause) { @late_from = cause }
     spent = @tree.work_on_merges(budget)
     @merge_work += spent
     return spent
@@ -115,10 +119,15 @@ pub fn Database.is_short_of_room(self) -> Bool {
 // Whether nothing will ever be flushed again, since no job is left that could free any room.
 pub fn Database.is_full(self) -> Bool { @sealed is not none and @is_idle() }
 
+// What keeps a full buffer's flush from starting, if one is waiting.
+pub fn Database.obstacle(self) -> Cause? {
+  if @sealed is none { return none }
+  if @is_short_of_room() { :no_room } else { :slow_merges }
+}
+
 pub fn Database.stall_cause(self) -> Cause? {
   claim (result is none) == (@queue.waiting == 0)
 
   if @queue.waiting == 0 { return none }
-  if @tree.flush is not none { return :slow_flush }
-  if @is_short_of_room() { :no_room } else { :slow_merges }
+  @obstacle() else @late_from else :slow_flush
 }

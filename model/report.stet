@@ -46,7 +46,7 @@ pub data Stall {
   // Why it began.
   cause: Cause,
   seconds: Int = 0,
-  // In how many of those seconds the cause was `no_room`.
+  // How many of those seconds ended with a flush held up for want of room.
   seconds_without_room: Int = 0,
   most_waiting_writes: Int = 0,
   longest_wait_seconds: Int = 0,

@@ -39,6 +39,8 @@ pub data PlainDatabase {
   rounds: Map<Int, KeyRange> = Map(),
   // Whether a merge has been refused room since a job last ended.
   was_refused: Bool = false,
+  // What's to blame if writes wait for a running flush.
+  blame: Cause = :slow_flush,
   totals: Totals = Totals {
     accepted_writes: 0,
     flush_bytes: 0,
@@ -164,6 +166,8 @@ fn PlainDatabase.start_flush(edit self) {
     @flush = PlainFlush { file, work: file.bytes }
     @sealed = none
   }
+
+  if @sealed is none and @flush is none { @blame = :slow_flush }
 }
 
 fn PlainDatabase.is_crowded(self) -> Bool { @levels[0].size >= @settings.stall_at_files }
@@ -260,6 +264,7 @@ fn PlainDatabase.work(edit self, edit left: Int) {
     return
   }
 
+  if @sealed is not none { @blame = @holdup() }
   var share = left.ceil_div(@merges.size)
   for merge in @merges { share = min(share, merge.work) }
   for edit merge in @merges {
@@ -287,6 +292,10 @@ fn PlainDatabase.is_short_of_room(self) -> Bool {
   @was_refused or (@sealed is not none and not @is_crowded())
 }
 
+fn PlainDatabase.holdup(self) -> Cause {
+  if @is_short_of_room() { :no_room } else { :slow_merges }
+}
+
 fn PlainDatabase.note_room(edit self) {
   now = @snapshot()
   (is_short, is_full) = (@is_short_of_room(), @sealed is not none and @is_idle())
@@ -298,14 +307,7 @@ fn PlainDatabase.note_room(edit self) {
 
 fn PlainDatabase.note_stall(edit self) {
   now = @snapshot()
-  cause: Cause = if @flush is not none {
-    :slow_flush
-  } else if @is_short_of_room() {
-    :no_room
-  } else {
-    :slow_merges
-  }
-
+  cause = if @flush is none { @holdup() } else { @blame }
   edit report = @report else panic("it's made at the start")
   oldest = @queue.first() else {
     for edit stall in report.stalls { stall.is_over = true }
@@ -315,7 +317,7 @@ fn PlainDatabase.note_stall(edit self) {
   if report.stalls.all(stall => stall.is_over) { report.stalls.push(Stall { start: now, cause }) }
   edit stall = report.stalls[report.stalls.size - 1]
   stall.seconds += 1
-  stall.seconds_without_room += Int(cause is :no_room)
+  stall.seconds_without_room += Int(cause is :no_room and @flush is none)
   stall.most_waiting_writes = max(stall.most_waiting_writes, @queue.size)
   stall.longest_wait_seconds = max(stall.longest_wait_seconds, @second + 1 - oldest.second)
 }
