@@ -1,6 +1,7 @@
 // Keys that sequential streams both write and delete.
 
 import ../mergedebt { Simulation }
+import ../model/inventory { ExistingData }
 import ../model/keys { KeyRange }
 import ../model/settings { Settings }
 import ../model/workload { Phase, Stream }
@@ -91,4 +92,25 @@ test "a job queue doesn't fill the disk with the jobs that it has deleted" {
 
   expect report.stalls.is_empty() and report.short_of_room is none and report.full is none
   expect report.peak.used_bytes < 100 << 20
+}
+
+test "random deletions in one table take no values from the table that was written beside it" {
+  (table, neighbor) = (KeyRange(0, 2_000_000_000), KeyRange(2_000_000_000, 100_000_000_000))
+  settings = Settings {
+    ..small,
+    disk_bytes: 1 << 50,
+    tombstone_bytes: 10,
+    buffer_bytes: 10 * neighbor.width(),
+    file_bytes: 1 << 50,
+    level_count: 2,
+    merge_at_files: 1,
+  }
+
+  var simulation =
+    Simulation(settings, [ExistingData { level: 1, keys: table, values: table.width() }])
+  one_deletion = Stream { action: :delete, keys: table, per_second: 1 }
+  simulation.run(phase(1, [one_deletion, writes(neighbor.width() - 1, neighbor)], 1 << 50))
+
+  // One value was added for each write, and the deletion removed one.
+  expect simulation.snapshot().used_bytes == 10 * (100_000_000_000 - 2)
 }
