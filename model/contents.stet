@@ -186,6 +186,9 @@ fn Mix.is_full(self) -> Bool { @values + @tombstones >= 1.0 - rounding_error }
 fn Mix.is_like(self, other: Mix) -> Bool {
   claim if @is_certain() and other.is_certain() { result == (@entry() == other.entry()) }
 
+  // Keys take on the mix of others that they're like, and that mustn't add or remove any doubt.
+  claim if result { @is_certain() == other.is_certain() }
+
   difference = (@values - other.values).abs() + (@tombstones - other.tombstones).abs()
   difference <= (@values + @tombstones) * rounding_error
 }

@@ -9,10 +9,12 @@ const key_count = 200
 const sizes = EntrySizes { value_bytes: 10 << 12, tombstone_bytes: 2 << 12 }
 const mixes = [Mix { values: 1.0 }, Mix { tombstones: 1.0 }, Mix { values: 0.5, tombstones: 0.25 }]
 
-fn random_span(edit rng: random.Rng) -> Span {
+fn random_span(edit rng: random.Rng, doubtful: Mix = mixes[2]) -> Span {
   start = rng.below(key_count)
   keys = KeyRange(start, start + 1 + rng.below(key_count - start))
-  if rng.below(3) == 0 { return Span { keys, mix: mixes[rng.below(3)] } }
+  if rng.below(3) == 0 {
+    return Span { keys, mix: [mixes[0], mixes[1], doubtful][rng.below(3)] }
+  }
 
   period = 2 + rng.below(6)
   ranges = List.filled_by(period, key => KeyRange(key, key + 1)).filter(_ => rng.below(2) == 0)
@@ -49,6 +51,27 @@ test "stripes are layered and cut into files as if each key had its own span" (s
   file_bytes = 1 + rng.below(500 << 12)
   expect Level.of(striped, sizes, file_bytes, below).files.map(file => (file.keys, file.bytes))
     == Level.of(plain, sizes, file_bytes, below).files.map(file => (file.keys, file.bytes))
+}
+
+test "a key whose entry is certain keeps it, however nearly certain its neighbors are" (seed: u32) {
+  var rng = random.new(seed), contents = Contents(KeyRange(0, key_count))
+  var known = List<Mix?>.filled(key_count, Mix {})
+  slight = 0.1.powi(1 + rng.below(15))
+  for _ in 0..8 {
+    share = [slight, 1.0 - slight][rng.below(2)]
+    span = random_span(edit rng, [Mix { values: share }, Mix { tombstones: share }][rng.below(2)])
+    contents.overwrite([span])
+    for key in span.keys.start..span.keys.end {
+      mix = mix_at([span], key)
+      if mix != Mix {} {
+        known[key] = if mixes[..2].has(mix) { mix } else { none }
+      }
+    }
+
+    for key, entry in known {
+      if entry is some(mix) { expect mix_at(contents.spans, key) == mix }
+    }
+  }
 }
 
 test "stripes that were cut into files are joined again" {

@@ -142,15 +142,11 @@ test "a key that only sequential streams touch has a value exactly when it was w
   tree = given.final_tree([])
   last = given.last_actions()
   streams = given.phases.flat_map(phase => phase.streams)
-
-  // A span takes on the shares of a neighbor that's within a billionth of it, as one that a random
-  // stream has covered many times over can be.
-  rounding = if streams.any(stream => stream.order is :random) { 1e-8 } else { 0.0 }
   for keys in Set.of(streams.map(stream => stream.keys)) {
     for key in keys.start..keys.end {
       if streams.any(stream => stream.order is :random and stream.keys.has(key)) { continue }
       chance = if last.get(key) == :write { 1.0 } else { 0.0 }
-      expect (chance_of_value(tree, key) - chance).abs() <= rounding
+      expect chance_of_value(tree, key) == chance
     }
   }
 }
