@@ -4,7 +4,6 @@
 - **Which database is it?** SPEC.md names none. The policy below is a plain leveled one, with defaults like RocksDB's. A database that slows writers gradually, sizes its levels dynamically or merges tombstones early will behave differently.
 - **What does the application do while it waits?** SPEC.md doesn't say. Here its writes queue up, and go in as soon as they can, so a stall lasts until the queue is empty. An application that gives up on writes would recover sooner.
 - **Does a half-written output count in full?** Here it does, from the moment that its job starts, so that two jobs can't count on the same room. Peak space may therefore be a little above what the disk would show.
-- **May rounding touch a key that only sequential streams do?** Rule 7 says "exactly". But neighboring keys whose chances of a value are within a billionth share one figure, so a key beside a random stream's range, or beside existing data that's very nearly full, can be off by that much. That stays, since changing it would change forecasts that have no sequential deletions at all.
 
 ## Rules that must always hold
 1. No file takes part in two merges at once.
@@ -22,6 +21,7 @@
 - A stall is blamed on the disk's speed only if flushes have lost no time to merges since they were last up to date. Otherwise it's blamed on what last held one up, even if that has just cleared.
 - Overwritten entries still count toward filling a buffer.
 - Sizes are averages over all the keys that random streams might choose, so the same input always gives the same result.
+- Neighboring keys whose entries are both left to chance share one figure if their chances are within a billionth. Each merge may round them by that much again.
 - A flush costs the bytes that it writes, and a merge those that it reads and writes. A lone file that would come out unchanged moves down for free, but still needs room. A write-ahead log isn't counted.
 - A flush gets room and disk time before any merge. Running merges share the remaining time evenly. Shares are rounded up to a byte, and the newest merges make up the difference.
 - Reads that miss their second are counted and dropped. Readers want the same bytes however many files there are.

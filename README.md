@@ -109,8 +109,8 @@ Two more hold where no key's entry is left to chance:
 
 - Whole runs match a plain database that stores every key, to the byte and the second, on thousands of drawn scenarios with slow, stopped and cramped disks. They have sequential streams, and existing data that's all values or all tombstones in each range. This is what checks when a stall begins, its cause and longest wait, when room runs short, which level merges next, the sizes of files and the work that they take.
 - The steps between the proofs above: the queue hands entries over in the order that they were made, existing data is loaded as it was given, and each full buffer reaches level 0.
-- A key that only sequential streams touch also ends with its last entry when there are random streams or sparse existing data. Beside their keys, its chance of a value can be rounded by about a billionth.
-- Where entries are left to chance, flushing and merging keep each key's chance of a value.
+- A key that only sequential streams touch also ends with its last entry when there are random streams or sparse existing data.
+- Where entries are left to chance, flushing and merging keep each key's chance of a value, to about a billionth each time.
 - Merges that are due do start, and a quiet spell clears the backlog if there's room.
 - With random streams, the predictions are close. On six small workloads with a fast disk, space is within 5%, and merge work within 10%, of the average for a test database that stores real keys and has the same policy. Longer runs of it have peaked up to 12% above the prediction, so leave some margin. Their stalls haven't been compared with real keys, and nothing has been compared with a production database.
 - The list of files, and the Go package and its caller, including use from several goroutines.

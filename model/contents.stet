@@ -190,7 +190,11 @@ fn Mix.is_like(self, other: Mix) -> Bool {
   claim if result { @is_certain() == other.is_certain() }
 
   difference = (@values - other.values).abs() + (@tombstones - other.tombstones).abs()
-  difference <= (@values + @tombstones) * rounding_error
+  difference <= (@values + @tombstones) * rounding_error and @has_doubt() == other.has_doubt()
+}
+
+fn Mix.has_doubt(self) -> Bool {
+  not (@is_empty() or self == Mix { values: 1.0 } or self == Mix { tombstones: 1.0 })
 }
 
 // The entries in a range of keys, which are built up in layers, oldest first.
