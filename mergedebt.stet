@@ -89,6 +89,10 @@ spec fn Simulation.is_now(self, moment: Snapshot) -> Bool {
 export fn Simulation.files(self) -> List<FileStatus> { file_statuses(@database.tree) }
 
 fn Simulation.disk_time(self, phase: Phase) -> DiskTime {
+  claim result.speed == phase.disk_bytes_per_second
+    and result.reads_wanted == phase.read_bytes_per_second
+    and result.reader_percent == @database.tree.settings.reader_percent
+
   DiskTime {
     speed: phase.disk_bytes_per_second,
     reads_wanted: phase.read_bytes_per_second,

@@ -82,6 +82,9 @@ pub fn Database.start_jobs(edit self) {
 pub fn Database.work(edit self, budget: Size) -> Int? {
   claim if result is some(spent) { 0 <= spent <= budget }
   claim @flush_work + @merge_work == old @flush_work + old @merge_work + (result else 0)
+
+  // Jobs get no further than the disk time that's counted for them.
+  claim @tree.work_left() == (old @tree).work_left() - (result else 0)
   claim if result is none { budget == 0 or @is_idle() }
 
   if @tree.merges.find_where(merge => merge.work_left == 0) is some(at) {

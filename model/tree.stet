@@ -129,6 +129,11 @@ pub spec fn Tree.bytes_in(self, number: Int) -> Int {
   @files_in(number).sum(file => file.bytes)
 }
 
+// The disk time that the running jobs still need.
+pub spec fn Tree.work_left(self) -> Int {
+  (@flush?.work_left else 0) + @merges.sum(merge => merge.work_left)
+}
+
 fn Tree.has_room_for(self, bytes: Int) -> Bool { bytes <= @settings.disk_bytes - @used_bytes }
 
 // Adds a file that level 0 starts with. Returns false if there's no room for it.
@@ -178,7 +183,7 @@ pub fn Tree.start_flush(edit self, file: File) -> Bool {
 
 // Spends up to `budget` bytes of disk time on the flush, and returns how many it spent.
 pub fn Tree.work_on_flush(edit self, budget: Size) -> Int {
-  claim 0 <= result <= budget
+  claim 0 <= result <= budget and @work_left() == (old self).work_left() - result
 
   // A flush only ends by adding its file to level 0.
   claim if old @flush is some(running) {
@@ -315,7 +320,7 @@ fn Tree.has_files_below(self, number: Int, keys: KeyRange) -> Bool {
 // Shares up to `budget` bytes of disk time evenly among the merges, and returns how many it spent.
 // It stops when one of them has no work left, since that may let another job start.
 pub fn Tree.work_on_merges(edit self, budget: Size) -> Int {
-  claim 0 <= result <= budget
+  claim 0 <= result <= budget and @work_left() == (old self).work_left() - result
 
   shortest = @merges.min_by(merge => merge.work_left)?.work_left else return 0
   share = min(shortest, budget.ceil_div(@merges.size))
