@@ -112,7 +112,7 @@ Two more hold where no key's entry is left to chance:
 - A key that only sequential streams touch also ends with its last entry when there are random streams or sparse existing data.
 - Where entries are left to chance, flushing and merging keep each key's chance of a value, to about a billionth each time.
 - Merges that are due do start, and a quiet spell clears the backlog if there's room.
-- With random streams, the predictions are close. On six small workloads with a fast disk, space is within 5%, and merge work within 10%, of the average for a test database that stores real keys and has the same policy. Longer runs of it have peaked up to 12% above the prediction, so leave some margin. Their stalls haven't been compared with real keys, and nothing has been compared with a production database.
+- With random streams, the predictions are close. On six small workloads with a fast disk, space is within 5%, and merge work within 10%, of the average for a test database that stores real keys and has the same policy. Longer runs of it have peaked up to 12% above the prediction, so leave some margin. On five with slow or cramped disks, the time of the first stall is within 20%, and the seconds stalled and the time that the disk fills are within 10%. Nothing has been compared with a production database.
 - The list of files, and the Go package and its caller, including use from several goroutines.
 
 Arithmetic and indexes are checked as the library runs. If one fails, that simulation is lost and its calls return an error, but the Go program carries on.

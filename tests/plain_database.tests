@@ -1,7 +1,8 @@
 // A slow, plain database that stores every key, and follows NOTES.md to the byte and the second.
-// It takes only sequential streams, and existing data that has an entry on every key. It shares no
-// code with the model.
+// It draws a real key for each entry of a random stream, and takes only existing data that has an
+// entry on every key. It shares no code with the model.
 
+import random
 import ../model/backlog { LevelStatus }
 import ../model/database { Cause }
 import ../model/inventory { ExistingData, FileStatus }
@@ -27,6 +28,7 @@ data PlainMerge {
 pub data PlainDatabase {
   settings: Settings,
   levels: List<List<PlainFile>>,
+  rng: random.Rng,
   second: Int = 0,
   made: Map<(Action, KeyRange), Int> = Map(),
   queue: Deque<Write> = Deque(),
@@ -60,8 +62,13 @@ fn extent(files: [PlainFile]) -> KeyRange {
   KeyRange(edges[0], edges[edges.size - 1])
 }
 
-pub fn PlainDatabase.new(settings: Settings, existing: [ExistingData]) -> PlainDatabase {
-  var database = PlainDatabase { settings, levels: List.filled(settings.level_count, []) }
+pub fn PlainDatabase.new(
+  settings: Settings,
+  existing: [ExistingData],
+  seed: Int = 0,
+) -> PlainDatabase {
+  levels = List<List<PlainFile>>.filled(settings.level_count, [])
+  var database = PlainDatabase { settings, levels, rng: random.new(seed) }
   for ExistingData { level, keys, values, .. } in existing {
     var entries: Entries = Map()
     for key in keys.start..keys.end {
@@ -123,9 +130,15 @@ pub fn PlainDatabase.run_second(edit self, phase: Phase) {
   for stream in phase.streams {
     edit made = @made.get_or_insert((stream.action, stream.keys), 0)
     for _ in 0..stream.per_second {
-      key = stream.keys.start + made % (stream.keys.end - stream.keys.start)
-      @queue.push_back(Write { second: @second, key, action: stream.action })
-      made += 1
+      width = stream.keys.end - stream.keys.start
+      offset = if stream.order is :random { @rng.below(width) } else { made % width }
+      @queue.push_back(Write {
+        second: @second,
+        key: stream.keys.start + offset,
+        action: stream.action,
+      })
+
+      if stream.order is :sequential { made += 1 }
     }
   }
 
