@@ -79,11 +79,14 @@ func main() {
 - Keys are numbers, and a range's width is how many different keys it has. So a narrow range models updates, and a vast one inserts.
 - Where only sequential streams touch a key, it ends with the entry that was accepted last. Entries are accepted second by second, and within a second in the order that the streams are listed.
 - That order isn't followed for random streams. Where one shares keys with another stream in one write buffer, all the entries of the one that wrote last count as newer. So a forecast can be well off if random deletions soon follow the writes to the same keys, or the other way around.
+- A random stream leaves a fraction of an entry on every key in its range. If it has only a few entries in each buffer, real files would have gaps that let others move down for free, and these don't. Beside heavy sequential writes, a small trial had over three times the merge work of real keys, and stalls that they didn't have.
 - Bad input gives an `*InputError` that names the field, and changes nothing.
 
 [go/types.go](go/types.go) describes every setting and result, and [NOTES.md](NOTES.md) the database that's modeled.
 
 A run's time grows with its seconds and its merges, and its memory with its files and stalls. A write buffer also remembers each change of sequential streams until it fills. A month of 20,000 random writes a second to a 1 TB database takes about 14 seconds and 13 MB. A week on 10 TB takes about 12 seconds and 30 MB.
+
+Each merge also takes time in proportion to the files in its levels, so small files are costly. Appending 20,000 values a second for ten days takes about 17 seconds with the usual 64 MiB files. With 2 MiB files, eight hours of that takes about 50.
 
 ## What's proved
 
@@ -111,8 +114,9 @@ Two more hold where no key's entry is left to chance:
 - The steps between the proofs above: the queue hands entries over in the order that they were made, existing data is loaded as it was given, and each full buffer reaches level 0.
 - A key that only sequential streams touch also ends with its last entry when there are random streams or sparse existing data.
 - Where entries are left to chance, flushing and merging keep each key's chance of a value, to about a billionth each time.
+- A stall isn't blamed on the disk's speed, on level 0 or on room when that was ample.
 - Merges that are due do start, and a quiet spell clears the backlog if there's room.
-- With random streams, the predictions are close. On six small workloads with a fast disk, space is within 5%, and merge work within 10%, of the average for a test database that stores real keys and has the same policy. Longer runs of it have peaked up to 12% above the prediction, so leave some margin. On five with slow or cramped disks, the time of the first stall is within 20%, and the seconds stalled and the time that the disk fills are within 10%. Nothing has been compared with a production database.
+- With random streams that have many entries in each buffer, the predictions are close. On six small workloads with a fast disk, space is within 5%, and merge work within 10%, of the average for a test database that stores real keys and has the same policy. Longer runs of it have peaked up to 12% above the prediction, so leave some margin. On five with slow or cramped disks, the time of the first stall is within 20%, and the seconds stalled and the time that the disk fills are within 10%. Nothing has been compared with a production database.
 - The list of files, and the Go package and its caller, including use from several goroutines.
 
 Arithmetic and indexes are checked as the library runs. If one fails, that simulation is lost and its calls return an error, but the Go program carries on.
