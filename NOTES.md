@@ -1,13 +1,8 @@
 # Notes
 
 ## Open questions
-- **Which database is it?** SPEC.md names none. The policy below is a plain leveled one, with defaults like RocksDB's. A database that slows writers gradually, sizes its levels dynamically or merges tombstones early will behave differently.
-- **What does the application do while it waits?** SPEC.md doesn't say. Here its writes queue up, and go in as soon as they can, so a stall lasts until the queue is empty. An application that gives up on writes would recover sooner.
-- **Does a half-written output count in full?** Here it does, from the moment that its job starts, so that two jobs can't count on the same room. Peak space may therefore be a little above what the disk would show.
-- **Should a thin random stream be given actual keys?** Here it's averaged over its whole range, which can predict too much merging, and stalls that wouldn't happen (README.md has the size of it). Drawing keys from a fixed seed would keep the gaps between them, but a forecast would be one sample and not an average.
-- **Does rule 8 cover a phase that's refused?** Here it doesn't. The check for overflow counts on the disk being busy throughout, so 100 days at 1 TiB a second is refused, while its two halves run. The alternatives are to refuse the parts too, or to run such a phase on a copy and refuse it only when a total does overflow.
-- **Should a level that lacks room try a smaller merge?** Here it waits, so a disk can be reported full for good with some space still free, such as 2 GB of 100. A database that looks for one may keep going for longer.
-- **Do small files have to be quick?** SPEC.md gives no sizes or speeds. A level is one list, which each merge shifts, so a run slows sharply once a level has a few hundred thousand files. A list in chunks would cure that, at some cost to ordinary runs.
+- **Does a cleanup wait for a file that it would leave alone?** Here it doesn't, even if another merge is reading that file, since a merge can only be in the way of a merge. Its range ends with no dead bytes either way, but waiting could end it later.
+- **Should a waiting cleanup hold other merges back?** Here it doesn't. It's tried first whenever a job ends, but due levels may take the files or the room that it's waiting for, so a heavy workload can put it off for a long time.
 
 ## Rules that must always hold
 1. No file takes part in two merges at once.
@@ -17,14 +12,20 @@
 5. Readers and background work together never get more than the disk's speed, and neither is denied its share.
 6. The report hides nothing: the disk was never fuller than the peak, and every second that left writes waiting is in a stall.
 7. A key that only sequential streams touch has a value exactly when its last entry was a write, wherever the buffers happen to end.
-8. Running a phase in parts gives the same result as running it whole.
+8. If a phase isn't refused, running it in parts gives the same result as running it whole.
+9. When a cleanup is done, its range has no dead bytes, unless an entry for its keys was flushed since it began.
+10. A cleanup's merges keep every rule that other merges do, and never change the live bytes, apart from rounding.
+11. Asking for live and dead bytes changes nothing.
 
 ## Other rules
+- The database is a plain leveled one, with defaults like RocksDB's. One that slows writers gradually, sizes its levels dynamically or merges tombstones early will behave differently.
+- Writes that have to wait queue up, and go in as soon as they can, so a stall lasts until the queue is empty. An application that gives up on writes would recover sooner.
+- A job's whole output counts as used from the moment that it starts, so peak space may be a little above what the disk would show.
 - Time passes in whole seconds. A second's writes arrive at its start, stream by stream, and a wait that's over by its end isn't a stall.
 - There are two write buffers. Writes wait when one is full and the other hasn't been flushed yet. A buffer that isn't full is never flushed.
 - A stall is blamed on the disk's speed only if flushes have lost no time to merges since they were last up to date. Otherwise it's blamed on what last held one up, even if that has just cleared.
 - Overwritten entries still count toward filling a buffer.
-- Sizes are averages over all the keys that random streams might choose, so the same input always gives the same result.
+- Sizes are averages over all the keys that random streams might choose, so the same input always gives the same result. For a thin stream that can predict too much merging, and stalls that wouldn't happen.
 - Neighboring keys whose entries are both left to chance share one figure if their chances are within a billionth. Each merge may round them by that much again.
 - Each file's size is rounded to a byte. So sparse existing data that would fill the disk to within half a byte a file may be refused.
 - A flush costs the bytes that it writes, and a merge those that it reads and writes. A lone file that would come out unchanged moves down for free, but still needs room. A write-ahead log isn't counted.
@@ -32,8 +33,24 @@
 - Reads that miss their second are counted and dropped. Readers want the same bytes however many files there are.
 - The level that's the most times over its target merges first. Level 0 merges all of its files at once, one merge at a time. A deeper level's files take turns in key order, in rounds that end where the level did when they began.
 - A merge holds all the keys between its inputs' first and last in the level that it writes to, gaps included. A file that a running merge is in the way of is passed over, and if a later one goes instead, it waits for the next round.
-- If a level's next merge has no room, that level waits, and doesn't look for a smaller one. A merge that was refused room counts as a shortage until the next job ends.
+- If a level's next merge has no room, that level waits, and doesn't look for a smaller one. So a disk can be reported full with some space still free, such as 2 GB of 100.
+- A merge that was refused room counts as a shortage until the next job ends.
 - A merge's output file ends early so as not to overlap more than 25 files of the next level.
-- Tombstones are dropped by a merge whose keys no deeper file overlaps. They don't make a merge due, so deleted data can stay for as long as the database is quiet.
+- Tombstones are dropped by a merge whose keys no deeper file overlaps. They don't make a merge due, so deleted data can stay for as long as the database is quiet and nobody requests a cleanup.
 - A rate or a disk speed that a scenario leaves out is 0.
-- Sizes and rates may be up to 2^56, and there may be up to 64 levels. A phase is refused if its rates could take a running total past 2^63 - 1.
+- Sizes and rates may be up to 2^56, and there may be up to 64 levels. A phase is refused if its rates could take a running total past 2^63 - 1. That counts on the disk being busy throughout, so 100 days at 1 TiB a second is refused, while its two halves run.
+- Small files needn't be quick. A run slows sharply once a level has a few hundred thousand files.
+
+### Space and cleanups
+- Live bytes are the values that are their key's newest entry in the files. Dead bytes are the files' other entries: hidden values, and all tombstones. Buffers and unfinished outputs don't count.
+- Each is an expected size that's rounded once, so together they can differ from the files' sizes by up to a byte a file.
+- Asking for space and requesting a cleanup both refuse a range that a stream couldn't have.
+- Cleanups run one at a time, in the order requested, and none flushes a buffer. One begins as soon as a second is running and those before it have ended, even if its first merge has to wait.
+- A cleanup goes down the levels, one merge at a time, and never goes back. If any level 0 file overlaps its range, it first merges all of level 0.
+- In each deeper level it takes the files that overlap its range in key order, each time the first that reaches past the last one taken. A file that any deeper file overlaps merges into the next level. Otherwise a file with tombstones is rewritten in its own level without them. Any other file stays.
+- A rewrite always reads and writes, however few tombstones it drops. It holds only its file's keys in its own level, and the file still counts toward that level being due.
+- A cleanup's merge counts toward the limit on running merges, shares disk time like the others, and is tried before any level that's due. It uses up no level's turn, and what it has left to do isn't backlog.
+- If a running merge is in its way, a cleanup waits and skips nothing. It then chooses again from the files as they are.
+- If its merge has no room, that's a shortage, and it waits. If no job is running even after the due levels have been tried, it gives up, keeping what it has done, and the next cleanup begins.
+- A cleanup may rescue a full disk, and writes then resume. The report keeps the first moment at which it was full.
+- A cleanup's work and freed bytes are those of its own merges, which take whole files. So it may free bytes outside its range, and gets no credit for what other merges free inside it.
