@@ -5,10 +5,12 @@ part proofs/in_parts
 import ./model/backlog { level_statuses }
 import ./model/database { Database }
 import ./model/disk { DiskTime }
-import ./model/input { InvalidInput }
+import ./model/input { InvalidInput, check_keys }
 import ./model/inventory { ExistingData, FileStatus, file_statuses, load_tree }
+import ./model/keys { KeyRange }
 import ./model/report { Report, Snapshot, Stall, Totals }
 import ./model/settings { Settings }
+import ./model/space { Space, space_in }
 import ./model/workload { Phase, Stream, are_sound, rate_of }
 
 data Reads { served: Int = 0, missed: Int = 0 }
@@ -87,6 +89,14 @@ spec fn Simulation.is_now(self, moment: Snapshot) -> Bool {
 
 // Returns the finished files by level. Level 0's are oldest first, and the rest are in key order.
 export fn Simulation.files(self) -> List<FileStatus> { file_statuses(@database.tree) }
+
+// Returns the live and dead bytes that the finished files have for these keys.
+export fn Simulation.space(self, keys: KeyRange) -> Space fails InvalidInput {
+  claim succeeds == keys.is_valid()
+
+  check_keys("keys", keys)
+  space_in(@database.tree, keys)
+}
 
 fn Simulation.disk_time(self, phase: Phase) -> DiskTime {
   claim result.speed == phase.disk_bytes_per_second

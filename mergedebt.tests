@@ -1,7 +1,6 @@
 import ./model/backlog { LevelStatus }
 import ./model/database { Cause }
 import ./model/fixtures { tiny }
-import ./model/keys { KeyRange }
 
 fn appending(seconds: Int, per_second: Int, disk_bytes_per_second: Int) -> Phase {
   stream = Stream { order: :sequential, keys: KeyRange(0, 1_000_000), per_second }

@@ -150,7 +150,7 @@ fn Span.is_like(self, other: Span) -> Bool {
 }
 
 // Lays it over older entries that have the same keys. It may return just the first of them.
-fn Span.over(self, older: Span) -> Span {
+pub fn Span.over(self, older: Span) -> Span {
   require @keys == older.keys and @keys.start < @keys.end
   claim result.keys.start == @keys.start and @keys.start < result.keys.end <= @keys.end
   claim if @is_certain() and older.is_certain() {
