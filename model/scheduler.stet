@@ -61,17 +61,15 @@ fn Scheduler.start_from(edit self, edit tree: Tree, number: Int) -> Attempt {
 
   claim if number > 0 and result is :started {
     chosen = tree.merges[tree.merges.size - 1].inputs
-    end_key = if earlier.is_in_round(chosen.upper) {
-      earlier.end_key
-    } else {
-      waiting[waiting.size - 1].keys.end
-    }
-
+    level_end = waiting[waiting.size - 1].keys.end
     chosen.level == number
-      and waiting.any(file => file.keys == chosen.upper)
-      and @turns[number] == Turns { next_key: chosen.upper.end, end_key }
+      and chosen.upper is some(taken)
+      and waiting.any(file => file.keys == taken)
+      and @turns[number].next_key == taken.end
+      and @turns[number].end_key
+        == (if earlier.is_in_round(taken) { earlier.end_key } else { level_end })
       and every at, file in waiting {
-        if earlier.puts_before(file.keys, chosen.upper) { (old tree).is_blocked(:file(number, at)) }
+        if earlier.puts_before(file.keys, taken) { (old tree).is_blocked(:file(number, at)) }
       }
   }
 
@@ -152,8 +150,8 @@ fn urgency(tree: Tree, number: Int) -> F64? {
   for merge in tree.merges {
     invariant not tree.merges.is_empty() or staying == level.bytes
 
-    if merge.inputs.level == number {
-      staying -= level.overlapping(merge.inputs.upper).sum(file => file.bytes)
+    if merge.inputs.level == number and merge.inputs.upper is some(upper) {
+      staying -= level.overlapping(upper).sum(file => file.bytes)
     }
   }
 

@@ -17,7 +17,9 @@ fn tree_with_level_one(settings: Settings, files: Int) -> Tree {
 
 // The level and the first key of what each merge is moving down.
 fn sources(tree: Tree) -> List<(Int, Int)> {
-  tree.merges.map(merge => (merge.inputs.level, merge.inputs.upper.start))
+  tree.merges.map(
+    merge => (merge.inputs.level, merge.inputs.upper?.start else panic("it moves down"))
+  )
 }
 
 fn chosen(take tree: Tree) -> List<(Int, Int)> {

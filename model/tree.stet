@@ -16,8 +16,14 @@ import ./workload { Action }
 // A full write buffer on its way to the first level. Work is counted in bytes read or written.
 pub data Flush { file: File, work_left: ByteCount }
 
-// What a merge moves down: all of level 0, or a deeper level's file at some position.
-pub type Source = first_level | file(level: Int, at: Int)
+// What a merge starts from.
+pub type Source =
+  // All of level 0, which moves down.
+  | first_level
+  // A deeper level's file at some position, which moves down.
+  | file(level: Int, at: Int)
+  // The same, but it's rewritten in its own level.
+  | in_place(level: Int, at: Int)
 
 pub type Attempt = started | conflict | no_room
 
@@ -81,14 +87,19 @@ spec fn entry_from(deeper: [Level], at: Int, key: Int) -> Action? {
 spec fn is_well_formed(merge: Merge, first_size: Int, deeper: [Level]) -> Bool {
   Inputs { level, first_count, upper, lower } = merge.inputs
   0 <= level < deeper.size
-    and upper.start < upper.end
-    and lower.covers(upper)
+    and lower.start < lower.end
     and (every file in merge.output.files { lower.covers(file.keys) })
     and deeper[level].splits_no_file(lower)
-    and if level == 0 {
-      0 <= first_count <= first_size
+    and if upper is some(moved) {
+      moved.start < moved.end
+        and lower.covers(moved)
+        and if level == 0 {
+          0 <= first_count <= first_size
+        } else {
+          first_count == 0 and deeper[level - 1].splits_no_file(moved)
+        }
     } else {
-      first_count == 0 and deeper[level - 1].splits_no_file(upper)
+      first_count == 0
     }
 }
 
@@ -244,6 +255,9 @@ fn Tree.inputs_for(self, source: Source) -> Inputs {
       upper = @level(level).files[at].keys
       Inputs { level, first_count: 0, upper, lower: @level(level + 1).widened(upper) }
     }
+    :in_place(level, at) => {
+      Inputs { level: level - 1, first_count: 0, upper: none, lower: @level(level).files[at].keys }
+    }
   }
 }
 
@@ -257,8 +271,10 @@ fn Tree.plan(self, inputs: Inputs) -> Merge {
   older = @level(inputs.level + 1).overlapping(inputs.lower)
   newer = if inputs.level == 0 {
     @first[..inputs.first_count]
+  } else if inputs.upper is some(upper) {
+    @level(inputs.level).overlapping(upper)
   } else {
-    @level(inputs.level).overlapping(inputs.upper)
+    []
   }
 
   var contents = Contents(inputs.lower)
@@ -354,8 +370,8 @@ pub fn Tree.finish_merge(edit self, at: Int) {
   if inputs.level == 0 {
     @used_bytes -= @first[..inputs.first_count].sum(file => file.bytes)
     @first.remove_range(0, inputs.first_count)
-  } else {
-    @used_bytes -= @deeper[inputs.level - 1].replace(inputs.upper, Level())
+  } else if inputs.upper is some(upper) {
+    @used_bytes -= @deeper[inputs.level - 1].replace(upper, Level())
   }
 
   @used_bytes -= @deeper[inputs.level].replace(inputs.lower, output)

@@ -99,3 +99,29 @@ test "a deletion frees nothing until its tombstone reaches the value" {
   merge_now(edit tree, :file(1, 0))
   expect tree.used_bytes == 0
 }
+
+test "a file that's rewritten in its own level is read and written, even if it comes out the same" {
+  var tree = overlapping_levels()
+  expect tree.start_merge(:in_place(2, 0)) == :started
+  expect tree.used_bytes == 400 and tree.work_on_merges(1000) == 200
+  tree.finish_merge(0)
+  expect tree.used_bytes == 300 and tree.level(2).files == [file_of(5, 15)]
+}
+
+test "a rewrite is in the way of just the merges that need its file, whichever starts first" {
+  (other, attempt) = each(
+    (Source.file(1, 0), Attempt.conflict),
+    (Source.in_place(1, 0), Attempt.conflict),
+    (Source.first_level, Attempt.started),
+    (Source.file(1, 1), Attempt.started),
+    (Source.in_place(1, 1), Attempt.started),
+    (Source.in_place(2, 0), Attempt.started),
+  )
+
+  var tree = overlapping_levels()
+  flush_now(edit tree, file_of(10, 20))
+  rewrite = Source.in_place(1, 0)
+  (earlier, later) = each((rewrite, other), (other, rewrite))
+  expect tree.start_merge(earlier) == :started
+  expect tree.start_merge(later) == attempt
+}

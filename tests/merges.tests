@@ -3,8 +3,10 @@
 import random
 import ../model/contents { Mix }
 import ../model/fixtures { chance_of_value, file_of, tiny }
+import ../model/keys { all_keys }
 import ../model/level { File }
 import ../model/settings { Settings }
+import ../model/space { space_in }
 import ../model/tree { Tree }
 
 const key_count = 64
@@ -18,11 +20,13 @@ fn random_file(edit rng: random.Rng) -> File {
 }
 
 fn start_random_merge(edit tree: Tree, edit rng: random.Rng) {
-  level = rng.below(cramped.level_count - 1)
+  level = rng.below(cramped.level_count)
   if level == 0 {
     if not tree.first.is_empty() { _ = tree.start_merge(:first_level) }
   } else if not tree.level(level).files.is_empty() {
-    _ = tree.start_merge(:file(level, rng.below(tree.level(level).files.size)))
+    at = rng.below(tree.level(level).files.size)
+    moves_down = level < cramped.level_count - 1 and rng.below(4) > 0
+    _ = tree.start_merge(if moves_down { :file(level, at) } else { :in_place(level, at) })
   }
 }
 
@@ -47,6 +51,8 @@ test "merging never loses a value, or brings a deleted one back" {
     }
 
     for key, chance in chances { expect (chance_of_value(tree, key) - chance).abs() < 1e-6 }
+    live_bytes = chances.sum() * F64(cramped.value_bytes)
+    expect (F64(space_in(tree, all_keys).live_bytes) - live_bytes).abs() < 0.501
   }
 
   expect most_merges >= 3

@@ -6,12 +6,17 @@ spec fn can_merge(inputs: Inputs, first: [File], deeper: [Level]) -> Bool {
   Inputs { level, first_count, upper, lower } = inputs
   0 <= level < deeper.size
     and lower.start >= 0
-    and lower.covers(upper)
     and deeper[level].splits_no_file(lower)
-    and if level == 0 {
-      0 <= first_count <= first.size and every at in 0..first_count { upper.covers(first[at].keys) }
+    and if upper is some(moved) {
+      lower.covers(moved)
+        and if level == 0 {
+          0 <= first_count <= first.size
+            and every at in 0..first_count { moved.covers(first[at].keys) }
+        } else {
+          first_count == 0 and deeper[level - 1].splits_no_file(moved)
+        }
     } else {
-      first_count == 0 and deeper[level - 1].splits_no_file(upper)
+      first_count == 0
     }
 }
 
@@ -21,7 +26,7 @@ spec fn moving(inputs: Inputs, first: [File], deeper: [Level], key: Int) -> Acti
     return newest_entry(first[..inputs.first_count.clamp(0, first.size)], key)
   }
 
-  if inputs.upper.has(key) {
+  if inputs.upper is some(upper) and upper.has(key) {
     newest_entry(deeper.get(inputs.level - 1)?.files else [], key)
   } else {
     none
@@ -36,7 +41,9 @@ spec fn agree(one: Action?, other: Action?) -> Bool {
 spec fn is_faithful(merge: Merge, first: [File], deeper: [Level]) -> Bool {
   Inputs { level, first_count, upper, lower } = merge.inputs
   are_all_certain(merge.output.files)
-    and (every at in 0..min(first_count, first.size) { upper.covers(first[at].keys) })
+    and (every at in 0..min(first_count, first.size) {
+      upper is some(moved) and moved.covers(first[at].keys)
+    })
     and every key in lower.start..lower.end {
       agree(
         newest_entry(merge.output.files, key) else entry_from(deeper, level + 1, key),
@@ -69,7 +76,7 @@ spec fn has_merged(merge: Merge, before: [Level], after: [Level]) -> Bool {
       newest_entry(after[at].files, key)
         == if at == level and lower.has(key) {
           newest_entry(merge.output.files, key)
-        } else if at == level - 1 and upper.has(key) {
+        } else if at == level - 1 and upper is some(moved) and moved.has(key) {
           none
         } else {
           newest_entry(before[at].files, key)
