@@ -20,6 +20,7 @@ pub type Simulation {
   database: Database,
   second: Int = 0,
   reads: Reads = Reads {},
+  // All but the cleanups, which the database keeps.
   findings: Report,
 }
   claim @findings.peak.used_bytes == @database.tree.peak_bytes
@@ -70,8 +71,20 @@ export fn Simulation.run(edit self, phase: Phase) fails InvalidInput {
   }
 }
 
-// Returns the stalls and the peak so far.
-export fn Simulation.report(self) -> Report { @findings }
+// Asks for these keys to be merged until they have no dead bytes. That happens in the phases that
+// follow, once the cleanups that were requested earlier have ended.
+export fn Simulation.request_cleanup(edit self, keys: KeyRange) fails InvalidInput {
+  claim succeeds == keys.is_valid()
+  claim if fails { identical(self, old self) }
+
+  check_keys("keys", keys)
+  @database.request_cleanup(keys)
+}
+
+// Returns the stalls, the peak and the cleanups so far.
+export fn Simulation.report(self) -> Report {
+  Report { ..@findings, cleanups: @database.cleaner.report(@database.tree) }
+}
 
 // Returns the present state.
 export fn Simulation.snapshot(self) -> Snapshot {
@@ -225,7 +238,7 @@ fn Simulation.start_jobs(edit self) {
   claim @is_first(@findings.full, earlier.full, @database.is_full())
   claim @findings.stalls == earlier.stalls
 
-  @database.start_jobs()
+  @database.start_jobs(@second)
   if @database.tree.peak_bytes > @findings.peak.used_bytes {
     @findings.peak = snapshot_of(@database, @second, @reads)
   }

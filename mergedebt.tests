@@ -17,7 +17,7 @@ test "a peak counts even if it's over within a second" {
   simulation = after(tiny, [appending(2, 10, 10_000)])
   expect simulation.snapshot().used_bytes == 200
 
-  Report { stalls, peak, short_of_room, full } = simulation.report()
+  Report { stalls, peak, short_of_room, full, .. } = simulation.report()
   expect peak.second == 1 and peak.used_bytes == 400 and peak.backlog_bytes == 200
   expect stalls.is_empty() and short_of_room is none and full is none
 }

@@ -1,6 +1,8 @@
 // The path that writes take: from the queue to the write buffer, and then to files that are merged.
 
 import ./buffer { Buffer }
+import ./cleanup { Cleaner }
+import ./keys { KeyRange }
 import ./level { File }
 import ./queue { Queue }
 import ./scheduler { Scheduler }
@@ -26,8 +28,11 @@ pub type Database {
   late_from: Cause? = none,
   pub readonly tree: Tree,
   scheduler: Scheduler,
-  // The scheduler would make the same choices until a job ends, so it's only asked again then.
+  pub readonly cleaner: Cleaner = Cleaner(),
+  // Those two would make the same choices until a job ends or a cleanup is requested, so they're
+  // only asked again then.
   needs_scheduling: Bool = true,
+  // Whether a merge has been refused room since a job last ended.
   merge_lacks_room: Bool = false,
   // The disk time that was spent so far, in bytes read or written.
   pub readonly flush_work: Int = 0,
@@ -52,8 +57,13 @@ pub fn Database.offer(edit self, streams: [Stream]) {
   @queue.offer(streams)
 }
 
+pub fn Database.request_cleanup(edit self, keys: KeyRange) {
+  @cleaner.request(keys)
+  @needs_scheduling = true
+}
+
 // Accepts the writes and starts the jobs that it can. A flush has the first claim on room.
-pub fn Database.start_jobs(edit self) {
+pub fn Database.start_jobs(edit self, second: Int) {
   claim @tree.has_grown_from(old @tree)
   claim @offered() == (old self).offered()
 
@@ -72,8 +82,21 @@ pub fn Database.start_jobs(edit self) {
   if @sealed is none and @tree.flush is none { @late_from = none }
 
   if @needs_scheduling {
-    @merge_lacks_room = @scheduler.start_merges(edit @tree)
+    @start_merges(second)
     @needs_scheduling = false
+  }
+}
+
+// A cleanup goes before the levels that are due. It gives up if no job could make room for it.
+fn Database.start_merges(edit self, second: Int) {
+  claim @tree.has_grown_from(old @tree)
+
+  loop {
+    cleanup_lacks_room = @cleaner.start_merge(edit @tree, second)
+    level_lacks_room = @scheduler.start_merges(edit @tree)
+    if cleanup_lacks_room or level_lacks_room { @merge_lacks_room = true }
+    if not (cleanup_lacks_room and @is_idle()) { return }
+    @cleaner.give_up(second)
   }
 }
 
@@ -88,8 +111,9 @@ pub fn Database.work(edit self, budget: Size) -> Int? {
   claim if result is none { budget == 0 or @is_idle() }
 
   if @tree.merges.find_where(merge => merge.work_left == 0) is some(at) {
+    @cleaner.note_finished(@tree.merges[at])
     @tree.finish_merge(at)
-    @needs_scheduling = true
+    @note_job_ended()
     return 0
   }
 
@@ -104,8 +128,13 @@ pub fn Database.work(edit self, budget: Size) -> Int? {
 
   spent = @tree.work_on_flush(budget)
   @flush_work += spent
-  if @tree.flush is none { @needs_scheduling = true }
+  if @tree.flush is none { @note_job_ended() }
   spent
+}
+
+fn Database.note_job_ended(edit self) {
+  @needs_scheduling = true
+  @merge_lacks_room = false
 }
 
 pub fn Database.is_idle(self) -> Bool { @tree.flush is none and @tree.merges.is_empty() }
@@ -119,7 +148,7 @@ pub fn Database.is_short_of_room(self) -> Bool {
   @merge_lacks_room or (@sealed is not none and not @is_crowded())
 }
 
-// Whether nothing will ever be flushed again, since no job is left that could free any room.
+// Whether nothing more can be flushed without a new cleanup, since no job is left to free any room.
 pub fn Database.is_full(self) -> Bool { @sealed is not none and @is_idle() }
 
 // What keeps a full buffer's flush from starting, if one is waiting.

@@ -7,7 +7,7 @@ fn after(settings: Settings, writes: Int, budget: Size) -> Database {
   var database = Database(Tree(settings)), left = budget
   database.offer([Stream { order: :sequential, keys: KeyRange(0, 10_000), per_second: writes }])
   loop {
-    database.start_jobs()
+    database.start_jobs(0)
     spent = database.work(left) else return database
     left -= spent
   }

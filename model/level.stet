@@ -47,6 +47,10 @@ pub fn File.of(take spans: List<Span>, sizes: EntrySizes) -> File? {
   File { keys, bytes: max(bytes, 1), spans }
 }
 
+pub fn File.has_tombstones(self) -> Bool {
+  @spans.any(span => span.total(mix => mix.tombstones) > 0.0)
+}
+
 // A level below the first, or the files that a merge will add to one.
 pub type Level { pub readonly files: List<File>, pub readonly bytes: Int }
   claim every file in @files { file.keys.start < file.keys.end }

@@ -19,7 +19,13 @@ pub data Inputs {
 }
 
 // Work is counted in bytes read or written.
-pub data Merge { inputs: Inputs, output: Level, work_left: ByteCount }
+pub data Merge {
+  inputs: Inputs,
+  input_bytes: Int,
+  output: Level,
+  work_done: Int = 0,
+  work_left: ByteCount,
+}
 
 // Whether a file of a level below the first takes part in the merge.
 pub fn Inputs.takes(self, level: Int, file: File) -> Bool {

@@ -1,6 +1,7 @@
 // What a simulation tells its caller. Writes include deletions here.
 
 import ./backlog { LevelStatus }
+import ./cleanup { Cleanup }
 import ./database { Cause }
 import ./tree { Tree }
 
@@ -60,8 +61,11 @@ pub data Report {
   peak: Snapshot,
   // The first moment at which a flush or a merge was put off for want of room.
   short_of_room: Snapshot? = none,
-  // The moment after which nothing can ever be flushed, since no job has room to run.
+  // The first moment at which nothing more could be flushed, since no job had room to run. Only a
+  // cleanup that's requested later can change that.
   full: Snapshot? = none,
+  // In the order requested.
+  cleanups: List<Cleanup> = [],
 }
 
 pub spec fn Stall.end(self) -> Int { @start.second + @seconds }

@@ -320,10 +320,10 @@ fn Tree.plan(self, inputs: Inputs) -> Merge {
   is_move =
     older.is_empty() and newer.size == 1 and output.files.size == 1 and output.bytes == input_bytes
   work_left = if is_move { 0 } else { input_bytes + output.bytes }
-  Merge { inputs, output, work_left }
+  Merge { inputs, input_bytes, output, work_left }
 }
 
-fn Tree.has_files_below(self, number: Int, keys: KeyRange) -> Bool {
+pub fn Tree.has_files_below(self, number: Int, keys: KeyRange) -> Bool {
   claim if @is_certain and not result {
     every key in keys.start..keys.end { entry_from(@deeper, number, key) is none }
   } by {
@@ -351,7 +351,10 @@ pub fn Tree.work_on_merges(edit self, budget: Size) -> Int {
   budget - left
 }
 
-fn Tree.advance_merge(edit self, at: Int, work: Int) { @merges[at].work_left -= work }
+fn Tree.advance_merge(edit self, at: Int, work: Int) {
+  @merges[at].work_done += work
+  @merges[at].work_left -= work
+}
 
 // Replaces a merge's inputs with its output, and frees their room.
 pub fn Tree.finish_merge(edit self, at: Int) {

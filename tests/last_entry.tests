@@ -122,11 +122,11 @@ fn Scenario.last_actions(self) -> Map<Int, Action> {
 
 fn Scenario.final_tree(self, existing: [ExistingData]) -> Tree {
   var database = Database(load_tree(@settings, existing))
-  for phase in @single_seconds() {
+  for second, phase in @single_seconds() {
     database.offer(phase.streams)
     var budget = phase.disk_bytes_per_second
     loop {
-      database.start_jobs()
+      database.start_jobs(second)
       spent = database.work(budget) else break
       budget -= spent
     }
