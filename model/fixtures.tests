@@ -50,6 +50,14 @@ pub fn random_existing(
   existing
 }
 
+// Draws up to three ranges to clean up, some narrow and some wide.
+pub fn random_cleanups(edit rng: random.Rng, key_count: Int) -> List<KeyRange> {
+  List.filled_by(rng.below(4), _ => {
+    start = rng.below([10, key_count][rng.below(2)])
+    KeyRange(start, start + 1 + rng.below([20, key_count][rng.below(2)]))
+  })
+}
+
 // The room that the data takes once it's in files.
 pub fn room_for(settings: Settings, existing: [ExistingData]) -> Int {
   load_tree(Settings { ..settings, disk_bytes: 1 << 40 }, existing).used_bytes

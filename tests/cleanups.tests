@@ -179,3 +179,22 @@ test "a large purge frees nothing until it's cleaned up, and then all but what's
   expect simulation.snapshot().used_bytes == live
   expect live_and_dead(simulation, 0, key_count) == (live, 0)
 }
+
+test "a request doesn't end a shortage, since no job has ended" {
+  // Level 0 is crowded and has no room to merge, and level 1 takes the only turn at merging.
+  settings = Settings {
+    ..small,
+    disk_bytes: 1700,
+    stall_at_files: 4,
+    merge_at_files: 1,
+    max_merges: 1,
+  }
+
+  crowded = List.filled_by(4, n => filled(0, 200 + n * 10, 210 + n * 10))
+  var simulation = Simulation(settings, crowded + [filled(1, 0, 110), filled(2, 0, 10)])
+  simulation.run(quiet(1))
+  simulation.request_cleanup(KeyRange(500, 600))
+  writes = Stream { order: :sequential, keys: KeyRange(300, 400), per_second: 25 }
+  simulation.run(Phase { ..quiet(1), streams: [writes] })
+  expect simulation.report().stalls.map(stall => stall.cause) == [:no_room]
+}

@@ -31,4 +31,12 @@ test "the largest sizes, rates and keys that are accepted also run" {
   now = simulation.snapshot()
   expect now.totals.accepted_writes + now.waiting_writes == 10 * max_amount
   expect not simulation.report().stalls.is_empty()
+
+  space = simulation.space(all_keys)
+  in_files = simulation.files().sum(file => file.bytes)
+  expect (space.live_bytes + space.dead_bytes - in_files).abs() <= in_files >> 40
+
+  simulation.request_cleanup(keys)
+  simulation.run(Phase { seconds: 100, disk_bytes_per_second: max_amount })
+  expect simulation.report().cleanups[0].ended_second is not none
 }

@@ -4,11 +4,13 @@
 
 import random
 import ../model/backlog { LevelStatus }
+import ../model/cleanup { Cleanup, CleanupState }
 import ../model/database { Cause }
 import ../model/inventory { ExistingData, FileStatus }
 import ../model/keys { KeyRange }
 import ../model/report { Report, Snapshot, Stall, Totals }
 import ../model/settings { Settings }
+import ../model/space { Space }
 import ../model/workload { Action, Phase }
 
 type Entries = Map<Int, Action>
@@ -19,10 +21,13 @@ data PlainFlush { file: PlainFile, work: Int }
 
 data PlainMerge {
   level: Int,
+  output_level: Int,
   newer: List<PlainFile>,
   older: List<PlainFile>,
   output: List<PlainFile>,
   work: Int,
+  // The position of the cleanup that it's for.
+  cleanup: Int? = none,
 }
 
 pub data PlainDatabase {
@@ -39,6 +44,10 @@ pub data PlainDatabase {
   merges: List<PlainMerge> = [],
   // The keys of each level that are left in its round.
   rounds: Map<Int, KeyRange> = Map(),
+  cleanups: List<Cleanup> = [],
+  // The level that the running cleanup has reached, and the files that it has taken there.
+  cleanup_level: Int = 0,
+  cleanup_taken: List<KeyRange> = [],
   // Whether a merge has been refused room since a job last ended.
   was_refused: Bool = false,
   // What's to blame if writes wait for a running flush.
@@ -147,7 +156,13 @@ pub fn PlainDatabase.run_second(edit self, phase: Phase) {
   var left = phase.disk_bytes_per_second - kept_for_readers
   loop {
     @start_flush()
+    lacks_room = @clean_up()
     while @start_a_merge() {}
+    if lacks_room and @is_idle() {
+      @end_cleanup(:out_of_room)
+      continue
+    }
+
     @note_room()
     if @finish_a_merge() { continue }
     if left == 0 or @is_idle() { break }
@@ -189,7 +204,9 @@ fn PlainDatabase.is_idle(self) -> Bool { @flush is none and @merges.is_empty() }
 
 // What a level holds that isn't on its way down, and the target for that, or none if it isn't due.
 fn PlainDatabase.pressure(self, level: Int) -> (Int, Int)? {
-  leaving = @merges.filter(merge => merge.level == level).flat_map(merge => merge.newer)
+  leaving = @merges
+    .filter(merge => merge.level == level < merge.output_level)
+    .flat_map(merge => merge.newer)
   if level == 0 {
     files = @levels[0].size - leaving.size
     return if files >= @settings.merge_at_files { (files, @settings.merge_at_files) } else { none }
@@ -213,8 +230,8 @@ fn PlainDatabase.start_a_merge(edit self) -> Bool {
     round = @rounds.get(level) else KeyRange(0, 0)
     turns = files.filter(file => meet(file.keys, round)) + files
     choices: List<List<PlainFile>> = if level == 0 { [files] } else { turns.map(file => [file]) }
-    newer = choices.first_where(choice => @is_free(level, choice)) else continue
-    merge = @plan(level, newer)
+    newer = choices.first_where(choice => @is_free(level, level + 1, choice)) else continue
+    merge = @plan(level, level + 1, newer)
     if not @has_room(bytes_of(merge.output)) {
       @was_refused = true
       continue
@@ -230,37 +247,89 @@ fn PlainDatabase.start_a_merge(edit self) -> Bool {
   false
 }
 
-fn PlainDatabase.under(self, level: Int, keys: KeyRange) -> List<PlainFile> {
-  @levels[level + 1].filter(file => meet(file.keys, keys))
+// Takes the cleanups as far as they can go for now, and returns whether one was refused room.
+fn PlainDatabase.clean_up(edit self) -> Bool {
+  while @merges.all(merge => merge.cleanup is none) {
+    at = @cleanups.find_where(cleanup => cleanup.ended_second is none) else break
+    @cleanups[at].state = :running
+    @cleanups[at].began_second = @cleanups[at].began_second else @second
+    level = @cleanup_level
+    if level == @levels.size {
+      @end_cleanup(:done)
+      continue
+    }
+
+    left = @levels[level].filter(file => {
+      meet(file.keys, @cleanups[at].keys) and @cleanup_taken.all(taken => file.keys.end > taken.end)
+    })
+
+    if left.is_empty() or (level == 0 and not @cleanup_taken.is_empty()) {
+      (@cleanup_level, @cleanup_taken) = (level + 1, [])
+      continue
+    }
+
+    file = left[0]
+    moves_down = level == 0 or @has_deeper(level, file.keys)
+    if moves_down or file.entries.any((_, action) => action is :delete) {
+      output_level = level + Int(moves_down)
+      newer: List<PlainFile> = if level == 0 { @levels[0] } else { [file] }
+      if @merges.size == @settings.max_merges or not @is_free(level, output_level, newer) { break }
+      merge = @plan(level, output_level, newer)
+      if not @has_room(bytes_of(merge.output)) {
+        @was_refused = true
+        return true
+      }
+
+      @merges.push(PlainMerge { ..merge, cleanup: at })
+    }
+
+    @cleanup_taken.push(file.keys)
+  }
+
+  false
 }
 
-// A merge holds its own files' keys in their level, and all of its inputs' keys in the next.
-fn PlainDatabase.is_free(self, level: Int, newer: [PlainFile]) -> Bool {
-  (upper, lower) = (extent(newer), extent(@under(level, extent(newer)) + newer))
-  not @merges.any(other => match other.level - level {
-    -1 => meet(extent(other.older + other.newer), upper)
-    0 => level == 0 or meet(extent(other.older + other.newer), lower)
-    1 => meet(extent(other.newer), lower)
-    else => false
-  })
+fn PlainDatabase.end_cleanup(edit self, state: CleanupState) {
+  edit cleanup = @cleanups.first_where(it => it.state is :running) else panic("one is running")
+  cleanup.state = state
+  cleanup.ended_second = @second
+  (@cleanup_level, @cleanup_taken) = (0, [])
 }
 
-fn PlainDatabase.plan(self, level: Int, newer: List<PlainFile>) -> PlainMerge {
-  older = @under(level, extent(newer))
+fn PlainDatabase.has_deeper(self, level: Int, keys: KeyRange) -> Bool {
+  @levels[level + 1..].any(files => files.any(file => meet(file.keys, keys)))
+}
+
+fn PlainDatabase.under(self, level: Int, output_level: Int, keys: KeyRange) -> List<PlainFile> {
+  @levels[output_level].filter(file => output_level > level and meet(file.keys, keys))
+}
+
+// A merge holds its own files' keys in their level, and all of its inputs' keys in its output's.
+fn PlainDatabase.is_free(self, level: Int, output_level: Int, newer: [PlainFile]) -> Bool {
+  (upper, lower) = (extent(newer), extent(@under(level, output_level, extent(newer)) + newer))
+  not @merges.any(other => other.holds(level, upper) or other.holds(output_level, lower))
+}
+
+fn PlainMerge.holds(self, level: Int, keys: KeyRange) -> Bool {
+  (level == @level and (level == 0 or meet(extent(@newer), keys)))
+    or (level == @output_level and meet(extent(@older + @newer), keys))
+}
+
+fn PlainDatabase.plan(self, level: Int, output_level: Int, newer: List<PlainFile>) -> PlainMerge {
+  older = @under(level, output_level, extent(newer))
   inputs = older + newer
   var merged: Entries = Map()
   for file in inputs {
     for key, action in file.entries { merged[key] = action }
   }
 
-  keys = extent(inputs)
-  if not @levels[level + 2..].any(files => files.any(file => meet(file.keys, keys))) {
+  if not @has_deeper(output_level, extent(inputs)) {
     merged.retain((_, action) => action is :write)
   }
 
-  output = @cut(merged, @settings.file_bytes, @levels.get(level + 2) else [])
+  output = @cut(merged, @settings.file_bytes, @levels.get(output_level + 1) else [])
   work = if inputs.size == 1 and output == inputs { 0 } else { bytes_of(inputs) + bytes_of(output) }
-  PlainMerge { level, newer, older, output, work }
+  PlainMerge { level, output_level, newer, older, output, work }
 }
 
 fn PlainDatabase.work(edit self, edit left: Int) {
@@ -285,18 +354,23 @@ fn PlainDatabase.work(edit self, edit left: Int) {
     merge.work -= spent
     left -= spent
     @totals.merge_bytes += spent
+    if merge.cleanup is some(at) { @cleanups[at].work_bytes += spent }
   }
 }
 
 fn PlainDatabase.finish_a_merge(edit self) -> Bool {
   at = @merges.find_where(merge => merge.work == 0) else return false
-  PlainMerge { level, newer, older, output, .. } = @merges.remove(at)
+  PlainMerge { level, output_level, newer, older, output, cleanup, .. } = @merges.remove(at)
+  if cleanup is some(own) {
+    @cleanups[own].freed_bytes += bytes_of(newer + older) - bytes_of(output)
+  }
+
   for file in newer {
     @levels[level].remove(@levels[level].find(file) else panic("it's there"))
   }
 
-  @levels[level + 1].retain(file => not older.has(file))
-  @add_files(level + 1, output)
+  @levels[output_level].retain(file => not older.has(file))
+  @add_files(output_level, output)
   @was_refused = false
   true
 }
@@ -365,7 +439,7 @@ pub fn PlainDatabase.files(self) -> List<FileStatus> {
   for level, files in @levels {
     merging = @merges.flat_map(merge => if merge.level == level {
       merge.newer
-    } else if merge.level + 1 == level {
+    } else if merge.output_level == level {
       merge.older
     } else {
       []
@@ -384,4 +458,24 @@ pub fn PlainDatabase.files(self) -> List<FileStatus> {
   }
 
   statuses
+}
+
+pub fn PlainDatabase.space(self, keys: KeyRange) -> Space {
+  var space = Space { live_bytes: 0, dead_bytes: 0 }, seen = Set<Int>()
+  for files in @levels {
+    for file in reverse files {
+      for key, action in file.entries {
+        if not keys.start <= key < keys.end { continue }
+        if action is :write and not seen.has(key) {
+          space.live_bytes += @entry_bytes(action)
+        } else {
+          space.dead_bytes += @entry_bytes(action)
+        }
+
+        seen.add(key)
+      }
+    }
+  }
+
+  space
 }

@@ -2,15 +2,23 @@
 
 import random
 import ../mergedebt { Simulation }
+import ../model/cleanup { Cleanup, CleanupState }
 import ../model/database { Cause }
-import ../model/fixtures { random_existing, room_for }
+import ../model/fixtures { random_cleanups, random_existing, room_for }
 import ../model/inventory { ExistingData }
-import ../model/keys { KeyRange }
+import ../model/keys { KeyRange, all_keys }
+import ../model/report { Report }
 import ../model/settings { Settings }
 import ../model/workload { Action, Phase, Stream }
 import ./plain_database { PlainDatabase }
 
-data Scenario { settings: Settings, existing: List<ExistingData>, phases: List<Phase> }
+data Scenario {
+  settings: Settings,
+  existing: List<ExistingData>,
+  phases: List<Phase>,
+  // The ranges that are requested at the start of each phase, if there are any.
+  cleanups: List<List<KeyRange>> = [],
+}
 
 fn scenario(seed: Int) -> Scenario {
   var rng = random.new(seed)
@@ -61,24 +69,52 @@ fn scenario(seed: Int) -> Scenario {
   Scenario { settings: Settings { ..settings, disk_bytes }, existing, phases }
 }
 
+fn scenario_with_cleanups(seed: Int) -> Scenario {
+  var given = scenario(seed), rng = random.new(seed + 1)
+  given.cleanups = given.phases.map(_ => random_cleanups(edit rng, 300))
+
+  // With old values under everything on a nearly full disk, a cleanup may run out of room partway.
+  if rng.below(2) == 0 {
+    last = given.settings.level_count - 1
+    given.existing.retain(entries => entries.level < last)
+    given.existing.push(ExistingData { level: last, keys: KeyRange(0, 300), values: 300 })
+    given.settings.disk_bytes = room_for(given.settings, given.existing) + rng.below(300)
+  }
+
+  given
+}
+
 fn Scenario.finished(self) -> Simulation {
   var simulation = Simulation(@settings, @existing)
-  for phase in @phases { simulation.run(phase) }
+  for at, phase in @phases {
+    for keys in @cleanups.get(at) else [] { simulation.request_cleanup(keys) }
+    simulation.run(phase)
+  }
+
   simulation
 }
 
 fn Scenario.compare(self) {
   var simulation = Simulation(@settings, @existing), plain = PlainDatabase(@settings, @existing)
-  for phase in @phases {
+  for at, phase in @phases {
+    for keys in @cleanups.get(at) else [] {
+      expect simulation.space(keys) == plain.space(keys)
+      simulation.request_cleanup(keys)
+      plain.cleanups.push(Cleanup { keys })
+    }
+
     for _ in 0..phase.seconds {
       simulation.run(Phase { ..phase, seconds: 1 })
       plain.run_second(phase)
       expect simulation.snapshot() == plain.snapshot()
       expect simulation.files() == plain.files()
+      expect simulation.report().cleanups == plain.cleanups
     }
   }
 
-  expect @finished().report() == plain.report
+  expect simulation.space(all_keys) == plain.space(all_keys)
+  expect @finished().report()
+    == plain.report.map(found => Report { ..found, cleanups: plain.cleanups })
 }
 
 test "every second's files and totals, and the report, are those of the plain database" (
@@ -97,4 +133,20 @@ test "the drawn runs have every kind of finding" {
   expect reports.any(report => report.full is not none)
   expect reports.any(report => report.short_of_room is not none and report.full is none)
   expect reports.any(report => report.peak.running_merges >= 3)
+}
+
+test "runs with cleanups match the plain database too" (seed: u32) {
+  scenario_with_cleanups(seed).compare()
+}
+
+test "the drawn cleanups have every kind of outcome" {
+  runs = List.filled_by(200, seed => scenario_with_cleanups(seed).finished())
+  cleanups = runs.flat_map(run => run.report().cleanups)
+  for state in CleanupState.all { expect cleanups.any(cleanup => cleanup.state == state) }
+  expect cleanups.any(cleanup => cleanup.state is :out_of_room and cleanup.freed_bytes > 0)
+
+  // Some full disk was rescued.
+  expect runs.any(run => {
+    run.report().full is some(full) and full.totals.flush_bytes < run.snapshot().totals.flush_bytes
+  })
 }

@@ -3,9 +3,9 @@
 import random
 import ../mergedebt { Simulation }
 import ../model/database { Cause }
-import ../model/fixtures { random_existing, room_for, tiny }
+import ../model/fixtures { random_cleanups, random_existing, room_for, tiny }
 import ../model/inventory { ExistingData }
-import ../model/keys { KeyRange }
+import ../model/keys { KeyRange, all_keys }
 import ../model/report { Totals }
 import ../model/settings { Settings }
 import ../model/workload { Action, Order, Phase, Stream }
@@ -171,4 +171,53 @@ test "a quiet spell clears every stall and backlog, unless room ran short" (seed
   } else {
     expect now.waiting_writes == 0 and report.stalls.all(stall => stall.is_over)
   }
+}
+
+test "cleanups all end in a quiet spell, leave no dead bytes if they're done, and keep the live ones" (
+  seed: u32,
+) {
+  var simulation = scenario(seed).finished(), rng = random.new(Int(seed) + 1)
+  quiet = Phase { seconds: 1, disk_bytes_per_second: 1 << 40 }
+  simulation.run(quiet)
+  for at, keys in random_cleanups(edit rng, 600) {
+    (before, flushed) = (simulation.space(all_keys), simulation.snapshot().totals.flush_bytes)
+    simulation.request_cleanup(keys)
+    simulation.run(quiet)
+    state = simulation.report().cleanups[at].state
+    expect state is :done
+      or (state is :out_of_room and simulation.report().short_of_room is not none)
+
+    if simulation.snapshot().totals.flush_bytes == flushed {
+      expect (simulation.space(all_keys).live_bytes - before.live_bytes).abs() <= 1
+      expect state is :out_of_room or simulation.space(keys).dead_bytes == 0
+    } else {
+      expect simulation.report().full is not none
+    }
+  }
+}
+
+test "a cleanup misses nothing while other merges carry its keys down" (seed: u32) {
+  var rng = random.new(Int(seed) + 1)
+  settings = Settings { ..scenario(seed).settings, disk_bytes: 1 << 40 }
+  var simulation = Simulation(settings, random_existing(edit rng, settings, KeyRange(0, 150)))
+
+  // The streams are on both sides of the range, so their files span it but have none of its keys.
+  keys = KeyRange(1 + rng.below(70), 71 + rng.below(70))
+  streams = [KeyRange(0, keys.start), KeyRange(keys.end, 150)].map(side => Stream {
+    ..random_stream(edit rng),
+    keys: side,
+  })
+
+  live_bytes = simulation.space(keys).live_bytes
+  busy = Phase { seconds: 1, disk_bytes_per_second: rng.below(2000), streams }
+  simulation.run(Phase { ..busy, seconds: rng.below(3) })
+  simulation.request_cleanup(keys)
+  for phase in List.filled(20, busy) + [Phase { seconds: 1, disk_bytes_per_second: 1 << 40 }] {
+    simulation.run(phase)
+    space = simulation.space(keys)
+    expect (space.live_bytes - live_bytes).abs() <= 1
+    expect simulation.report().cleanups[0].state is :running or space.dead_bytes == 0
+  }
+
+  expect simulation.report().cleanups[0].state == :done
 }
