@@ -26,6 +26,13 @@ var causes = map[C.mergedebt_Cause]Cause{
 	C.mergedebt_Cause_no_room:     NoRoom,
 }
 
+var cleanupStates = map[C.mergedebt_CleanupState]CleanupState{
+	C.mergedebt_CleanupState_waiting:     CleanupWaiting,
+	C.mergedebt_CleanupState_running:     CleanupRunning,
+	C.mergedebt_CleanupState_done:        CleanupDone,
+	C.mergedebt_CleanupState_out_of_room: CleanupOutOfRoom,
+}
+
 func settingsToC(s Settings) C.mergedebt_Settings {
 	return C.mergedebt_Settings{
 		disk_bytes:       C.int64_t(s.DiskBytes),
@@ -62,6 +69,10 @@ func settingsFromC(s C.mergedebt_Settings) Settings {
 
 func keysToC(keys KeyRange) C.mergedebt_KeyRange {
 	return C.mergedebt_KeyRange{start: C.int64_t(keys.Start), end: C.int64_t(keys.End)}
+}
+
+func keysFromC(keys C.mergedebt_KeyRange) KeyRange {
+	return KeyRange{Start: int64(keys.start), End: int64(keys.end)}
 }
 
 func existingToC(existing []ExistingData) C.mergedebt_ExistingDataSlice {
@@ -121,7 +132,27 @@ func reportFromC(report *C.mergedebt_Report) Report {
 		Peak:        snapshotFromC(report.peak),
 		ShortOfRoom: optionalSnapshotFromC(&report.short_of_room),
 		Full:        optionalSnapshotFromC(&report.full),
+		Cleanups:    listFromC(report.cleanups.data, report.cleanups.size, cleanupFromC),
 	}
+}
+
+func cleanupFromC(cleanup C.mergedebt_Cleanup) Cleanup {
+	return Cleanup{
+		Keys:        keysFromC(cleanup.keys),
+		State:       cleanupStates[cleanup.state],
+		BeganSecond: optionalIntFromC(cleanup.began_second),
+		EndedSecond: optionalIntFromC(cleanup.ended_second),
+		WorkBytes:   int64(cleanup.work_bytes),
+		FreedBytes:  int64(cleanup.freed_bytes),
+	}
+}
+
+func optionalIntFromC(optional C.mergedebt_IntOrNone) *int64 {
+	if !optional.is_some {
+		return nil
+	}
+	value := int64(optional.value)
+	return &value
 }
 
 func stallFromC(stall C.mergedebt_Stall) Stall {
@@ -174,7 +205,7 @@ func levelFromC(level C.mergedebt_LevelStatus) LevelStatus {
 func fileFromC(file C.mergedebt_FileStatus) File {
 	return File{
 		Level:      int64(file.level),
-		Keys:       KeyRange{Start: int64(file.keys.start), End: int64(file.keys.end)},
+		Keys:       keysFromC(file.keys),
 		Bytes:      int64(file.bytes),
 		Values:     float64(file.values),
 		Tombstones: float64(file.tombstones),

@@ -89,12 +89,26 @@ func (s *Simulation) Run(phase Phase) error {
 	if err != nil || result.kind == C.mergedebt_NothingOrInvalidInput_ok {
 		return err
 	}
-	failure := (*C.mergedebt_InvalidInput)(unsafe.Pointer(&result.anon0))
-	defer C.mergedebt_try_drop_InvalidInput(s.heap, failure)
-	return inputErrorFromC(failure)
+	return s.takeInputError(unsafe.Pointer(&result.anon0))
 }
 
-// Report returns the stalls and the peak so far.
+// RequestCleanup asks for these keys to be merged until they have no dead bytes. That happens in
+// the phases that follow, once the cleanups that were requested earlier have ended.
+func (s *Simulation) RequestCleanup(keys KeyRange) error {
+	s.mutex.Lock()
+	defer s.mutex.Unlock()
+	input := keysToC(keys)
+	var result C.mergedebt_NothingOrInvalidInput
+	err := s.call(func() C.mergedebt_TryStatus {
+		return C.mergedebt_try_Simulation_request_cleanup(s.heap, s.handle, &input, &result)
+	})
+	if err != nil || result.kind == C.mergedebt_NothingOrInvalidInput_ok {
+		return err
+	}
+	return s.takeInputError(unsafe.Pointer(&result.anon0))
+}
+
+// Report returns the stalls, the peak and the cleanups so far.
 func (s *Simulation) Report() (Report, error) {
 	s.mutex.Lock()
 	defer s.mutex.Unlock()
@@ -143,6 +157,25 @@ func (s *Simulation) Files() ([]File, error) {
 	return listFromC(result.data, result.size, fileFromC), nil
 }
 
+// Space returns the live and dead bytes that the finished files have for these keys.
+func (s *Simulation) Space(keys KeyRange) (Space, error) {
+	s.mutex.Lock()
+	defer s.mutex.Unlock()
+	input := keysToC(keys)
+	var result C.mergedebt_SpaceOrInvalidInput
+	err := s.call(func() C.mergedebt_TryStatus {
+		return C.mergedebt_try_Simulation_space(s.heap, s.handle, &input, &result)
+	})
+	if err != nil {
+		return Space{}, err
+	}
+	if result.kind != C.mergedebt_SpaceOrInvalidInput_ok {
+		return Space{}, s.takeInputError(unsafe.Pointer(&result.anon0))
+	}
+	space := (*C.mergedebt_Space)(unsafe.Pointer(&result.anon0))
+	return Space{LiveBytes: int64(space.live_bytes), DeadBytes: int64(space.dead_bytes)}, nil
+}
+
 // Close frees the simulation's memory. Closing it again does nothing.
 func (s *Simulation) Close() {
 	s.mutex.Lock()
@@ -152,6 +185,13 @@ func (s *Simulation) Close() {
 		C.free(unsafe.Pointer(s.heap))
 		s.heap = nil
 	}
+}
+
+// takeInputError copies a refusal out of the simulation's heap, and frees it there.
+func (s *Simulation) takeInputError(refusal unsafe.Pointer) error {
+	failure := (*C.mergedebt_InvalidInput)(refusal)
+	defer C.mergedebt_try_drop_InvalidInput(s.heap, failure)
+	return inputErrorFromC(failure)
 }
 
 // call calls the library, unless the simulation is closed or lost.

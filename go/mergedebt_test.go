@@ -103,6 +103,32 @@ func TestDeletionsFreeExistingData(t *testing.T) {
 	expect(t, must(s.Files()), []File{{Level: 1, Keys: KeyRange{100, 110}, Bytes: 100, Values: 10}})
 }
 
+func TestCleanupsFreeDeadSpace(t *testing.T) {
+	settings := tiny
+	settings.DiskBytes, settings.TombstoneBytes, settings.LevelCount = 466, 1, 3
+	purged, dented := KeyRange{0, 30}, KeyRange{40, 50}
+	s := start(t, settings,
+		ExistingData{Level: 2, Keys: purged, Values: 30},
+		ExistingData{Level: 1, Keys: KeyRange{0, 15}, Tombstones: 15},
+		ExistingData{Level: 2, Keys: dented, Values: 10},
+		ExistingData{Level: 1, Keys: KeyRange{40, 41}, Tombstones: 1})
+	expect(t, must(s.Space(purged)), Space{LiveBytes: 150, DeadBytes: 165})
+
+	// The dented range only has room to merge once the purged one has been cleaned up.
+	for _, keys := range []KeyRange{dented, purged, dented, purged} {
+		expect(t, s.RequestCleanup(keys), nil)
+	}
+	expect(t, s.Run(Phase{Seconds: 4, DiskBytesPerSecond: 80}), nil)
+	zero, three := int64(0), int64(3)
+	expect(t, must(s.Report()).Cleanups, []Cleanup{
+		{Keys: dented, State: CleanupOutOfRoom, BeganSecond: &zero, EndedSecond: &zero},
+		{Keys: purged, State: CleanupDone, BeganSecond: &zero, EndedSecond: &three, WorkBytes: 265, FreedBytes: 165},
+		{Keys: dented, State: CleanupRunning, BeganSecond: &three, WorkBytes: 55},
+		{Keys: purged, State: CleanupWaiting},
+	})
+	expect(t, must(s.Space(purged)), Space{LiveBytes: 150})
+}
+
 func TestRefusedInputLeavesTheSimulationUsable(t *testing.T) {
 	_, err := New(Settings{})
 	expect(t, refusedField(err), "disk_bytes")
@@ -117,6 +143,11 @@ func TestRefusedInputLeavesTheSimulationUsable(t *testing.T) {
 	} {
 		expect(t, refusedField(s.Run(Phase{Seconds: 1, Streams: []Stream{stream}})), field)
 	}
+	_, err = s.Space(KeyRange{5, 5})
+	expect(t, refusedField(err), "keys")
+	expect(t, refusedField(s.RequestCleanup(KeyRange{5, 5})), "keys")
+	expect(t, must(s.Report()).Cleanups, []Cleanup{})
+
 	expect(t, s.Run(appending(3, 0)), nil)
 	expect(t, must(s.Snapshot()).Second, 3)
 	expect(t, must(s.Report()).Stalls[0].Cause, SlowFlush)
@@ -126,7 +157,10 @@ func TestClosedSimulation(t *testing.T) {
 	s := start(t, tiny)
 	s.Close()
 	expect(t, s.Run(Phase{}), ErrClosed)
+	expect(t, s.RequestCleanup(KeyRange{0, 1}), ErrClosed)
 	_, err := s.Files()
+	expect(t, err, ErrClosed)
+	_, err = s.Space(KeyRange{0, 1})
 	expect(t, err, ErrClosed)
 }
 
@@ -134,12 +168,14 @@ func TestMemoryLimit(t *testing.T) {
 	settings := tiny
 	settings.DiskBytes, settings.MemoryLimit = 1<<40, 1<<20
 	s := start(t, settings, ExistingData{Keys: KeyRange{0, 1}, Values: 1})
+	expect(t, s.RequestCleanup(KeyRange{0, 1}), nil)
 
 	// These would reach the limit if their results weren't freed.
 	for range 30_000 {
 		must(s.Report())
 		must(s.Snapshot())
 		must(s.Files())
+		must(s.Space(KeyRange{0, 1}))
 		expect(t, refusedField(s.Run(Phase{Seconds: -1})), "seconds")
 	}
 
@@ -170,4 +206,24 @@ func TestGoroutinesShareOneSimulationAndRunTheirOwn(t *testing.T) {
 	}
 	group.Wait()
 	expect(t, must(shared.Report()), want)
+}
+
+func TestGoroutinesCleanUpTheirOwnRangesOfOneSimulation(t *testing.T) {
+	keys := KeyRange{0, 800}
+	s := start(t, tiny, ExistingData{Level: 1, Keys: keys, Values: 400, Tombstones: 400})
+	var group sync.WaitGroup
+	for part := range int64(8) {
+		group.Add(1)
+		go func() {
+			defer group.Done()
+			expect(t, s.RequestCleanup(KeyRange{part * 100, part*100 + 100}), nil)
+			for range 50 {
+				expect(t, s.Run(Phase{Seconds: 1, DiskBytesPerSecond: 200}), nil)
+				expect(t, must(s.Space(keys)).LiveBytes, 4000)
+			}
+		}()
+	}
+	group.Wait()
+	expect(t, len(must(s.Report()).Cleanups), 8)
+	expect(t, must(s.Space(keys)), Space{LiveBytes: 4000})
 }

@@ -90,4 +90,10 @@ func TestMonthsOfAlternatingValuesAndTombstonesTakeLittleMemory(t *testing.T) {
 	if want := float64(2 * 100 * day); values > want || values < want-inMemory {
 		t.Errorf("the files hold %f values, want nearly %f", values, want)
 	}
+
+	keys, live := KeyRange{0, 1 << 40}, int64(values)*settings.ValueBytes
+	expect(t, must(s.Space(keys)).LiveBytes, live)
+	expect(t, s.RequestCleanup(keys), nil)
+	expect(t, s.Run(Phase{Seconds: day, DiskBytesPerSecond: 200e6}), nil)
+	expect(t, must(s.Space(keys)), Space{LiveBytes: live})
 }

@@ -92,8 +92,37 @@ type Report struct {
 	Peak Snapshot `json:"peak"`
 	// The first moment at which a flush or a merge was put off for want of room, if any.
 	ShortOfRoom *Snapshot `json:"short_of_room"`
-	// The moment after which nothing can ever be flushed, since no job has room to run, if any.
+	// The first moment at which nothing more could be flushed, since no job had room to run, if any.
+	// Only a cleanup that's requested later can change that.
 	Full *Snapshot `json:"full"`
+	// In the order requested.
+	Cleanups []Cleanup `json:"cleanups"`
+}
+
+// CleanupState is how far a cleanup has got.
+type CleanupState string
+
+const (
+	// It hasn't begun.
+	CleanupWaiting CleanupState = "waiting"
+	// It has begun, though its next merge may be waiting.
+	CleanupRunning CleanupState = "running"
+	CleanupDone    CleanupState = "done"
+	// It gave up, since its next merge had no room and no job was left that could free any.
+	CleanupOutOfRoom CleanupState = "out_of_room"
+)
+
+// Cleanup is a cleanup that was requested, and what has come of it.
+type Cleanup struct {
+	Keys  KeyRange     `json:"keys"`
+	State CleanupState `json:"state"`
+	// The whole seconds that had passed when it began, and when it ended, if it has.
+	BeganSecond *int64 `json:"began_second"`
+	EndedSecond *int64 `json:"ended_second"`
+	// What its merges have read and written so far.
+	WorkBytes int64 `json:"work_bytes"`
+	// The inputs of its finished merges, less their outputs.
+	FreedBytes int64 `json:"freed_bytes"`
 }
 
 // Cause is why writes have to wait. If a flush was held up, that stays the cause until flushes
@@ -168,6 +197,14 @@ type File struct {
 	Values     float64 `json:"values"`
 	Tombstones float64 `json:"tombstones"`
 	IsMerging  bool    `json:"is_merging"`
+}
+
+// Space is the expected size of some keys' entries in the finished files.
+type Space struct {
+	// The values that are their key's newest entry.
+	LiveBytes int64 `json:"live_bytes"`
+	// Hidden values, and all tombstones.
+	DeadBytes int64 `json:"dead_bytes"`
 }
 
 // InputError is an input that was refused. The call that it was passed to changed nothing.
