@@ -15,6 +15,13 @@ var explanations = map[mergedebt.Cause]string{
 	mergedebt.NoRoom:     "the disk had no room",
 }
 
+var outcomes = map[mergedebt.CleanupState]string{
+	mergedebt.CleanupWaiting:   "is waiting to begin",
+	mergedebt.CleanupRunning:   "is still running",
+	mergedebt.CleanupDone:      "was done",
+	mergedebt.CleanupOutOfRoom: "ran out of room",
+}
+
 func formatTimeline(timeline []mergedebt.Snapshot, diskBytes int64) string {
 	const row = "%9s  %-20s  %10s  %10s  %14v\n"
 	var text strings.Builder
@@ -34,7 +41,11 @@ func formatReport(report mergedebt.Report) string {
 		text.WriteString(formatEvent("First short of room", *report.ShortOfRoom))
 	}
 	if report.Full != nil {
-		text.WriteString(formatEvent("Disk full for good", *report.Full))
+		name := "Disk full for good"
+		if len(report.Cleanups) > 0 {
+			name = "Disk first full" // A cleanup may rescue it.
+		}
+		text.WriteString(formatEvent(name, *report.Full))
 	}
 	for _, stall := range report.Stalls {
 		text.WriteString(formatStall(stall))
@@ -42,7 +53,26 @@ func formatReport(report mergedebt.Report) string {
 	if len(report.Stalls) == 0 {
 		text.WriteString("No write stalls\n")
 	}
+	for _, cleanup := range report.Cleanups {
+		text.WriteString(formatCleanup(cleanup))
+	}
 	return text.String()
+}
+
+func formatCleanup(cleanup mergedebt.Cleanup) string {
+	text := fmt.Sprintf("Cleanup of %d..%d %s", cleanup.Keys.Start, cleanup.Keys.End, outcomes[cleanup.State])
+	if cleanup.EndedSecond != nil {
+		text += " at " + clock(*cleanup.EndedSecond)
+	}
+	if cleanup.BeganSecond != nil {
+		text += fmt.Sprintf("\n  began at %s; read and wrote %s; freed %s",
+			clock(*cleanup.BeganSecond), size(cleanup.WorkBytes), size(cleanup.FreedBytes))
+	}
+	return text + "\n"
+}
+
+func formatSpace(space mergedebt.Space) string {
+	return fmt.Sprintf("At the end, %s is live and %s is dead\n", size(space.LiveBytes), size(space.DeadBytes))
 }
 
 func formatStall(stall mergedebt.Stall) string {

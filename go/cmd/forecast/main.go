@@ -1,4 +1,5 @@
-// Forecast reads a scenario in JSON, and prints an hourly timeline and what went wrong.
+// Forecast reads a scenario in JSON, and prints an hourly timeline, what went wrong, how each
+// cleanup turned out and how much of the data is dead.
 package main
 
 import (
@@ -6,6 +7,7 @@ import (
 	"errors"
 	"fmt"
 	"io"
+	"math"
 	"os"
 
 	"mergedebt"
@@ -13,11 +15,19 @@ import (
 
 const secondsPerRow = 3600
 
+var allKeys = mergedebt.KeyRange{Start: 0, End: math.MaxInt64}
+
 type scenario struct {
 	// Any that are left out have their defaults, but disk_bytes is required.
 	Settings mergedebt.Settings       `json:"settings"`
 	Existing []mergedebt.ExistingData `json:"existing"`
-	Phases   []mergedebt.Phase        `json:"phases"`
+	Phases   []scenarioPhase          `json:"phases"`
+}
+
+type scenarioPhase struct {
+	mergedebt.Phase
+	// These are requested once, at its start.
+	Cleanups []mergedebt.KeyRange `json:"cleanups"`
 }
 
 func main() {
@@ -50,8 +60,12 @@ func forecast(in io.Reader, out io.Writer) error {
 	if err != nil {
 		return err
 	}
+	space, err := simulation.Space(allKeys)
+	if err != nil {
+		return err
+	}
 	diskBytes := given.Settings.DiskBytes
-	_, err = fmt.Fprint(out, formatTimeline(timeline, diskBytes), "\n", formatReport(report))
+	_, err = fmt.Fprint(out, formatTimeline(timeline, diskBytes), "\n", formatReport(report), formatSpace(space))
 	return err
 }
 
@@ -69,7 +83,7 @@ func readScenario(in io.Reader) (scenario, error) {
 }
 
 // runPhases returns a snapshot for the start of each hour, and one for the end.
-func runPhases(simulation *mergedebt.Simulation, phases []mergedebt.Phase) ([]mergedebt.Snapshot, error) {
+func runPhases(simulation *mergedebt.Simulation, phases []scenarioPhase) ([]mergedebt.Snapshot, error) {
 	now, err := simulation.Snapshot()
 	if err != nil {
 		return nil, err
@@ -79,12 +93,17 @@ func runPhases(simulation *mergedebt.Simulation, phases []mergedebt.Phase) ([]me
 		if phase.Seconds == 0 {
 			return nil, fmt.Errorf("phases[%d]: seconds is missing or 0", i)
 		}
+		for j, keys := range phase.Cleanups {
+			if err := simulation.RequestCleanup(keys); err != nil {
+				return nil, fmt.Errorf("phases[%d]: cleanups[%d]: %w", i, j, err)
+			}
+		}
 		for left := phase.Seconds; left != 0; left -= phase.Seconds {
 			if now.Second%secondsPerRow == 0 {
 				timeline = append(timeline, now)
 			}
 			phase.Seconds = min(left, secondsPerRow-now.Second%secondsPerRow)
-			if err := simulation.Run(phase); err != nil {
+			if err := simulation.Run(phase.Phase); err != nil {
 				return nil, fmt.Errorf("phases[%d]: %w", i, err)
 			}
 			if now, err = simulation.Snapshot(); err != nil {

@@ -28,6 +28,7 @@ Disk full for good at 0:00:03, with 300 B used
 Write stall at 0:00:05, with 300 B used
   backlog 300 B: L0 300 B
   the disk had no room; still going after 1:01:35; longest wait 1:01:35; short of room for 1:01:35
+At the end, 300 B is live and 0 B is dead
 `
 	var out strings.Builder
 	if err := forecast(strings.NewReader(given), &out); err != nil || out.String() != want {
@@ -49,6 +50,55 @@ func TestTheSaleStallsWritesHoursAfterItEnds(t *testing.T) {
 	}
 }
 
+func TestThePurgeIsCleanedUpOnce(t *testing.T) {
+	file, err := os.Open("../../scenarios/purge.json")
+	if err != nil {
+		t.Fatal(err)
+	}
+	defer file.Close()
+	const want = `No write stalls
+Cleanup of 0..500000000 was done at 25:45:33
+  began at 25:23:20; read and wrote 520.9 GiB; freed 490.9 GiB
+At the end, 477.7 GiB is live and 0 B is dead
+`
+	var out strings.Builder
+	if err := forecast(file, &out); err != nil || !strings.HasSuffix(out.String(), want) {
+		t.Errorf("got error %v, and output:\n%s", err, &out)
+	}
+}
+
+func TestPrintsCleanupsOfAFullDisk(t *testing.T) {
+	const given = `{
+		"settings": {"disk_bytes": 400, "value_bytes": 10, "tombstone_bytes": 1, "buffer_bytes": 100, "file_bytes": 100},
+		"existing": [
+			{"level": 2, "keys": {"start": 0, "end": 30}, "values": 30},
+			{"level": 1, "keys": {"start": 0, "end": 15}, "tombstones": 15},
+			{"level": 1, "keys": {"start": 29, "end": 30}, "tombstones": 1}
+		],
+		"phases": [
+			{"seconds": 1, "disk_bytes_per_second": 80, "streams": [
+				{"action": "write", "order": "sequential", "keys": {"start": 100, "end": 200}, "per_second": 10}
+			]},
+			{"seconds": 2, "disk_bytes_per_second": 80,
+				"cleanups": [{"start": 20, "end": 30}, {"start": 0, "end": 20}, {"start": 0, "end": 30}]}
+		]
+	}`
+	const want = `Disk first full at 0:00:00, with 316 B used
+  no backlog
+No write stalls
+Cleanup of 20..30 ran out of room at 0:00:01
+  began at 0:00:01; read and wrote 0 B; freed 0 B
+Cleanup of 0..20 is still running
+  began at 0:00:01; read and wrote 160 B; freed 0 B
+Cleanup of 0..30 is waiting to begin
+At the end, 140 B is live and 176 B is dead
+`
+	var out strings.Builder
+	if err := forecast(strings.NewReader(given), &out); err != nil || !strings.HasSuffix(out.String(), want) {
+		t.Errorf("got error %v, and output:\n%s", err, &out)
+	}
+}
+
 func TestRefusesBadScenarios(t *testing.T) {
 	for given, want := range map[string]string{
 		`{}`:              "disk_bytes must be",
@@ -56,6 +106,8 @@ func TestRefusesBadScenarios(t *testing.T) {
 		`{"setting": {}}`: `unknown field "setting"`,
 		`{"settings": {"disk_bytes": 1}, "phases": [{"seconds": -1}]}`: "phases[0]: seconds must be",
 		`{"settings": {"disk_bytes": 1}, "phases": [{}]}`:              "phases[0]: seconds is",
+
+		`{"settings": {"disk_bytes": 1}, "phases": [{"seconds": 1, "cleanups": [{}]}]}`: "phases[0]: cleanups[0]: keys must",
 	} {
 		var out strings.Builder
 		err := forecast(strings.NewReader(given), &out)
