@@ -187,11 +187,12 @@ test "cleanups all end in a quiet spell, leave no dead bytes if they're done, an
     expect state is :done
       or (state is :out_of_room and simulation.report().short_of_room is not none)
 
-    if simulation.snapshot().totals.flush_bytes == flushed {
+    // Nothing is flushed unless a full disk was rescued.
+    has_flushed = simulation.snapshot().totals.flush_bytes > flushed
+    expect not has_flushed or simulation.report().full is not none
+    if not has_flushed {
       expect (simulation.space(all_keys).live_bytes - before.live_bytes).abs() <= 1
       expect state is :out_of_room or simulation.space(keys).dead_bytes == 0
-    } else {
-      expect simulation.report().full is not none
     }
   }
 }
