@@ -76,6 +76,7 @@ export fn Simulation.run(edit self, phase: Phase) fails InvalidInput {
 export fn Simulation.request_cleanup(edit self, keys: KeyRange) fails InvalidInput {
   claim succeeds == keys.is_valid()
   claim if fails { identical(self, old self) }
+  claim identical(@database.tree, old @database.tree)
 
   check_keys("keys", keys)
   @database.request_cleanup(keys)

@@ -27,19 +27,49 @@ pub data Cleanup {
 }
 
 // How far a cleanup has got. It keeps a key and not a file, since other merges cut new files.
-data Cursor { level: Int = 0, key: Int = 0 }
+data Cursor { level: Int = 0, key: Int = Int.min_value() }
+
+spec fn Cursor.has_passed(self, level: Int, keys: KeyRange) -> Bool {
+  level < @level or (0 < level == @level and keys.end <= @key)
+}
+
+// No file of the range that it has passed has a tombstone, or could hide another file's value.
+spec fn Cursor.has_skipped_nothing_since(
+  self,
+  earlier: Cursor,
+  tree: Tree,
+  keys: KeyRange,
+) -> Bool {
+  every level in 0..tree.settings.level_count {
+    every file in tree.files_in(level) {
+      if file.keys.overlaps(keys)
+          and @has_passed(level, file.keys)
+          and not earlier.has_passed(level, file.keys) {
+        level > 0 and tree.is_clear_below(level, file.keys) and not file.has_tombstones()
+      }
+    }
+  }
+}
 
 // Moves past the files that stay, and returns the next merge, or none after the last level.
 fn Cursor.seek(edit self, tree: Tree, keys: KeyRange) -> Source? {
+  claim @has_skipped_nothing_since(old self, tree, keys)
+  claim (result is none) == (@level >= tree.settings.level_count)
+
   if @level == 0 {
     if tree.first.any(file => file.keys.overlaps(keys)) { return :first_level }
     @descend()
   }
 
   while @level < tree.settings.level_count {
+    invariant @has_skipped_nothing_since(old self, tree, keys)
+
     files = tree.level(@level).files
     from = files.partition_point(file => file.keys.end <= max(@key, keys.start))
     for at in from..files.size {
+      invariant @has_skipped_nothing_since(old self, tree, keys)
+      invariant every before in 0..at { files[before].keys.end <= max(@key, keys.start) }
+
       file = files[at]
       if file.keys.start >= keys.end { break }
       if tree.has_files_below(@level, file.keys) { return :file(@level, at) }
@@ -70,15 +100,29 @@ pub type Cleaner {
   cursor: Cursor = Cursor {},
   merge: Inputs? = none,
 }
+  claim 0 <= @current <= @cleanups.size
+  // They run one at a time, in the order requested.
+  claim every at, cleanup in @cleanups {
+    match cleanup.state {
+      :waiting => at >= @current
+      :running => at == @current
+      :done | :out_of_room => at < @current
+    }
+  }
 
 pub fn Cleaner.new() -> Cleaner { Cleaner {} }
 
-pub fn Cleaner.request(edit self, keys: KeyRange) { @cleanups.push(Cleanup { keys }) }
+pub fn Cleaner.request(edit self, keys: KeyRange) {
+  claim @cleanups == old @cleanups + [Cleanup { keys }]
+
+  @cleanups.push(Cleanup { keys })
+}
 
 // Tries to start a cleanup's next merge, after ending those that need no more. Returns whether it
 // had to wait for room.
 pub fn Cleaner.start_merge(edit self, edit tree: Tree, second: Int) -> Bool {
   claim tree.has_grown_from(old tree)
+  claim tree.merges.size <= max((old tree).merges.size, tree.settings.max_merges)
 
   if @merge is not none { return false }
   source = @next_merge(tree, second) else return false
@@ -111,6 +155,8 @@ fn Cleaner.next_merge(edit self, tree: Tree, second: Int) -> Source? {
 pub fn Cleaner.give_up(edit self, second: Int) { @end(:out_of_room, second) }
 
 fn Cleaner.end(edit self, state: CleanupState, second: Int) {
+  proved require state is :done | :out_of_room
+
   edit cleanup = @cleanups[@current]
   cleanup.state = state
   cleanup.ended_second = second

@@ -323,7 +323,14 @@ fn Tree.plan(self, inputs: Inputs) -> Merge {
   Merge { inputs, input_bytes, output, work_left }
 }
 
+pub spec fn Tree.is_clear_below(self, number: Int, keys: KeyRange) -> Bool {
+  every deeper in number + 1..@settings.level_count {
+    every file in @files_in(deeper) { not keys.overlaps(file.keys) }
+  }
+}
+
 pub fn Tree.has_files_below(self, number: Int, keys: KeyRange) -> Bool {
+  claim result or @is_clear_below(number, keys)
   claim if @is_certain and not result {
     every key in keys.start..keys.end { entry_from(@deeper, number, key) is none }
   } by {
