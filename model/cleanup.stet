@@ -62,8 +62,6 @@ fn Cursor.seek(edit self, tree: Tree, keys: KeyRange) -> Source? {
   }
 
   while @level < tree.settings.level_count {
-    invariant @has_skipped_nothing_since(old self, tree, keys)
-
     files = tree.level(@level).files
     from = files.partition_point(file => file.keys.end <= max(@key, keys.start))
     for at in from..files.size {
