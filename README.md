@@ -1,6 +1,6 @@
 # mergedebt
 
-Some databases write small sorted files and merge them later, so trouble can arrive hours after a busy spell. This library for Go predicts it. You supply key ranges, write rates, deletions and disk speed. It follows imaginary files through the levels, and returns the write stalls, the peak space and the backlog behind each.
+Some databases write small sorted files and merge them later, so trouble can arrive hours after a busy spell. This library for Go predicts it. You supply key ranges, write rates, deletions and disk speed. It follows imaginary files through the levels, and returns the write stalls, the peak space and the backlog behind each. It also says how much of the data is dead, and lets you try cleaning up a key range.
 
 ## Try it
 
@@ -17,6 +17,18 @@ In that scenario a sale ends at 4:00 with no stalls. Then reports keep the disk 
     Write stall at 6:51:43, with 322.5 GiB used
       backlog 102.3 GiB: L0 7.5 GiB, L1 1.2 GiB, L2 11.9 GiB, L3 81.6 GiB
       merging fell behind; lasted 0:37:26; longest wait 0:35:48; short of room for 0:17:56
+
+### A purge and its cleanup
+
+    go run ./cmd/forecast < scenarios/purge.json
+
+Here half of a 954 GiB database is deleted. A quiet day later it uses 968 GiB and has no backlog, since tombstones don't make a merge due. A phase may list ranges to clean up, which are requested once at its start, and the last one has `"cleanups": [{"start": 0, "end": 500000000}]`:
+
+    Cleanup of 0..500000000 was done at 25:45:33
+      began at 25:23:20; read and wrote 520.9 GiB; freed 490.9 GiB
+    At the end, 477.7 GiB is live and 0 B is dead
+
+Deletions that are still in a write buffer free nothing, and a cleanup doesn't flush them. The last 877,824 here never leave the buffer, so their 857 MiB of values still count as live.
 
 ## Call it
 
@@ -75,7 +87,9 @@ func main() {
 
 - `New` also takes the data that the database already holds.
 - Call `Run` once for each phase of the workload. Between calls, `Snapshot` and `Files` give the present state, for a dashboard.
-- `Report` also says when the disk first ran short of room, and when it filled for good.
+- `Report` also says when the disk first ran short of room, and when it was first full. It then stays full, unless a cleanup rescues it.
+- Between phases, `Space` gives a key range's live and dead bytes. Live bytes are the values that are their key's newest entry in the files, and dead bytes are hidden values and all tombstones.
+- `RequestCleanup` has a key range merged down the levels in the phases that follow, beside the workload. Cleanups run one at a time, and `Report` lists each with its state, its times, its work and the bytes that it freed. One gives up if its next merge has no room and no other job is running.
 - Keys are numbers, and a range's width is how many different keys it has. So a narrow range models updates, and a vast one inserts.
 - Where only sequential streams touch a key, it ends with the entry that was accepted last. Entries are accepted second by second, and within a second in the order that the streams are listed.
 - That order isn't followed for random streams. Where one shares keys with another stream in one write buffer, all the entries of the one that wrote last count as newer. So a forecast can be well off if random deletions soon follow the writes to the same keys, or the other way around.
@@ -88,9 +102,11 @@ A run's time grows with its seconds and its merges, and its memory with its file
 
 Each merge also takes time in proportion to the files in its levels, so small files are costly. Appending 20,000 values a second for ten days takes about 17 seconds with the usual 64 MiB files. With 2 MiB files, eight hours of that takes about 50.
 
+Cleaning up all of a 10 TB database takes about 3 seconds. While it runs, `Space` needs about as much memory again as the files in its range. It's slower where many files overlap, and takes about 3 seconds on 1 TB under 13,000 level 0 files that each cover all of it.
+
 ## What's proved
 
-The proofs are about calls that return. For any settings, existing data and workload:
+The proofs are about calls that return. For any settings, existing data, workload and cleanups:
 
 - No file takes part in two merges at once.
 - Files below the first level never overlap in key range within a level.
@@ -100,8 +116,11 @@ The proofs are about calls that return. For any settings, existing data and work
 - The stalls are exactly the seconds that ended with writes waiting.
 - Every write or deletion that was made has been accepted or is still waiting. Between the queue and the buffer, none is lost, repeated or counted for other keys, and the queue only holds any back from a full buffer.
 - In each second, reads, flushes and merges together get no more than the disk's speed. If readers went short or a job is still running, the disk was fully used and that side had its share.
-- When a deeper level starts a merge, it takes the next file of its round that no running merge is in the way of.
+- When a deeper level that's due starts a merge, it takes the next file of its round that no running merge is in the way of.
 - If a phase runs whole, it also runs in parts, and leaves exactly the same state. A phase that's refused changes nothing.
+- `Space` and `RequestCleanup` refuse exactly the ranges that a stream couldn't have. A request changes no file, and one that's refused changes nothing.
+- Cleanups run one at a time, in the order requested, and none starts a merge beyond the limit on running merges.
+- As a cleanup looks for its next merge, it leaves a file of its range alone only if that's below level 0, no deeper file overlaps it and it's found to have no tombstones. Finding tombstones, and keeping its place from one merge to the next, are only tested.
 
 Two more hold where no key's entry is left to chance:
 
@@ -110,7 +129,8 @@ Two more hold where no key's entry is left to chance:
 
 ## What's only tested
 
-- Whole runs match a plain database that stores every key, to the byte and the second, on thousands of drawn scenarios with slow, stopped and cramped disks. They have sequential streams, and existing data that's all values or all tombstones in each range. This is what checks when a stall begins, its cause and longest wait, when room runs short, which level merges next, the sizes of files and the work that they take.
+- Whole runs match a plain database that stores every key, to the byte and the second, on thousands of drawn scenarios with slow, stopped and cramped disks. They have sequential streams, and existing data that's all values or all tombstones in each range. This is what checks when a stall begins, its cause and longest wait, when room runs short, which level merges next, the sizes of files and the work that they take. It also checks live and dead bytes, and each cleanup's merges, waits, outcome and figures.
+- A cleanup that's done leaves no dead bytes in its range, unless an entry for its keys was flushed since it began, and it changes the live bytes only by rounding. That's also tested with random streams and sparse data, and while other merges carry its keys down.
 - The steps between the proofs above: the queue hands entries over in the order that they were made, existing data is loaded as it was given, and each full buffer reaches level 0.
 - A key that only sequential streams touch also ends with its last entry when there are random streams or sparse existing data.
 - Where entries are left to chance, flushing and merging keep each key's chance of a value, to about a billionth each time.
