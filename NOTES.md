@@ -1,8 +1,7 @@
 # Notes
 
 ## Open questions
-- **Does a cleanup wait for a file that it would leave alone?** Here it doesn't, even if another merge is reading that file, since a merge can only be in the way of a merge. Its range ends with no dead bytes either way, but waiting could end it later.
-- **Should a waiting cleanup hold other merges back?** Here it doesn't. It's tried first whenever a job ends, but due levels may take the files or the room that it's waiting for, so a heavy workload can put it off for a long time.
+- **Should a size below the room in use be refused?** The ticket on resizing only refuses sizes below 1 or above 2^56. But setting the size may change no file and stop no job, so a disk that's smaller than what it holds would break rule 3. Here it's refused, as existing data that doesn't fit is at the start. The room in use includes the whole output of each running job.
 
 ## Rules that must always hold
 1. No file takes part in two merges at once.
@@ -16,6 +15,7 @@
 9. When a cleanup is done, its range has no dead bytes, unless an entry for its keys was flushed since it began.
 10. A cleanup's merges keep every rule that other merges do, and never change the live bytes, apart from rounding.
 11. Asking for live and dead bytes changes nothing.
+12. Setting the disk's size changes no file, stops no job and loses no write. A size that's refused, or that the disk already has, changes nothing.
 
 ## Other rules
 - The database is a plain leveled one, with defaults like RocksDB's. One that slows writers gradually, sizes its levels dynamically or merges tombstones early will behave differently.
@@ -34,7 +34,7 @@
 - The level that's the most times over its target merges first. Level 0 merges all of its files at once, one merge at a time. A deeper level's files take turns in key order, in rounds that end where the level did when they began.
 - A merge holds all the keys between its inputs' first and last in the level that it writes to, gaps included. A file that a running merge is in the way of is passed over, and if a later one goes instead, it waits for the next round.
 - If a level's next merge has no room, that level waits, and doesn't look for a smaller one. So a disk can be reported full with some space still free, such as 2 GB of 100.
-- A merge that was refused room counts as a shortage until the next job ends.
+- A merge that was refused room counts as a shortage until the next job ends or the disk's size changes. After that it only counts if it's refused again.
 - A merge's output file ends early so as not to overlap more than 25 files of the next level.
 - Tombstones are dropped by a merge whose keys no deeper file overlaps. They don't make a merge due, so deleted data can stay for as long as the database is quiet and nobody requests a cleanup.
 - A rate or a disk speed that a scenario leaves out is 0.
@@ -50,7 +50,14 @@
 - In each deeper level it takes the files that overlap its range in key order, each time the first that reaches past the last one taken. A file that any deeper file overlaps merges into the next level. Otherwise a file with tombstones is rewritten in its own level without them. Any other file stays.
 - A rewrite always reads and writes, however few tombstones it drops. It holds only its file's keys in its own level, and the file still counts toward that level being due.
 - A cleanup's merge counts toward the limit on running merges, shares disk time like the others, and is tried before any level that's due. It uses up no level's turn, and what it has left to do isn't backlog.
-- If a running merge is in its way, a cleanup waits and skips nothing. It then chooses again from the files as they are.
+- If a running merge is in its way, a cleanup waits and skips nothing. It then chooses again from the files as they are. It doesn't wait for a file that it would leave alone, even if another merge is reading it.
+- A waiting cleanup holds no other merge back. Due levels may take the files or the room that it's waiting for, so a heavy workload can put it off for a long time.
 - If its merge has no room, that's a shortage, and it waits. If no job is running even after the due levels have been tried, it gives up, keeping what it has done, and the next cleanup begins.
 - A cleanup may rescue a full disk, and writes then resume. The report keeps the first moment at which it was full.
 - A cleanup's work and freed bytes are those of its own merges, which take whole files. So it may free bytes outside its range, and gets no credit for what other merges free inside it.
+
+### The disk's size
+- A size that's set between phases holds from that moment until it's set again. The levels' targets and the other settings stay.
+- Flushes and merges that were waiting for room are tried again when the next second runs, so a larger disk may rescue a full one. A cleanup that gave up stays ended.
+- Each snapshot has the size of its own moment. The report keeps its peak, its first shortage and the first moment at which the disk was full, so the peak may be above the present size.
+- The caller says "Disk first full" if a scenario has cleanups or changes the size, and otherwise "Disk full for good". A phase that gives the size that the disk already has isn't a change.
