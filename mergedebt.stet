@@ -314,6 +314,7 @@ fn snapshot_of(database: Database, second: Int, reads: Reads) -> Snapshot {
   levels = level_statuses(database.tree)
   Snapshot {
     second,
+    disk_bytes: database.tree.settings.disk_bytes,
     used_bytes: database.tree.used_bytes,
     backlog_bytes: levels.sum(level => level.backlog_bytes),
     levels,

@@ -179,6 +179,7 @@ func optionalSnapshotFromC(optional *C.mergedebt_SnapshotOrNone) *Snapshot {
 func snapshotFromC(s C.mergedebt_Snapshot) Snapshot {
 	return Snapshot{
 		Second:        int64(s.second),
+		DiskBytes:     int64(s.disk_bytes),
 		UsedBytes:     int64(s.used_bytes),
 		BacklogBytes:  int64(s.backlog_bytes),
 		Levels:        listFromC(s.levels.data, s.levels.size, levelFromC),

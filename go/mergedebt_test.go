@@ -64,7 +64,7 @@ func TestStallComesWithItsBacklog(t *testing.T) {
 	expect(t, s.Run(phase), nil)
 	expect(t, must(s.Report()).Stalls, []Stall{{
 		Start: Snapshot{
-			Second: 6, UsedBytes: 600, BacklogBytes: 400, RunningMerges: 1, WaitingWrites: 10,
+			Second: 6, DiskBytes: 100_000, UsedBytes: 600, BacklogBytes: 400, RunningMerges: 1, WaitingWrites: 10,
 			Levels: []LevelStatus{{Files: 4, Bytes: 400, BacklogBytes: 400}, {}},
 			Totals: Totals{
 				AcceptedWrites: 60, FlushBytes: 400, MergeBytes: 300, ReadBytes: 700, MissedReadBytes: 210,

@@ -157,6 +157,8 @@ type Stall struct {
 type Snapshot struct {
 	// The whole seconds that had passed.
 	Second int64 `json:"second"`
+	// The disk's size at that moment.
+	DiskBytes int64 `json:"disk_bytes"`
 	// The room for all files, and for the whole output of each running flush or merge.
 	UsedBytes int64 `json:"used_bytes"`
 	// The sum of the levels' backlogs.

@@ -9,6 +9,8 @@ import ./tree { Tree }
 pub data Snapshot {
   // The whole seconds that had passed.
   second: Int,
+  // The disk's size at that moment.
+  disk_bytes: Int,
   // The room for all files, and for the whole output of each running flush or merge.
   used_bytes: Int,
   // The sum of the levels' backlogs.
@@ -21,7 +23,8 @@ pub data Snapshot {
 
 // Whether its space and its backlog are those of this tree.
 pub spec fn Snapshot.describes(self, tree: Tree) -> Bool {
-  @used_bytes == tree.used_bytes
+  @disk_bytes == tree.settings.disk_bytes
+    and @used_bytes == tree.used_bytes
     and @levels.size == tree.settings.level_count
     and (every number, status in @levels { status.describes(tree, number) })
     and @backlog_bytes == @levels.sum(status => status.backlog_bytes)

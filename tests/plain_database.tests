@@ -425,6 +425,7 @@ pub fn PlainDatabase.snapshot(self) -> Snapshot {
 
   Snapshot {
     second: @second,
+    disk_bytes: @settings.disk_bytes,
     used_bytes: @used_bytes(),
     backlog_bytes: levels.sum(level => level.backlog_bytes),
     levels,
