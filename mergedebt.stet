@@ -5,7 +5,7 @@ part proofs/in_parts
 import ./model/backlog { level_statuses }
 import ./model/database { Database }
 import ./model/disk { DiskTime }
-import ./model/input { InvalidInput, check_keys }
+import ./model/input { InvalidInput, check_keys, check_range }
 import ./model/inventory { ExistingData, FileStatus, file_statuses, load_tree }
 import ./model/keys { KeyRange }
 import ./model/report { Report, Snapshot, Stall, Totals }
@@ -80,6 +80,18 @@ export fn Simulation.request_cleanup(edit self, keys: KeyRange) fails InvalidInp
 
   check_keys("keys", keys)
   @database.request_cleanup(keys)
+}
+
+// Sets the disk's size from now on. It can't be less than the room in use. Jobs that were waiting
+// for room are tried again when the next second runs.
+export fn Simulation.set_disk_bytes(edit self, disk_bytes: Int) fails InvalidInput {
+  check_range("disk_bytes", disk_bytes, 1)
+  if not @database.set_disk_bytes(disk_bytes) {
+    fail InvalidInput {
+      field: "disk_bytes",
+      reason: "must be at least the {@database.tree.used_bytes} bytes in use, but is {disk_bytes}",
+    }
+  }
 }
 
 // Returns the stalls, the peak and the cleanups so far.

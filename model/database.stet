@@ -29,10 +29,10 @@ pub type Database {
   pub readonly tree: Tree,
   scheduler: Scheduler,
   pub readonly cleaner: Cleaner = Cleaner(),
-  // Those two would make the same choices until a job ends or a cleanup is requested, so they're
-  // only asked again then.
+  // Those two would make the same choices until a job ends, a cleanup is requested or the disk's
+  // size changes, so they're only asked again then.
   needs_scheduling: Bool = true,
-  // Whether a merge has been refused room since a job last ended.
+  // Whether a merge has been refused room since a job last ended or the disk's size changed.
   merge_lacks_room: Bool = false,
   // The disk time that was spent so far, in bytes read or written.
   pub readonly flush_work: Int = 0,
@@ -60,6 +60,14 @@ pub fn Database.offer(edit self, streams: [Stream]) {
 pub fn Database.request_cleanup(edit self, keys: KeyRange) {
   @cleaner.request(keys)
   @needs_scheduling = true
+}
+
+// Returns false if the room in use wouldn't fit.
+pub fn Database.set_disk_bytes(edit self, disk_bytes: Int) -> Bool {
+  if disk_bytes == @tree.settings.disk_bytes { return true }
+  if not @tree.set_disk_bytes(disk_bytes) { return false }
+  @reconsider_merges()
+  true
 }
 
 // Accepts the writes and starts the jobs that it can. A flush has the first claim on room.
@@ -113,7 +121,7 @@ pub fn Database.work(edit self, budget: Size) -> Int? {
   if @tree.merges.find_where(merge => merge.work_left == 0) is some(at) {
     @cleaner.note_finished(@tree.merges[at])
     @tree.finish_merge(at)
-    @note_job_ended()
+    @reconsider_merges()
     return 0
   }
 
@@ -128,11 +136,11 @@ pub fn Database.work(edit self, budget: Size) -> Int? {
 
   spent = @tree.work_on_flush(budget)
   @flush_work += spent
-  if @tree.flush is none { @note_job_ended() }
+  if @tree.flush is none { @reconsider_merges() }
   spent
 }
 
-fn Database.note_job_ended(edit self) {
+fn Database.reconsider_merges(edit self) {
   @needs_scheduling = true
   @merge_lacks_room = false
 }
@@ -148,7 +156,8 @@ pub fn Database.is_short_of_room(self) -> Bool {
   @merge_lacks_room or (@sealed is not none and not @is_crowded())
 }
 
-// Whether nothing more can be flushed without a new cleanup, since no job is left to free any room.
+// Whether nothing more can be flushed without a new cleanup or a larger disk, since no job is left
+// to free any room.
 pub fn Database.is_full(self) -> Bool { @sealed is not none and @is_idle() }
 
 // What keeps a full buffer's flush from starting, if one is waiting.

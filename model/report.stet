@@ -65,7 +65,7 @@ pub data Report {
   // The first moment at which a flush or a merge was put off for want of room.
   short_of_room: Snapshot? = none,
   // The first moment at which nothing more could be flushed, since no job had room to run. Only a
-  // cleanup that's requested later can change that.
+  // later cleanup or a larger disk can change that.
   full: Snapshot? = none,
   // In the order requested.
   cleanups: List<Cleanup> = [],

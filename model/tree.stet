@@ -42,7 +42,7 @@ pub type Tree {
   pub readonly is_certain: ProofOnly<Bool> = proof_only(true),
 }
   claim @settings.is_sound()
-  claim every method { @settings == old @settings }
+  claim every method except [set_disk_bytes] { @settings == old @settings }
   claim @deeper.size == @settings.level_count - 1
   // The room in use is that of every file, and of the whole output of every running job.
   claim @used_bytes
@@ -50,7 +50,7 @@ pub type Tree {
       + @deeper.sum(level => level.bytes)
       + (@flush?.file.bytes else 0)
       + @merges.sum(merge => merge.output.bytes)
-  claim @used_bytes <= @peak_bytes <= @settings.disk_bytes
+  claim @used_bytes <= @settings.disk_bytes and @used_bytes <= @peak_bytes
   claim every method { @peak_bytes == max(old @peak_bytes, @used_bytes) }
   claim every merge in @merges { is_well_formed(merge, @first.size, @deeper) }
   claim every j in 0..@merges.size {
@@ -146,6 +146,13 @@ pub spec fn Tree.work_left(self) -> Int {
 }
 
 fn Tree.has_room_for(self, bytes: Int) -> Bool { bytes <= @settings.disk_bytes - @used_bytes }
+
+// Returns false if the room in use wouldn't fit.
+pub fn Tree.set_disk_bytes(edit self, disk_bytes: Int) -> Bool {
+  if disk_bytes < @used_bytes { return false }
+  @settings.disk_bytes = disk_bytes
+  true
+}
 
 // Adds a file that level 0 starts with. Returns false if there's no room for it.
 pub fn Tree.load_first(edit self, take file: File) -> Bool {

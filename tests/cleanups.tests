@@ -8,7 +8,7 @@ import ../model/keys { KeyRange }
 import ../model/settings { Settings }
 import ../model/workload { Phase, Stream }
 
-const small = Settings {
+pub const small = Settings {
   disk_bytes: 10_000,
   value_bytes: 10,
   tombstone_bytes: 1,
@@ -18,18 +18,18 @@ const small = Settings {
   base_level_bytes: 1000,
 }
 
-const purged: List<ExistingData> = [
+pub const purged: List<ExistingData> = [
   ExistingData { level: 2, keys: KeyRange(0, 30), values: 30 },
   ExistingData { level: 1, keys: KeyRange(0, 15), values: 0, tombstones: 15 },
 ]
 
-fn filled(level: Int, start: Int, end: Int) -> ExistingData {
+pub fn filled(level: Int, start: Int, end: Int) -> ExistingData {
   ExistingData { level, keys: KeyRange(start, end), values: end - start }
 }
 
-fn quiet(seconds: Int) -> Phase { Phase { seconds, disk_bytes_per_second: 80 } }
+pub fn quiet(seconds: Int) -> Phase { Phase { seconds, disk_bytes_per_second: 80 } }
 
-fn done(keys: KeyRange, began: Int, ended: Int, work: Int, freed: Int) -> Cleanup {
+pub fn done(keys: KeyRange, began: Int, ended: Int, work: Int, freed: Int) -> Cleanup {
   Cleanup {
     keys,
     state: :done,
@@ -41,7 +41,7 @@ fn done(keys: KeyRange, began: Int, ended: Int, work: Int, freed: Int) -> Cleanu
 }
 
 // Each file's level, keys and bytes.
-fn layout(simulation: Simulation) -> List<(Int, KeyRange, Int)> {
+pub fn layout(simulation: Simulation) -> List<(Int, KeyRange, Int)> {
   simulation.files().map(file => (file.level, file.keys, file.bytes))
 }
 

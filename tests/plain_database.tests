@@ -48,7 +48,7 @@ pub data PlainDatabase {
   // The level that the running cleanup has reached, and the files that it has taken there.
   cleanup_level: Int = 0,
   cleanup_taken: List<KeyRange> = [],
-  // Whether a merge has been refused room since a job last ended.
+  // Whether a merge has been refused room since a job last ended or the disk's size changed.
   was_refused: Bool = false,
   // What's to blame if writes wait for a running flush.
   blame: Cause = :slow_flush,
@@ -129,6 +129,14 @@ fn PlainDatabase.used_bytes(self) -> Int {
 
 fn PlainDatabase.has_room(self, bytes: Int) -> Bool {
   @used_bytes() + bytes <= @settings.disk_bytes
+}
+
+// Returns whether the size is accepted.
+pub fn PlainDatabase.set_disk_bytes(edit self, disk_bytes: Int) -> Bool {
+  if disk_bytes < 1 or disk_bytes > 1 << 56 or disk_bytes < @used_bytes() { return false }
+  if disk_bytes != @settings.disk_bytes { @was_refused = false }
+  @settings.disk_bytes = disk_bytes
+  true
 }
 
 fn PlainDatabase.target(self, level: Int) -> Int {

@@ -18,6 +18,8 @@ data Scenario {
   phases: List<Phase>,
   // The ranges that are requested at the start of each phase, if there are any.
   cleanups: List<List<KeyRange>> = [],
+  // The sizes that are tried at the start of each phase, if there are any. Some are refused.
+  sizes: List<List<Int>> = [],
 }
 
 fn scenario(seed: Int) -> Scenario {
@@ -84,19 +86,49 @@ fn scenario_with_cleanups(seed: Int) -> Scenario {
   given
 }
 
-fn Scenario.finished(self) -> Simulation {
-  var simulation = Simulation(@settings, @existing)
-  for at, phase in @phases {
-    for keys in @cleanups.get(at) else [] { simulation.request_cleanup(keys) }
-    simulation.run(phase)
+fn scenario_with_sizes(seed: Int) -> Scenario {
+  var rng = random.new(seed + 2)
+  var given = if rng.below(2) == 0 { scenario(seed) } else { scenario_with_cleanups(seed) }
+  var simulation = Simulation(given.settings, given.existing)
+  for at, phase in copy given.phases {
+    // Most are close to the present size, or to the room in use.
+    now = simulation.snapshot()
+    given.sizes.push(List.filled_by(rng.below(3), _ => {
+      [now.disk_bytes, now.used_bytes][rng.below(2)]
+        + [0, -1, 1, rng.below(200) - 50, rng.below(2000)][rng.below(5)]
+    }))
+
+    given.run_phase(edit simulation, at, phase)
   }
 
+  given
+}
+
+fn accepts(edit simulation: Simulation, size: Int) -> Bool {
+  simulation.set_disk_bytes(size) catch _ { return false }
+  true
+}
+
+fn Scenario.run_phase(self, edit simulation: Simulation, at: Int, phase: Phase) {
+  for size in @sizes.get(at) else [] { _ = accepts(edit simulation, size) }
+  for keys in @cleanups.get(at) else [] { simulation.request_cleanup(keys) }
+  simulation.run(phase)
+}
+
+fn Scenario.finished(self) -> Simulation {
+  var simulation = Simulation(@settings, @existing)
+  for at, phase in @phases { @run_phase(edit simulation, at, phase) }
   simulation
 }
 
 fn Scenario.compare(self) {
   var simulation = Simulation(@settings, @existing), plain = PlainDatabase(@settings, @existing)
   for at, phase in @phases {
+    for size in @sizes.get(at) else [] {
+      expect accepts(edit simulation, size) == plain.set_disk_bytes(size)
+      expect simulation.snapshot() == plain.snapshot() and simulation.files() == plain.files()
+    }
+
     for keys in @cleanups.get(at) else [] {
       expect simulation.space(keys) == plain.space(keys)
       simulation.request_cleanup(keys)
@@ -148,5 +180,19 @@ test "the drawn cleanups have every kind of outcome" {
   // Some full disk was rescued.
   expect runs.any(run => {
     run.report().full is some(full) and full.totals.flush_bytes < run.snapshot().totals.flush_bytes
+  })
+}
+
+test "runs whose disks change size match the plain database too" (seed: u32) {
+  scenario_with_sizes(seed).compare()
+}
+
+test "the drawn sizes rescue full disks, and shrink others below their peaks" {
+  runs = List.filled_by(200, seed => scenario_with_sizes(seed).finished())
+  expect runs.any(run => run.snapshot().disk_bytes < run.report().peak.used_bytes)
+  expect runs.any(run => {
+    run.report().cleanups.is_empty()
+      and run.report().full is some(full)
+      and full.totals.flush_bytes < run.snapshot().totals.flush_bytes
   })
 }
