@@ -23,7 +23,7 @@
 - A job's whole output counts as used from the moment that it starts, so peak space may be a little above what the disk would show.
 - Time passes in whole seconds. A second's writes arrive at its start, stream by stream, and a wait that's over by its end isn't a stall.
 - There are two write buffers. Writes wait when one is full and the other hasn't been flushed yet. A buffer that isn't full is never flushed.
-- A stall is blamed on the disk's speed only if flushes have lost no time to merges since they were last up to date. Otherwise it's blamed on what last held one up, even if that has just cleared.
+- A stall is blamed on the disk's speed only if flushes have lost no time to merges since they were last up to date, and none was waiting on a full disk when its size changed. Otherwise it's blamed on what last held one up, even if that has just cleared.
 - Overwritten entries still count toward filling a buffer.
 - Sizes are averages over all the keys that random streams might choose, so the same input always gives the same result. For a thin stream that can predict too much merging, and stalls that wouldn't happen.
 - Neighboring keys whose entries are both left to chance share one figure if their chances are within a billionth. Each merge may round them by that much again.

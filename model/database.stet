@@ -24,7 +24,7 @@ pub type Database {
   // A full buffer whose flush hasn't started. There's memory for one full buffer, here or being
   // flushed, beside the one that's filling.
   sealed: File? = none,
-  // Why flushes have lost disk time to merges, if they haven't caught up since.
+  // Why flushes have lost time to merges or to a full disk, if they haven't caught up since.
   late_from: Cause? = none,
   pub readonly tree: Tree,
   scheduler: Scheduler,
@@ -67,6 +67,9 @@ pub fn Database.set_disk_bytes(edit self, disk_bytes: Int) -> Bool {
   if disk_bytes == @tree.settings.disk_bytes { return true }
   if not @tree.set_disk_bytes(disk_bytes) { return false }
   @reconsider_merges()
+
+  // A full disk runs no merges, so `work` hasn't noted that its flush is late.
+  if @is_full() { @late_from = :no_room }
   true
 }
 

@@ -148,6 +148,20 @@ test "only a change of size ends a shortage" {
   expect simulation.report().stalls.map(stall => stall.cause) == [cause]
 }
 
+test "a stall behind a flush that a full disk held up is blamed on room, even after it grows" {
+  // The disk is twice as fast as the writes. But it's full until both buffers are.
+  trickle = Phase { ..burst(2), disk_bytes_per_second: 40 }
+  var simulation = Simulation(Settings { ..small, disk_bytes: 400 }, purged)
+  simulation.run(Phase { ..trickle, seconds: 10 })
+  expect simulation.report().full?.second == 4 and simulation.report().stalls.is_empty()
+
+  simulation.set_disk_bytes(1000)
+  simulation.run(Phase { ..trickle, seconds: 10 })
+  [stall] = simulation.report().stalls else panic("there's one stall")
+  expect stall.start.second == 10 and stall.seconds == 2 and stall.seconds_without_room == 0
+  expect stall.cause == :no_room
+}
+
 test "a level keeps its target when the disk grows past it" {
   // The disk starts smaller than level 1's target.
   var simulation = Simulation(Settings { ..small, disk_bytes: 50 }, [])

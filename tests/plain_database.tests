@@ -134,7 +134,9 @@ fn PlainDatabase.has_room(self, bytes: Int) -> Bool {
 // Returns whether the size is accepted.
 pub fn PlainDatabase.set_disk_bytes(edit self, disk_bytes: Int) -> Bool {
   if disk_bytes < 1 or disk_bytes > 1 << 56 or disk_bytes < @used_bytes() { return false }
-  if disk_bytes != @settings.disk_bytes { @was_refused = false }
+  if disk_bytes == @settings.disk_bytes { return true }
+  if @sealed is not none and @is_idle() { @blame = :no_room }
+  @was_refused = false
   @settings.disk_bytes = disk_bytes
   true
 }

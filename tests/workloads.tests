@@ -6,7 +6,7 @@ import ../model/database { Cause }
 import ../model/fixtures { random_cleanups, random_existing, room_for, tiny }
 import ../model/inventory { ExistingData }
 import ../model/keys { KeyRange, all_keys }
-import ../model/report { Totals }
+import ../model/report { Snapshot, Totals }
 import ../model/settings { Settings }
 import ../model/workload { Action, Order, Phase, Stream }
 
@@ -155,6 +155,35 @@ test "a stall is never blamed on something that was ample" (seed: u32) {
   }
 
   expect eased.finished().report().stalls.all(stall => stall.cause != cause)
+}
+
+test "a stall isn't blamed on ample speed when the disk changes size either" (seed: u32) {
+  given = scenario(seed)
+  var simulation = given.started(), rng = random.new(Int(seed) + 1)
+  for phase in given.single_seconds() {
+    if rng.below(4) == 0 {
+      simulation.set_disk_bytes(simulation.snapshot().used_bytes + 1 + rng.below(400))
+    }
+
+    simulation.run(with_time_for(phase, given.settings, 1 + seed % 4))
+  }
+
+  expect simulation.report().stalls.all(stall => stall.cause != :slow_flush)
+}
+
+test "a large enough disk rescues any run, and loses no write" (seed: u32) {
+  var simulation = scenario(seed).finished()
+  (before, files, report) = (simulation.snapshot(), simulation.files(), simulation.report())
+  simulation.set_disk_bytes(1 << 40)
+  expect simulation.snapshot() == Snapshot { ..before, disk_bytes: 1 << 40 }
+  expect simulation.files() == files and simulation.report() == report
+
+  simulation.run(Phase { seconds: 1, disk_bytes_per_second: 1 << 40 })
+  now = simulation.snapshot()
+  expect now.running_merges == 0 and now.backlog_bytes == 0 and now.waiting_writes == 0
+  expect now.totals.accepted_writes == before.totals.accepted_writes + before.waiting_writes
+  expect simulation.report().short_of_room == report.short_of_room
+  expect simulation.report().full == report.full
 }
 
 test "a quiet spell clears every stall and backlog, unless room ran short" (seed: u32) {
