@@ -108,6 +108,21 @@ func (s *Simulation) RequestCleanup(keys KeyRange) error {
 	return s.takeInputError(unsafe.Pointer(&result.anon0))
 }
 
+// SetDiskBytes sets the disk's size from now on. It can't be less than the room in use, which is a
+// snapshot's UsedBytes. Jobs that were waiting for room are tried again when the next second runs.
+func (s *Simulation) SetDiskBytes(diskBytes int64) error {
+	s.mutex.Lock()
+	defer s.mutex.Unlock()
+	var result C.mergedebt_NothingOrInvalidInput
+	err := s.call(func() C.mergedebt_TryStatus {
+		return C.mergedebt_try_Simulation_set_disk_bytes(s.heap, s.handle, C.int64_t(diskBytes), &result)
+	})
+	if err != nil || result.kind == C.mergedebt_NothingOrInvalidInput_ok {
+		return err
+	}
+	return s.takeInputError(unsafe.Pointer(&result.anon0))
+}
+
 // Report returns the stalls, the peak and the cleanups so far.
 func (s *Simulation) Report() (Report, error) {
 	s.mutex.Lock()

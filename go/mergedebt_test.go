@@ -93,6 +93,25 @@ func TestFullDisk(t *testing.T) {
 	expect(t, report.Stalls[0].SecondsWithoutRoom, 95)
 }
 
+func TestALargerDiskRescuesAFullOne(t *testing.T) {
+	settings := tiny
+	settings.DiskBytes = 350
+	s := start(t, settings)
+	expect(t, s.Run(appending(10, 10_000)), nil)
+	for _, size := range []int64{0, -1, 1<<56 + 1, 299} {
+		expect(t, refusedField(s.SetDiskBytes(size)), "disk_bytes")
+	}
+	expect(t, must(s.Snapshot()).DiskBytes, 350)
+
+	expect(t, s.SetDiskBytes(1<<56), nil)
+	expect(t, must(s.Snapshot()).DiskBytes, 1<<56)
+	expect(t, s.Run(Phase{Seconds: 1, DiskBytesPerSecond: 10_000}), nil)
+	expect(t, must(s.Snapshot()).Totals.AcceptedWrites, 100)
+	report := must(s.Report())
+	expect(t, report.Full.DiskBytes, 350)
+	expect(t, report.Peak.DiskBytes, 1<<56)
+}
+
 func TestDeletionsFreeExistingData(t *testing.T) {
 	s := start(t, tiny, ExistingData{Level: 1, Keys: KeyRange{90, 110}, Values: 20})
 	purge := Stream{Action: Delete, Order: Sequential, Keys: KeyRange{0, 100}, PerSecond: 100}
@@ -158,6 +177,7 @@ func TestClosedSimulation(t *testing.T) {
 	s.Close()
 	expect(t, s.Run(Phase{}), ErrClosed)
 	expect(t, s.RequestCleanup(KeyRange{0, 1}), ErrClosed)
+	expect(t, s.SetDiskBytes(1), ErrClosed)
 	_, err := s.Files()
 	expect(t, err, ErrClosed)
 	_, err = s.Space(KeyRange{0, 1})
@@ -177,6 +197,7 @@ func TestMemoryLimit(t *testing.T) {
 		must(s.Files())
 		must(s.Space(KeyRange{0, 1}))
 		expect(t, refusedField(s.Run(Phase{Seconds: -1})), "seconds")
+		expect(t, refusedField(s.SetDiskBytes(1)), "disk_bytes")
 	}
 
 	expect(t, s.Run(appending(1_000_000, 10_000)), ErrOutOfMemory)
@@ -226,4 +247,30 @@ func TestGoroutinesCleanUpTheirOwnRangesOfOneSimulation(t *testing.T) {
 	group.Wait()
 	expect(t, len(must(s.Report()).Cleanups), 8)
 	expect(t, must(s.Space(keys)), Space{LiveBytes: 4000})
+}
+
+func TestGoroutinesResizeOneSimulationAsItRuns(t *testing.T) {
+	s := start(t, tiny)
+	var group sync.WaitGroup
+	for range 8 {
+		group.Add(1)
+		go func() {
+			defer group.Done()
+			for range 50 {
+				// Another goroutine may have used more room since this snapshot.
+				err := s.SetDiskBytes(must(s.Snapshot()).UsedBytes + 200)
+				if err != nil {
+					expect(t, refusedField(err), "disk_bytes")
+				}
+				expect(t, s.Run(appending(1, 250)), nil)
+				if now := must(s.Snapshot()); now.UsedBytes > now.DiskBytes {
+					t.Errorf("the disk holds too much: %+v", now)
+				}
+			}
+		}()
+	}
+	group.Wait()
+	expect(t, s.SetDiskBytes(1<<40), nil)
+	expect(t, s.Run(Phase{Seconds: 1, DiskBytesPerSecond: 1 << 40}), nil)
+	expect(t, must(s.Snapshot()).UsedBytes, 8*50*100)
 }

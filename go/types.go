@@ -3,7 +3,7 @@ package mergedebt
 // Settings describes a database and its disk. Start from [DefaultSettings].
 // Levels are numbered from 0, which is the first.
 type Settings struct {
-	// The room that the database's files may use.
+	// The room that the database's files may use, until [Simulation.SetDiskBytes] changes it.
 	DiskBytes int64 `json:"disk_bytes"`
 	// What one write takes on disk, with its key and after compression.
 	ValueBytes int64 `json:"value_bytes"`
@@ -93,7 +93,7 @@ type Report struct {
 	// The first moment at which a flush or a merge was put off for want of room, if any.
 	ShortOfRoom *Snapshot `json:"short_of_room"`
 	// The first moment at which nothing more could be flushed, since no job had room to run, if any.
-	// Only a cleanup that's requested later can change that.
+	// Only a later cleanup or a larger disk can change that.
 	Full *Snapshot `json:"full"`
 	// In the order requested.
 	Cleanups []Cleanup `json:"cleanups"`
