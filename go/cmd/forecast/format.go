@@ -22,19 +22,19 @@ var outcomes = map[mergedebt.CleanupState]string{
 	mergedebt.CleanupOutOfRoom: "ran out of room",
 }
 
-func formatTimeline(timeline []mergedebt.Snapshot, diskBytes int64) string {
+func formatTimeline(timeline []mergedebt.Snapshot) string {
 	const row = "%9s  %-20s  %10s  %10s  %14v\n"
 	var text strings.Builder
 	fmt.Fprintf(&text, row, "time", "disk", "used", "backlog", "waiting writes")
 	for _, s := range timeline {
-		filled := int(s.UsedBytes * barWidth / diskBytes)
+		filled := int(s.UsedBytes * barWidth / s.DiskBytes)
 		bar := strings.Repeat("#", filled) + strings.Repeat(".", barWidth-filled)
 		fmt.Fprintf(&text, row, clock(s.Second), bar, size(s.UsedBytes), size(s.BacklogBytes), s.WaitingWrites)
 	}
 	return text.String()
 }
 
-func formatReport(report mergedebt.Report) string {
+func formatReport(report mergedebt.Report, wasResized bool) string {
 	var text strings.Builder
 	text.WriteString(formatEvent("Peak space", report.Peak))
 	if report.ShortOfRoom != nil {
@@ -42,8 +42,8 @@ func formatReport(report mergedebt.Report) string {
 	}
 	if report.Full != nil {
 		name := "Disk full for good"
-		if len(report.Cleanups) > 0 {
-			name = "Disk first full" // A cleanup may rescue it.
+		if len(report.Cleanups) > 0 || wasResized {
+			name = "Disk first full" // A cleanup or a larger disk may rescue it.
 		}
 		text.WriteString(formatEvent(name, *report.Full))
 	}

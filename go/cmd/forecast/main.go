@@ -9,6 +9,7 @@ import (
 	"io"
 	"math"
 	"os"
+	"slices"
 
 	"mergedebt"
 )
@@ -26,8 +27,16 @@ type scenario struct {
 
 type scenarioPhase struct {
 	mergedebt.Phase
+	// If it's given, the disk's size is set once, at its start.
+	DiskBytes *int64 `json:"disk_bytes"`
 	// These are requested once, at its start.
 	Cleanups []mergedebt.KeyRange `json:"cleanups"`
+}
+
+func (s scenario) changesDiskSize() bool {
+	return slices.ContainsFunc(s.Phases, func(phase scenarioPhase) bool {
+		return phase.DiskBytes != nil && *phase.DiskBytes != s.Settings.DiskBytes
+	})
 }
 
 func main() {
@@ -64,8 +73,8 @@ func forecast(in io.Reader, out io.Writer) error {
 	if err != nil {
 		return err
 	}
-	diskBytes := given.Settings.DiskBytes
-	_, err = fmt.Fprint(out, formatTimeline(timeline, diskBytes), "\n", formatReport(report), formatSpace(space))
+	findings := formatReport(report, given.changesDiskSize())
+	_, err = fmt.Fprint(out, formatTimeline(timeline), "\n", findings, formatSpace(space))
 	return err
 }
 
@@ -92,6 +101,14 @@ func runPhases(simulation *mergedebt.Simulation, phases []scenarioPhase) ([]merg
 	for i, phase := range phases {
 		if phase.Seconds == 0 {
 			return nil, fmt.Errorf("phases[%d]: seconds is missing or 0", i)
+		}
+		if phase.DiskBytes != nil {
+			if err := simulation.SetDiskBytes(*phase.DiskBytes); err != nil {
+				return nil, fmt.Errorf("phases[%d]: %w", i, err)
+			}
+			if now, err = simulation.Snapshot(); err != nil {
+				return nil, err
+			}
 		}
 		for j, keys := range phase.Cleanups {
 			if err := simulation.RequestCleanup(keys); err != nil {

@@ -1,6 +1,7 @@
 package main
 
 import (
+	"fmt"
 	"os"
 	"regexp"
 	"strings"
@@ -96,6 +97,83 @@ At the end, 140 B is live and 176 B is dead
 	var out strings.Builder
 	if err := forecast(strings.NewReader(given), &out); err != nil || !strings.HasSuffix(out.String(), want) {
 		t.Errorf("got error %v, and output:\n%s", err, &out)
+	}
+}
+
+// purgedScenario has 315 bytes of data on a disk of this size.
+func purgedScenario(diskBytes int, phases string) *strings.Reader {
+	return strings.NewReader(fmt.Sprintf(`{
+		"settings": {"disk_bytes": %d, "value_bytes": 10, "tombstone_bytes": 1, "buffer_bytes": 100,
+			"file_bytes": 100, "level_count": 4, "base_level_bytes": 1000},
+		"existing": [
+			{"level": 2, "keys": {"start": 0, "end": 30}, "values": 30},
+			{"level": 1, "keys": {"start": 0, "end": 15}, "tombstones": 15}
+		],
+		"phases": [%s]
+	}`, diskBytes, phases))
+}
+
+func threeHoursWithSizeInSecond(diskBytes int) *strings.Reader {
+	return purgedScenario(630, fmt.Sprintf(`
+		{"seconds": 3600, "disk_bytes_per_second": 80},
+		{"seconds": 3600, "disk_bytes_per_second": 80, "disk_bytes": %d},
+		{"seconds": 3600, "disk_bytes_per_second": 80}`, diskBytes))
+}
+
+func TestDrawsEachBarAgainstTheSizeAtItsMoment(t *testing.T) {
+	const want = `     time  disk                        used     backlog  waiting writes
+  0:00:00  ##########..........       315 B         0 B               0
+  1:00:00  #####...............       315 B         0 B               0
+  2:00:00  #####...............       315 B         0 B               0
+  3:00:00  #####...............       315 B         0 B               0
+
+`
+	var out strings.Builder
+	if err := forecast(threeHoursWithSizeInSecond(1260), &out); err != nil || !strings.HasPrefix(out.String(), want) {
+		t.Errorf("got error %v, and output:\n%s", err, &out)
+	}
+}
+
+func TestDrawsSizesThatAreSetAtTheStartOrBetweenRows(t *testing.T) {
+	given := purgedScenario(630, `{"seconds": 1800, "disk_bytes": 315}, {"seconds": 1801, "disk_bytes": 1260}`)
+	const want = `     time  disk                        used     backlog  waiting writes
+  0:00:00  ####################       315 B         0 B               0
+  1:00:00  #####...............       315 B         0 B               0
+  1:00:01  #####...............       315 B         0 B               0
+
+`
+	var out strings.Builder
+	if err := forecast(given, &out); err != nil || !strings.HasPrefix(out.String(), want) {
+		t.Errorf("got error %v, and output:\n%s", err, &out)
+	}
+}
+
+func TestARefusedSizeNamesItsPhase(t *testing.T) {
+	for diskBytes, want := range map[int]string{
+		0:   "phases[1]: disk_bytes must be from 1 to 72057594037927936, but is 0",
+		314: "phases[1]: disk_bytes must be at least the 315 bytes in use, but is 314",
+	} {
+		var out strings.Builder
+		err := forecast(threeHoursWithSizeInSecond(diskBytes), &out)
+		if err == nil || err.Error() != want || out.Len() > 0 {
+			t.Errorf("%d gave error %v, and output %q", diskBytes, err, &out)
+		}
+	}
+}
+
+func TestADiskIsFullForGoodUnlessItsSizeChanges(t *testing.T) {
+	const burst = `{"seconds": 1, "disk_bytes_per_second": 80, "streams": [
+		{"action": "write", "order": "sequential", "keys": {"start": 100, "end": 200}, "per_second": 25}
+	]}, `
+	for later, want := range map[string]string{
+		`{"seconds": 1, "disk_bytes": 400}`:                                    "Disk full for good at 0:00:00",
+		`{"seconds": 1, "disk_bytes": 1000}`:                                   "Disk first full at 0:00:00",
+		`{"seconds": 1, "disk_bytes": 401}, {"seconds": 1, "disk_bytes": 400}`: "Disk first full at 0:00:00",
+	} {
+		var out strings.Builder
+		if err := forecast(purgedScenario(400, burst+later), &out); err != nil || !strings.Contains(out.String(), want) {
+			t.Errorf("%s gave error %v, and output:\n%s", later, err, &out)
+		}
 	}
 }
 
