@@ -1,6 +1,6 @@
 # mergedebt
 
-Some databases write small sorted files and merge them later, so trouble can arrive hours after a busy spell. This library for Go predicts it. You supply key ranges, write rates, deletions and disk speed. It follows imaginary files through the levels, and returns the write stalls, the peak space and the backlog behind each. It also says how much of the data is dead, and lets you try cleaning up a key range.
+Some databases write small sorted files and merge them later, so trouble can arrive hours after a busy spell. This library for Go predicts it. You supply key ranges, write rates, deletions and disk speed. It follows imaginary files through the levels, and returns the write stalls, the peak space and the backlog behind each. It also says how much of the data is dead, and lets you try cleaning up a key range or changing the disk's size.
 
 ## Try it
 
@@ -29,6 +29,19 @@ Here half of a 954 GiB database is deleted. A quiet day later it uses 968 GiB an
     At the end, 477.7 GiB is live and 0 B is dead
 
 Deletions that are still in a write buffer free nothing, and a cleanup doesn't flush them. The last 877,824 here never leave the buffer, so their 857 MiB of values still count as live.
+
+### A larger disk
+
+    go run ./cmd/forecast < scenarios/resize.json
+
+Here updates to 286 GiB of data fill a 500 GiB disk in 32 hours, and a cleanup then has no room to start. To try a larger disk, give a phase `disk_bytes`, which is set once at its start and holds until it's set again. The third phase has `"disk_bytes": 751619276800`, which is 700 GiB, and requests the cleanup again. The last goes back to 500 GiB. Each bar is drawn against the size at its own moment:
+
+     33:00:00  ###################.   500.0 GiB   988.5 MiB         9976704
+     34:00:00  ##############......   500.0 GiB   988.5 MiB         9976704
+     35:00:00  ##########..........   374.5 GiB         0 B               0
+     36:00:00  ###########.........   288.1 GiB         0 B               0
+
+A disk can't shrink below the room in use, which includes the whole output of each running flush or merge. A scenario that tries is refused, and the message gives the phase and the least size that would do.
 
 ## Call it
 
@@ -87,9 +100,10 @@ func main() {
 
 - `New` also takes the data that the database already holds.
 - Call `Run` once for each phase of the workload. Between calls, `Snapshot` and `Files` give the present state, for a dashboard.
-- `Report` also says when the disk first ran short of room, and when it was first full. It then stays full, unless a cleanup rescues it.
+- `Report` also says when the disk first ran short of room, and when it was first full. It then stays full, unless a cleanup or a larger disk rescues it.
 - Between phases, `Space` gives a key range's live and dead bytes. Live bytes are the values that are their key's newest entry in the files, and dead bytes are hidden values and all tombstones.
 - `RequestCleanup` has a key range merged down the levels in the phases that follow, beside the workload. Cleanups run one at a time, and `Report` lists each with its state, its times, its work and the bytes that it freed. One gives up if its next merge has no room and no other job is running.
+- `SetDiskBytes` changes the disk's size between phases, to anything from the room in use up to 2^56, but not to 0. Flushes and merges that were waiting for room are tried again when the next second runs, but a cleanup that gave up has to be requested again. Every snapshot gives the size at its own moment, including those in the report.
 - Keys are numbers, and a range's width is how many different keys it has. So a narrow range models updates, and a vast one inserts.
 - Where only sequential streams touch a key, it ends with the entry that was accepted last. Entries are accepted second by second, and within a second in the order that the streams are listed.
 - That order isn't followed for random streams. Where one shares keys with another stream in one write buffer, all the entries of the one that wrote last count as newer. So a forecast can be well off if random deletions soon follow the writes to the same keys, or the other way around.

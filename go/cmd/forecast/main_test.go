@@ -68,6 +68,29 @@ At the end, 477.7 GiB is live and 0 B is dead
 	}
 }
 
+func TestTheFullDiskIsEnlargedCleanedUpAndShrunk(t *testing.T) {
+	file, err := os.Open("../../scenarios/resize.json")
+	if err != nil {
+		t.Fatal(err)
+	}
+	defer file.Close()
+	var out strings.Builder
+	if err := forecast(file, &out); err != nil {
+		t.Fatal(err)
+	}
+	for _, want := range []string{
+		" 34:00:00  ##############......   500.0 GiB",
+		" 36:00:00  ###########.........   288.1 GiB",
+		"Disk first full at 32:04:12",
+		"Cleanup of 0..300000000 ran out of room at 33:00:00",
+		"Cleanup of 0..300000000 was done at 35:21:37",
+	} {
+		if !strings.Contains(out.String(), want) {
+			t.Errorf("%q isn't in the output:\n%s", want, &out)
+		}
+	}
+}
+
 func TestPrintsCleanupsOfAFullDisk(t *testing.T) {
 	const given = `{
 		"settings": {"disk_bytes": 400, "value_bytes": 10, "tombstone_bytes": 1, "buffer_bytes": 100, "file_bytes": 100},
