@@ -24,6 +24,7 @@ pub type Simulation {
   findings: Report,
 }
   claim @findings.peak.used_bytes == @database.tree.peak_bytes
+  claim @findings.peak.used_bytes <= @findings.peak.disk_bytes
   claim every stall in @findings.stalls { stall.seconds > 0 and stall.end() <= @second }
   claim if @findings.stalls.last() is some(latest) and not latest.is_over {
     latest.end() == @second
@@ -85,6 +86,14 @@ export fn Simulation.request_cleanup(edit self, keys: KeyRange) fails InvalidInp
 // Sets the disk's size from now on. It can't be less than the room in use. Jobs that were waiting
 // for room are tried again when the next second runs.
 export fn Simulation.set_disk_bytes(edit self, disk_bytes: Int) fails InvalidInput {
+  claim succeeds == (1 <= disk_bytes <= 1 << 56 and disk_bytes >= old @database.tree.used_bytes)
+  claim if fails or disk_bytes == old @database.tree.settings.disk_bytes {
+    identical(self, old self)
+  }
+
+  claim if succeeds { @database.is_resized_from(old @database, disk_bytes) }
+  claim identical(self, Simulation { ..old self, database: @database })
+
   check_range("disk_bytes", disk_bytes, 1)
   if not @database.set_disk_bytes(disk_bytes) {
     fail InvalidInput {

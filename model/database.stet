@@ -62,8 +62,26 @@ pub fn Database.request_cleanup(edit self, keys: KeyRange) {
   @needs_scheduling = true
 }
 
+// Whether it has this size, and the same files, jobs, writes, turns and cleanups.
+pub spec fn Database.is_resized_from(self, earlier: Database, disk_bytes: Int) -> Bool {
+  @tree.is_resized_from(earlier.tree, disk_bytes) and identical(self, Database {
+    ..earlier,
+    tree: @tree,
+    late_from: @late_from,
+    needs_scheduling: @needs_scheduling,
+    merge_lacks_room: @merge_lacks_room,
+  })
+}
+
 // Returns false if the room in use wouldn't fit.
 pub fn Database.set_disk_bytes(edit self, disk_bytes: Int) -> Bool {
+  claim result == (disk_bytes >= old @tree.used_bytes)
+  claim if result and disk_bytes != old @tree.settings.disk_bytes {
+    @is_resized_from(old self, disk_bytes) and @needs_scheduling and not @merge_lacks_room
+  } else {
+    identical(self, old self)
+  }
+
   if disk_bytes == @tree.settings.disk_bytes { return true }
   if not @tree.set_disk_bytes(disk_bytes) { return false }
   @reconsider_merges()

@@ -147,8 +147,16 @@ pub spec fn Tree.work_left(self) -> Int {
 
 fn Tree.has_room_for(self, bytes: Int) -> Bool { bytes <= @settings.disk_bytes - @used_bytes }
 
+// Whether nothing has changed but the disk's size, which is now this.
+pub spec fn Tree.is_resized_from(self, earlier: Tree, disk_bytes: Int) -> Bool {
+  identical(self, Tree { ..earlier, settings: Settings { ..earlier.settings, disk_bytes } })
+}
+
 // Returns false if the room in use wouldn't fit.
 pub fn Tree.set_disk_bytes(edit self, disk_bytes: Int) -> Bool {
+  claim result == (disk_bytes >= old @used_bytes)
+  claim if result { @is_resized_from(old self, disk_bytes) } else { identical(self, old self) }
+
   if disk_bytes < @used_bytes { return false }
   @settings.disk_bytes = disk_bytes
   true
