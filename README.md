@@ -120,13 +120,13 @@ Cleaning up all of a 10 TB database takes about 3 seconds. While it runs, `Space
 
 ## What's proved
 
-The proofs are about calls that return. For any settings, existing data, workload and cleanups:
+The proofs are about calls that return. For any settings, existing data, workload, cleanups and changes to the disk's size:
 
 - No file takes part in two merges at once.
 - Files below the first level never overlap in key range within a level.
-- All files, together with the whole output of every running merge and flush, fit on the disk. Starting a merge removes no file, and finishing one removes none but its own.
+- All files, together with the whole output of every running merge and flush, fit on the disk at the size that it has then. Starting a merge removes no file, and finishing one removes none but its own.
 - The reported peak is exactly the most room that was ever in use.
-- The backlog is all of level 0 once that has enough files to merge, plus what each deeper level but the last holds over its target. A snapshot, a stall, the peak, the first shortage and a full disk each have the backlog of their own moment.
+- The backlog is all of level 0 once that has enough files to merge, plus what each deeper level but the last holds over its target. A snapshot, a stall, the peak, the first shortage and a full disk each have the backlog and the disk's size of their own moment.
 - The stalls are exactly the seconds that ended with writes waiting.
 - Every write or deletion that was made has been accepted or is still waiting. Between the queue and the buffer, none is lost, repeated or counted for other keys, and the queue only holds any back from a full buffer.
 - In each second, reads, flushes and merges together get no more than the disk's speed. If readers went short or a job is still running, the disk was fully used and that side had its share.
@@ -135,6 +135,7 @@ The proofs are about calls that return. For any settings, existing data, workloa
 - `Space` and `RequestCleanup` refuse exactly the ranges that a stream couldn't have. A request changes no file, and one that's refused changes nothing.
 - Cleanups run one at a time, in the order requested, and none starts a merge beyond the limit on running merges.
 - As a cleanup looks for its next merge, it leaves a file of its range alone only if that's below level 0, no deeper file overlaps it and it's found to have no tombstones. Finding tombstones, and keeping its place from one merge to the next, are only tested.
+- `SetDiskBytes` refuses exactly the sizes that are below 1, above 2^56 or below the room in use. Setting the size changes no file, job, write, cleanup, finding or other setting. A size that's refused, or that the disk already has, changes nothing at all. That waiting jobs are then tried again is only tested.
 
 Two more hold where no key's entry is left to chance:
 
@@ -143,13 +144,13 @@ Two more hold where no key's entry is left to chance:
 
 ## What's only tested
 
-- Whole runs match a plain database that stores every key, to the byte and the second, on thousands of drawn scenarios with slow, stopped and cramped disks. They have sequential streams, and existing data that's all values or all tombstones in each range. This is what checks when a stall begins, its cause and longest wait, when room runs short, which level merges next, the sizes of files and the work that they take. It also checks live and dead bytes, and each cleanup's merges, waits, outcome and figures.
+- Whole runs match a plain database that stores every key, to the byte and the second, on thousands of drawn scenarios with slow, stopped and cramped disks. They have sequential streams, and existing data that's all values or all tombstones in each range. This is what checks when a stall begins, its cause and longest wait, when room runs short, which level merges next, the sizes of files and the work that they take. It also checks live and dead bytes, and each cleanup's merges, waits, outcome and figures, and what happens after the disk grows or shrinks.
 - A cleanup that's done leaves no dead bytes in its range, unless an entry for its keys was flushed since it began, and it changes the live bytes only by rounding. That's also tested with random streams and sparse data, and while other merges carry its keys down.
 - The steps between the proofs above: the queue hands entries over in the order that they were made, existing data is loaded as it was given, and each full buffer reaches level 0.
 - A key that only sequential streams touch also ends with its last entry when there are random streams or sparse existing data.
 - Where entries are left to chance, flushing and merging keep each key's chance of a value, to about a billionth each time.
 - A stall isn't blamed on the disk's speed, on level 0 or on room when that was ample.
-- Merges that are due do start, and a quiet spell clears the backlog if there's room.
+- Merges that are due do start, and a quiet spell clears the backlog if there's room. A large enough disk rescues a full one.
 - With random streams that have many entries in each buffer, the predictions are close. On six small workloads with a fast disk, space is within 5%, and merge work within 10%, of the average for a test database that stores real keys and has the same policy. Longer runs of it have peaked up to 12% above the prediction, so leave some margin. On five with slow or cramped disks, the time of the first stall is within 20%, and the seconds stalled and the time that the disk fills are within 10%. Nothing has been compared with a production database.
 - The list of files, and the Go package and its caller, including use from several goroutines.
 
