@@ -120,7 +120,9 @@ Cleaning up all of a 10 TB database takes about 3 seconds. While it runs, `Space
 
 ## What's proved
 
-The proofs are about calls that return. For any settings, existing data, workload, cleanups and changes to the disk's size:
+The proofs show that the model keeps its rules, and not that a forecast is accurate. They take each file's size and each job's work as the model estimates them, and they don't rule out a call that fails a check, runs out of memory or is slow. They stop at the Stet library, so copying its results out to Go is only tested.
+
+For any workload, cleanups and changes to the disk's size, and any settings and existing data that `New` accepts:
 
 - No file takes part in two merges at once.
 - Files below the first level never overlap in key range within a level.
@@ -130,23 +132,23 @@ The proofs are about calls that return. For any settings, existing data, workloa
 - The stalls are exactly the seconds that ended with writes waiting.
 - Every write or deletion that was made has been accepted or is still waiting. Between the queue and the buffer, none is lost, repeated or counted for other keys, and the queue only holds any back from a full buffer.
 - In each second, reads, flushes and merges together get no more than the disk's speed. If readers went short or a job is still running, the disk was fully used and that side had its share.
-- When a deeper level that's due starts a merge, it takes the next file of its round that no running merge is in the way of.
+- When a level below the first is due for merging, its files take turns in key order, and one is only passed over if a running merge is in its way. That no merge is wrongly counted as in the way is only tested.
 - If a phase runs whole, it also runs in parts, and leaves exactly the same state. A phase that's refused changes nothing.
-- `Space` and `RequestCleanup` refuse exactly the ranges that a stream couldn't have. A request changes no file, and one that's refused changes nothing.
+- `Space` and `RequestCleanup` refuse exactly the ranges that are empty, backward or start below 0. A cleanup request changes no file, and one that's refused changes nothing.
 - Cleanups run one at a time, in the order requested, and none starts a merge beyond the limit on running merges.
-- As a cleanup looks for its next merge, it leaves a file of its range alone only if that's below level 0, no deeper file overlaps it and it's found to have no tombstones. Finding tombstones, and keeping its place from one merge to the next, are only tested.
-- `SetDiskBytes` refuses exactly the sizes that are below 1, above 2^56 or below the room in use. Setting the size changes no file, job, write, cleanup, finding or other setting. A size that's refused, or that the disk already has, changes nothing at all. That waiting jobs are then tried again is only tested.
+- A cleanup's search for its next merge skips a file in its range only if the file is below level 0, overlaps no deeper file and shows no tombstones. Finding tombstones, and carrying on from the right place after each merge, are only tested. So it isn't proved that a cleanup leaves no dead bytes.
+- `SetDiskBytes` refuses exactly the sizes that are below 1, above 2^56 or below the room in use. Setting the size changes no file, job, write, cleanup or other setting, and nothing that the report has recorded. A size that's refused, or that the disk already has, changes nothing at all. That waiting jobs are then tried again is only tested.
 
-Two more hold where no key's entry is left to chance:
+Two more are about which keys have a value. Neither covers random streams:
 
 - A buffer that has only sequential entries becomes a file with exactly the last entry that it accepted for each key. Each stream carries on in the next buffer from the key after its last.
-- Merging never changes which keys have a value, in whatever order merges start and finish. This stops applying once the database has had a file from a random stream, or existing data that leaves some keys in doubt.
+- Merging never changes which keys have a value, in whatever order merges start and finish. This is only proved until a random stream's first entry is flushed, and only if each range of existing data has a value on every key or a tombstone on every key. The live and dead bytes that `Space` gives are only tested.
 
 ## What's only tested
 
 - Whole runs match a plain database that stores every key, to the byte and the second, on thousands of drawn scenarios with slow, stopped and cramped disks. They have sequential streams, and existing data that's all values or all tombstones in each range. This is what checks when a stall begins, its cause and longest wait, when room runs short, which level merges next, the sizes of files and the work that they take. It also checks live and dead bytes, and each cleanup's merges, waits, outcome and figures, and what happens after the disk grows or shrinks.
 - A cleanup that's done leaves no dead bytes in its range, unless an entry for its keys was flushed since it began, and it changes the live bytes only by rounding. That's also tested with random streams and sparse data, and while other merges carry its keys down.
-- The steps between the proofs above: the queue hands entries over in the order that they were made, existing data is loaded as it was given, and each full buffer reaches level 0.
+- The steps between the proofs above: the queue hands entries over in the order that they were made, valid settings and existing data are accepted and loaded as they were given, and each full buffer reaches level 0.
 - A key that only sequential streams touch also ends with its last entry when there are random streams or sparse existing data.
 - Where entries are left to chance, flushing and merging keep each key's chance of a value, to about a billionth each time.
 - A stall isn't blamed on the disk's speed, on level 0 or on room when that was ample.
