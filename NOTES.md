@@ -1,7 +1,7 @@
 # Notes
 
 ## Open questions
-- **Should a size below the room in use be refused?** The ticket on resizing only refuses sizes below 1 or above 2^56. But setting the size may change no file and stop no job, so a disk that's smaller than what it holds would break rule 3. Here it's refused, as existing data that doesn't fit is at the start. The room in use includes the whole output of each running job.
+None.
 
 ## Rules that must always hold
 1. No file takes part in two merges at once.
@@ -15,7 +15,7 @@
 9. When a cleanup is done, its range has no dead bytes, unless an entry for its keys was flushed since it began.
 10. A cleanup's merges keep every rule that other merges do, and never change the live bytes, apart from rounding.
 11. Asking for live and dead bytes changes nothing.
-12. Setting the disk's size changes no file, stops no job and loses no write. A size that's refused, or that the disk already has, changes nothing.
+12. Setting the disk's size changes no file, stops no job and loses no write. A size below the room in use is refused, and that room includes the whole output of each running job. A size that's refused, or that the disk already has, changes nothing.
 
 ## Other rules
 - The database is a plain leveled one, with defaults like RocksDB's. One that slows writers gradually, sizes its levels dynamically or merges tombstones early will behave differently.
