@@ -27,6 +27,8 @@ None.
 - Overwritten entries still count toward filling a buffer.
 - Sizes are averages over all the keys that random streams might choose, so the same input always gives the same result. For a thin stream that can predict too much merging, and stalls that wouldn't happen.
 - Neighboring keys whose entries are both left to chance share one figure if their chances are within a billionth. Each merge may round them by that much again.
+- Keys that a random stream touches are also *blended*. If a merge writes a file with more than 16 figures, each run of neighbors whose chances are within 1% of the run's first takes their average. The 1% is of the chance of any entry, so a merge moves a key's chances by at most about 2% of that, and the next may do so again.
+- Blending changes no file's size or keys, and no chance that's 0 or certain, but it can move the live bytes a little. So a cleanup's merges never blend, and after a cleanup is requested, other merges only blend the keys of random streams that have had entries in a full buffer since.
 - Each file's size is rounded to a byte. So sparse existing data that would fill the disk to within half a byte a file may be refused.
 - A flush costs the bytes that it writes, and a merge those that it reads and writes. A lone file that would come out unchanged moves down for free, but still needs room. A write-ahead log isn't counted.
 - A flush gets room and disk time before any merge. Running merges share the remaining time evenly. Shares are rounded up to a byte, and the newest merges make up the difference.

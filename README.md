@@ -108,6 +108,7 @@ func main() {
 - Where only sequential streams touch a key, it ends with the entry that was accepted last. Entries are accepted second by second, and within a second in the order that the streams are listed.
 - That order isn't followed for random streams. Where one shares keys with another stream in one write buffer, all the entries of the one that wrote last count as newer. So a forecast can be well off if random deletions soon follow the writes to the same keys, or the other way around.
 - A random stream leaves a fraction of an entry on every key in its range. If it has only a few entries in each buffer, real files would have gaps that let others move down for free, and these don't. Beside heavy sequential writes, a small trial had over three times the merge work of real keys, and stalls that they didn't have.
+- To save memory, neighboring keys that a random stream touches may be *blended*. If a merge writes a file with more than 16 figures, each run of neighbors whose chances are within 1% of the run's first takes their average. That keeps the file's size, and each merge moves a key's chances by at most about 2% of its chance of an entry. A cleanup's merges don't blend.
 - Bad input gives an `*InputError` that names the field, and changes nothing.
 
 [go/types.go](go/types.go) describes every setting and result, and [NOTES.md](NOTES.md) the database that's modeled.
@@ -150,7 +151,8 @@ Two more are about which keys have a value. Neither covers random streams:
 - A cleanup that's done leaves no dead bytes in its range, unless an entry for its keys was flushed since it began, and it changes the live bytes only by rounding. That's also tested with random streams and sparse data, and while other merges carry its keys down.
 - The steps between the proofs above: the queue hands entries over in the order that they were made, valid settings and existing data are accepted and loaded as they were given, and each full buffer reaches level 0.
 - A key that only sequential streams touch also ends with its last entry when there are random streams or sparse existing data.
-- Where entries are left to chance, flushing and merging keep each key's chance of a value, to about a billionth each time.
+- Where entries are left to chance, flushing and merging keep each key's chance of a value, to about a billionth each time, apart from blending.
+- Blending keeps each file's numbers of values and tombstones, stays within its limit, and leaves alone the keys that no random stream touches. On the tested workloads of many tenants, live bytes and the peak are within 1% of what they'd be without it, and dead bytes and merge work within 5%.
 - A stall isn't blamed on the disk's speed, on level 0 or on room when that was ample.
 - Merges that are due do start, and a quiet spell clears the backlog if there's room. A large enough disk rescues a full one.
 - With random streams that have many entries in each buffer, the predictions are close. On six small workloads with a fast disk, space is within 5%, and merge work within 10%, of the average for a test database that stores real keys and has the same policy. Longer runs of it have peaked up to 12% above the prediction, so leave some margin. On five with slow or cramped disks, the time of the first stall is within 20%, and the seconds stalled and the time that the disk fills are within 10%. Nothing has been compared with a production database.

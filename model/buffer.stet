@@ -4,7 +4,7 @@ part proofs/buffer
 
 import ./contents { Contents, EntrySizes, Span, are_certain, are_in_order, entry_in, within }
 import ./history { Batch, History, Timelines, count_in, later_entries_come_later, time_of }
-import ./keys { KeyRange, all_keys }
+import ./keys { KeyRange, KeySet, all_keys }
 import ./laps { Lap, are_contested, are_sorted, is_last, last_entries }
 import ./level { File }
 import ./workload { Action, Order, Pattern, Stream }
@@ -128,6 +128,13 @@ pub fn Buffer.add(edit self, stream: Stream, wanted: Int) -> Int {
 
 // Tells it that a second's entries are all in, so that seconds that repeat can be kept as one.
 pub fn Buffer.end_second(edit self) { @history.end_second() }
+
+// Adds the keys that its random entries may have.
+pub fn Buffer.add_scattered_to(self, edit keys: KeySet) {
+  for pattern, _ in @tallies {
+    if pattern.order is :random { keys.add(pattern.keys) }
+  }
+}
 
 // Empties the buffer into a file. A random stream's keys aren't known, so where one overlaps
 // another stream, all the entries of the one that wrote last count as newer.

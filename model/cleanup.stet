@@ -162,9 +162,11 @@ fn Cleaner.end(edit self, state: CleanupState, second: Int) {
   @cursor = Cursor {}
 }
 
-// Takes note of any merge that has finished. No two running merges have the same inputs.
+// Whether a running merge is a cleanup's. No two have the same inputs.
+pub fn Cleaner.owns(self, merge: Merge) -> Bool { @merge == merge.inputs }
+
 pub fn Cleaner.note_finished(edit self, merge: Merge) {
-  if @merge != merge.inputs { return }
+  require @owns(merge)
 
   edit cleanup = @cleanups[@current]
   cleanup.work_bytes += merge.work_done

@@ -2,9 +2,9 @@
 // is expected to have a value, and the share that is expected to have a tombstone, which is the
 // record of a deletion.
 
-part proofs/contents
+part blending, proofs/contents
 
-import ./keys { KeyRange }
+import ./keys { KeyRange, KeySet }
 import ./stripes { Stripes }
 import ./workload { Action }
 
@@ -189,8 +189,14 @@ fn Mix.is_like(self, other: Mix) -> Bool {
   // Keys take on the mix of others that they're like, and that mustn't add or remove any doubt.
   claim if result { @is_certain() == other.is_certain() }
 
+  @is_within(rounding_error, other)
+}
+
+// The tolerance is relative to its own share of entries. What's certain is never close to what
+// isn't.
+fn Mix.is_within(self, tolerance: F64, other: Mix) -> Bool {
   difference = (@values - other.values).abs() + (@tombstones - other.tombstones).abs()
-  difference <= (@values + @tombstones) * rounding_error and @has_doubt() == other.has_doubt()
+  difference <= (@values + @tombstones) * tolerance and @has_doubt() == other.has_doubt()
 }
 
 fn Mix.has_doubt(self) -> Bool {

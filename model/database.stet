@@ -2,7 +2,7 @@
 
 import ./buffer { Buffer }
 import ./cleanup { Cleaner }
-import ./keys { KeyRange }
+import ./keys { KeyRange, KeySet }
 import ./level { File }
 import ./queue { Queue }
 import ./scheduler { Scheduler }
@@ -24,6 +24,9 @@ pub type Database {
   // A full buffer whose flush hasn't started. There's memory for one full buffer, here or being
   // flushed, beside the one that's filling.
   sealed: File? = none,
+  // The keys that merges may blend, which are those of the random entries in full buffers. Blending
+  // can move the live bytes, so a cleanup request empties this for the merges that it sets off.
+  scattered: KeySet = KeySet(),
   // Why flushes have lost time to merges or to a full disk, if they haven't caught up since.
   late_from: Cause? = none,
   pub readonly tree: Tree,
@@ -59,6 +62,7 @@ pub fn Database.offer(edit self, streams: [Stream]) {
 
 pub fn Database.request_cleanup(edit self, keys: KeyRange) {
   @cleaner.request(keys)
+  @scattered = KeySet()
   @needs_scheduling = true
 }
 
@@ -103,6 +107,7 @@ pub fn Database.start_jobs(edit self, second: Int) {
 
   @queue.drain_into(edit @buffer)
   if @buffer.is_full() and @sealed is none and @tree.flush is none {
+    @buffer.add_scattered_to(edit @scattered)
     @sealed = @buffer.seal()
     @queue.drain_into(edit @buffer)
   }
@@ -140,7 +145,12 @@ pub fn Database.work(edit self, budget: Size) -> Int? {
   claim if result is none { budget == 0 or @is_idle() }
 
   if @tree.merges.find_where(merge => merge.work_left == 0) is some(at) {
-    @cleaner.note_finished(@tree.merges[at])
+    if @cleaner.owns(@tree.merges[at]) {
+      @cleaner.note_finished(@tree.merges[at])
+    } else {
+      @tree.blend_output(at, @scattered)
+    }
+
     @tree.finish_merge(at)
     @reconsider_merges()
     return 0

@@ -32,3 +32,22 @@ pub fn KeyRange.overlaps(self, other: KeyRange) -> Bool {
 pub fn KeyRange.joined(self, other: KeyRange) -> KeyRange {
   KeyRange(min(@start, other.start), max(@end, other.end))
 }
+
+// Any keys, as ranges that are in order and have gaps between them.
+pub type KeySet { ranges: List<KeyRange> = [] }
+
+pub fn KeySet.new() -> KeySet { KeySet {} }
+
+pub fn KeySet.is_empty(self) -> Bool { @ranges.is_empty() }
+
+pub fn KeySet.add(edit self, keys: KeyRange) {
+  from = @ranges.partition_point(range => range.end < keys.start)
+  to = @ranges.partition_point(range => range.start <= keys.end)
+  joined = if from == to { keys } else { keys.joined(@ranges[from]).joined(@ranges[to - 1]) }
+  @ranges.replace_range(from, to, [joined])
+}
+
+pub fn KeySet.covers(self, keys: KeyRange) -> Bool {
+  at = @ranges.partition_point(range => range.end <= keys.start)
+  @ranges.get(at) is some(range) and range.covers(keys)
+}

@@ -3,9 +3,9 @@
 part proofs/level
 
 import ./contents {
-  Contents, EntrySizes, Span, are_certain, are_in_order, entry_in, look_up, look_up_in_join,
+  Contents, EntrySizes, Span, are_certain, are_in_order, blend, entry_in, look_up, look_up_in_join,
 }
-import ./keys { KeyRange }
+import ./keys { KeyRange, KeySet }
 import ./workload { Action }
 
 // How many files of the next level a merge's output file may overlap. With no limit, one that had a
@@ -123,6 +123,18 @@ pub fn Level.of(
 
   if File.of(pieces, sizes) is some(file) { level.push(file) }
   level
+}
+
+// Has neighbors among the `scattered` keys share a figure, where a file has many that are close.
+pub fn Level.blend(edit self, scattered: KeySet) {
+  claim @bytes == old @bytes and @files.size == old @files.size
+  claim every at, file in @files {
+    file.keys == (old @files)[at].keys and file.bytes == (old @files)[at].bytes
+  }
+
+  claim if are_all_certain(old @files) { identical(self, old self) }
+
+  for at in 0..@files.size { blend(edit @files[at].spans, scattered) }
 }
 
 // Returns how far a file in the level above may reach if it begins at `start`.

@@ -4,7 +4,7 @@
 part proofs/tree
 
 import ./contents { Contents, are_certain, entry_in, value_only }
-import ./keys { KeyRange }
+import ./keys { KeyRange, KeySet }
 import ./level {
   ByteCount, File, Level, are_all_certain, join_files, look_up_in_files, newest_entry,
   spans_of_files,
@@ -376,6 +376,11 @@ pub fn Tree.work_on_merges(edit self, budget: Size) -> Int {
 fn Tree.advance_merge(edit self, at: Int, work: Int) {
   @merges[at].work_done += work
   @merges[at].work_left -= work
+}
+
+// Blends the files that a merge has written, which keeps their keys and their sizes.
+pub fn Tree.blend_output(edit self, at: Int, scattered: KeySet) {
+  @merges[at].output.blend(scattered)
 }
 
 // Replaces a merge's inputs with its output, and frees their room.
