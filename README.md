@@ -154,6 +154,7 @@ Two more are about which keys have a value. Neither covers random streams:
 - Where entries are left to chance, flushing and merging keep each key's chance of a value, to about a billionth each time, apart from blending.
 - Blending keeps each file's numbers of values and tombstones, stays within its limit, and leaves alone the keys that no random stream touches. On the tested workloads of many tenants, live bytes and the peak are within 1% of what they'd be without it, and dead bytes and merge work within 5%.
 - A stall isn't blamed on the disk's speed, on level 0 or on room when that was ample.
+- A merge that was refused room starts as soon as it's tried with enough, and a run in which one waits takes about as long as on a roomy disk.
 - Merges that are due do start, and a quiet spell clears the backlog if there's room. A large enough disk rescues a full one.
 - With random streams that have many entries in each buffer, the predictions are close. On six small workloads with a fast disk, space is within 5%, and merge work within 10%, of the average for a test database that stores real keys and has the same policy. Longer runs of it have peaked up to 12% above the prediction, so leave some margin. On five with slow or cramped disks, the time of the first stall is within 20%, and the seconds stalled and the time that the disk fills are within 10%. Nothing has been compared with a production database.
 - The list of files, and the Go package and its caller, including use from several goroutines.

@@ -9,7 +9,7 @@ import ./stripes { Stripes }
 import ./workload { Action }
 
 // Shares that are this close, relative to their size, differ only by rounding.
-const rounding_error = 1e-9
+pub const rounding_error = 1e-9
 
 pub data EntrySizes { value_bytes: Int, tombstone_bytes: Int }
 

@@ -10,6 +10,7 @@ import ./level {
   spans_of_files,
 }
 import ./merge { Inputs, Merge }
+import ./refusals { Refusals }
 import ./settings { Settings }
 import ./workload { Action }
 
@@ -35,6 +36,7 @@ pub type Tree {
   deeper: List<Level>,
   pub readonly flush: Flush? = none,
   pub readonly merges: List<Merge> = [],
+  refusals: Refusals = Refusals(),
   pub readonly used_bytes: Int = 0,
   // The most room that was ever in use.
   pub readonly peak_bytes: Int = 0,
@@ -171,6 +173,7 @@ pub fn Tree.load_first(edit self, take file: File) -> Bool {
   @used_bytes += file.bytes
   @peak_bytes = max(@peak_bytes, @used_bytes)
   @is_certain = proof_only(@is_certain and file.is_certain())
+  @refusals.note_flushed(file, @settings)
   @first.push(file)
   true
 }
@@ -222,13 +225,22 @@ pub fn Tree.work_on_flush(edit self, budget: Size) -> Int {
   edit flush = @flush else return 0
   spent = min(budget, flush.work_left)
   flush.work_left -= spent
-  if flush.work_left == 0 and @flush.take() is some(finished) { @first.push(finished.file) }
+  if flush.work_left == 0 and @flush.take() is some(finished) {
+    @refusals.note_flushed(finished.file, @settings)
+    @first.push(finished.file)
+  }
+
   spent
 }
 
 // Whether a running merge is in the way of this one.
 pub spec fn Tree.is_blocked(self, source: Source) -> Bool {
   any merge in @merges { merge.inputs.conflicts_with(@inputs_for(source)) }
+}
+
+// Whether nothing has changed but what it remembers of the merges that were refused room.
+pub spec fn Tree.is_unchanged_from(self, earlier: Tree) -> Bool {
+  identical(self, Tree { ..earlier, refusals: @refusals })
 }
 
 pub fn Tree.start_merge(edit self, source: Source) -> Attempt {
@@ -239,18 +251,35 @@ pub fn Tree.start_merge(edit self, source: Source) -> Attempt {
   claim if result is :started {
     @merges[@merges.size - 1].inputs == (old self).inputs_for(source)
   } else {
-    identical(self, old self)
+    @is_unchanged_from(old self)
   }
 
   inputs = @inputs_for(source)
   if @merges.any(merge => merge.inputs.conflicts_with(inputs)) { return :conflict }
+  if @least_output(inputs) > F64(@settings.disk_bytes - @used_bytes) { return :no_room }
 
   merge = @plan(inputs)
-  if not @has_room_for(merge.output.bytes) { return :no_room }
+  if not @has_room_for(merge.output.bytes) {
+    @refusals.add(merge, @drops_tombstones(inputs), @settings)
+    return :no_room
+  }
+
   @used_bytes += merge.output.bytes
   @peak_bytes = max(@peak_bytes, @used_bytes)
   @merges.push(merge)
   :started
+}
+
+// Quickly returns a size that a merge's output surely reaches, going by an earlier refusal.
+fn Tree.least_output(self, inputs: Inputs) -> F64 {
+  refusal = @refusals.find(inputs) else return 0.0
+  files_below = @deeper.get(inputs.level + 1)?.files.size else 0
+  refusal.least_output(inputs, @drops_tombstones(inputs), files_below, @settings)
+}
+
+// A tombstone has to stay while a deeper file may hold the value that it hides.
+fn Tree.drops_tombstones(self, inputs: Inputs) -> Bool {
+  not @has_files_below(inputs.level + 1, inputs.lower)
 }
 
 fn Tree.inputs_for(self, source: Source) -> Inputs {
@@ -320,8 +349,7 @@ fn Tree.plan(self, inputs: Inputs) -> Merge {
     }
   }
 
-  // A tombstone has to stay while a deeper file may hold the value that it hides.
-  if not @has_files_below(inputs.level + 1, inputs.lower) { contents.drop_tombstones() }
+  if @drops_tombstones(inputs) { contents.drop_tombstones() }
 
   sizes = @settings.entry_sizes()
   output = match @deeper.get(inputs.level + 1) {
@@ -396,6 +424,7 @@ pub fn Tree.finish_merge(edit self, at: Int) {
     }
   }
 
+  @refusals.note_finished(@merges[at])
   Merge { inputs, output, .. } = @merges.remove(at)
   if inputs.level == 0 {
     @used_bytes -= @first[..inputs.first_count].sum(file => file.bytes)

@@ -1,5 +1,7 @@
+import random
 import ./contents { Mix }
-import ./fixtures { file_of, finish_merges, flush_now, merge_now, tiny }
+import ./fixtures { file_of, finish_merges, flush_now, merge_now, random_existing, tiny }
+import ./inventory { load_tree }
 
 test "a flush takes its room at once, and joins the first level when it's written" {
   var tree = Tree(tiny)
@@ -124,4 +126,54 @@ test "a rewrite is in the way of just the merges that need its file, whichever s
   (earlier, later) = each((rewrite, other), (other, rewrite))
   expect tree.start_merge(earlier) == :started
   expect tree.start_merge(later) == attempt
+}
+
+fn sources_of(tree: Tree) -> List<Source> {
+  var sources: List<Source> = if tree.first.is_empty() { [] } else { [:first_level] }
+  for level in 1..tree.settings.level_count {
+    for at in 0..tree.level(level).files.size {
+      sources.push(:in_place(level, at))
+      if level + 1 < tree.settings.level_count { sources.push(:file(level, at)) }
+    }
+  }
+
+  sources
+}
+
+test "a merge starts exactly when it has room, whatever has changed since it was refused" (
+  seed: u32,
+) {
+  var rng = random.new(seed)
+  settings = Settings {
+    ..tiny,
+    disk_bytes: 1 << 40,
+    value_bytes: [1, 10, 1000][rng.below(3)],
+    tombstone_bytes: [1, 10, 1000][rng.below(3)],
+  }
+
+  file_bytes = (1 + rng.below(20)) * max(settings.value_bytes, settings.tombstone_bytes)
+  existing = random_existing(edit rng, settings, KeyRange(0, 30))
+  var tree = load_tree(Settings { ..settings, file_bytes }, existing)
+  for _ in 0..12 {
+    sources = sources_of(tree)
+    for source in sources {
+      needed = tree.plan(tree.inputs_for(source)).output.bytes
+      expect tree.set_disk_bytes(tree.used_bytes + needed)
+      var trial = copy tree
+      expect trial.start_merge(source) == :started
+      if needed > 0 and rng.below(2) == 0 {
+        expect tree.set_disk_bytes(tree.used_bytes + [0, needed - 1][rng.below(2)])
+        expect tree.start_merge(source) == :no_room
+      }
+    }
+
+    expect tree.set_disk_bytes(settings.disk_bytes)
+    if sources.is_empty() or rng.below(3) == 0 {
+      (start, share) = (rng.below(20), [1.0, rng.float()][rng.below(2)])
+      mix = Action.all[rng.below(2)].mix(share)
+      flush_now(edit tree, file_of(start, start + 1 + rng.below(20), mix))
+    } else {
+      merge_now(edit tree, sources[rng.below(sources.size)])
+    }
+  }
 }
