@@ -6,3 +6,4 @@ stet build mergedebt.stet --lib c -o go/lib
 cd go
 go vet ./...
 go test -race -count=1 ./...
+go test -count=1 -run Resident ./...
