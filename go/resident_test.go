@@ -6,6 +6,7 @@ package mergedebt
 
 import (
 	"fmt"
+	"math/rand"
 	"os"
 	"os/exec"
 	"runtime"
@@ -70,4 +71,31 @@ func TestResidentMemoryStaysNearTheLimitAsLevelZeroFillsAndEmpties(t *testing.T)
 		hour := onUsualDisk(3600, tenants(1000, Write, KeyRange{0, 1e12}, 20)...)
 		expect(t, runOnEightThreads(start(t, settings), slices.Repeat([]Phase{hour}, 8)), nil)
 	})
+}
+
+// The number of tenants sets the size of the blocks, so those that are freed may suit no later ones.
+func TestResidentMemoryStaysNearTheLimitUntilAnyRunReachesIt(t *testing.T) {
+	for seed := range int64(6) {
+		t.Run(fmt.Sprint(seed), func(t *testing.T) {
+			rng := rand.New(rand.NewSource(seed))
+			mostTenants := int64(32) << seed
+			settings := lateMerging(96<<20, 1_200_000/mostTenants)
+			settings.BufferBytes = mostTenants << 14
+			expectResidentWithin(t, settings.MemoryLimit, func() {
+				flushing := func(buffers, tenantCount int64) Phase {
+					streams := tenants(tenantCount, Write, allKeys, 16*mostTenants/tenantCount)
+					return Phase{Seconds: buffers, DiskBytesPerSecond: 1 << 40, Streams: streams}
+				}
+				var phases []Phase
+				for range 12 {
+					phases = append(phases, flushing(rng.Int63n(settings.MergeAtFiles), mostTenants>>rng.Intn(2)))
+				}
+				s := start(t, settings)
+				expect(t, runOnEightThreads(s, phases), nil)
+
+				tooMany := flushing(settings.MergeAtFiles/8, 4*mostTenants)
+				expect(t, runOnEightThreads(s, slices.Repeat([]Phase{tooMany}, 16)), ErrOutOfMemory)
+			})
+		})
+	}
 }
