@@ -119,6 +119,12 @@ Each merge also takes time in proportion to the files in its levels, so small fi
 
 Cleaning up all of a 10 TB database takes about 3 seconds. While it runs, `Space` needs about as much memory again as the files in its range. It's slower where many files overlap, and takes about 3 seconds on 1 TB under 13,000 level 0 files that each cover all of it.
 
+### The memory limit
+
+`MemoryLimit` is 1 GiB unless you change it, and 0 is no limit. It covers all that one simulation holds: its files, stalls, cleanups, buffers and waiting writes, and what it needs to work out a merge. A run that needs more gives `ErrOutOfMemory`, and the simulation is lost.
+
+A process with one simulation stays within a quarter above the limit, plus 32 MiB, with nothing set in its environment. That leaves out your own program's memory, including the results that it has been given. It's measured on Linux with glibc, where the library calls `malloc_trim` when what it has freed could take it past that.
+
 ## What's proved
 
 The proofs show that the model keeps its rules, and not that a forecast is accurate. They take each file's size and each job's work as the model estimates them, and they don't rule out a call that fails a check, runs out of memory or is slow. They stop at the Stet library, so copying its results out to Go is only tested.

@@ -3,7 +3,7 @@
 package mergedebt
 
 // #cgo LDFLAGS: ${SRCDIR}/lib/libmergedebt.a
-// #include "library.h"
+// #include "heaps.h"
 import "C"
 
 import (
@@ -40,8 +40,8 @@ func DefaultSettings(diskBytes int64) Settings {
 // then take turns. Separate simulations run in parallel.
 type Simulation struct {
 	mutex sync.Mutex
-	// The library keeps pointers to the heap, so it's in C's memory. It's nil once closed.
-	heap   *C.mergedebt_Heap
+	// The library keeps pointers to this, so it's in C's memory. It's nil once closed.
+	memory *C.Memory
 	handle *C.mergedebt_Simulation
 	// Why a call stopped partway, which loses everything in the heap.
 	stopped error
@@ -50,13 +50,15 @@ type Simulation struct {
 // New starts a simulation of a database that already holds the existing data.
 // Close it to free its memory.
 func New(settings Settings, existing ...ExistingData) (*Simulation, error) {
-	s := &Simulation{heap: (*C.mergedebt_Heap)(C.calloc(1, C.sizeof_mergedebt_Heap))}
-	s.heap.limit = C.size_t(settings.MemoryLimit)
+	s := &Simulation{memory: C.memory_new(C.size_t(settings.MemoryLimit))}
+	if s.memory == nil {
+		return nil, ErrOutOfMemory
+	}
 
 	input := settingsToC(settings)
 	var result C.mergedebt_SimulationOrInvalidInput
 	err := s.call(func() C.mergedebt_TryStatus {
-		return C.mergedebt_try_Simulation_new(s.heap, &input, existingToC(existing), &result)
+		return C.mergedebt_try_Simulation_new(&s.memory.heap, &input, existingToC(existing), &result)
 	})
 	if err == nil && result.kind != C.mergedebt_SimulationOrInvalidInput_ok {
 		err = inputErrorFromC((*C.mergedebt_InvalidInput)(unsafe.Pointer(&result.anon0)))
@@ -84,7 +86,7 @@ func (s *Simulation) Run(phase Phase) error {
 	defer s.mutex.Unlock()
 	var result C.mergedebt_NothingOrInvalidInput
 	err = s.call(func() C.mergedebt_TryStatus {
-		return C.mergedebt_try_Simulation_run(s.heap, s.handle, &input, &result)
+		return C.mergedebt_try_Simulation_run(&s.memory.heap, s.handle, &input, &result)
 	})
 	if err != nil || result.kind == C.mergedebt_NothingOrInvalidInput_ok {
 		return err
@@ -100,7 +102,7 @@ func (s *Simulation) RequestCleanup(keys KeyRange) error {
 	input := keysToC(keys)
 	var result C.mergedebt_NothingOrInvalidInput
 	err := s.call(func() C.mergedebt_TryStatus {
-		return C.mergedebt_try_Simulation_request_cleanup(s.heap, s.handle, &input, &result)
+		return C.mergedebt_try_Simulation_request_cleanup(&s.memory.heap, s.handle, &input, &result)
 	})
 	if err != nil || result.kind == C.mergedebt_NothingOrInvalidInput_ok {
 		return err
@@ -115,7 +117,7 @@ func (s *Simulation) SetDiskBytes(diskBytes int64) error {
 	defer s.mutex.Unlock()
 	var result C.mergedebt_NothingOrInvalidInput
 	err := s.call(func() C.mergedebt_TryStatus {
-		return C.mergedebt_try_Simulation_set_disk_bytes(s.heap, s.handle, C.int64_t(diskBytes), &result)
+		return C.mergedebt_try_Simulation_set_disk_bytes(&s.memory.heap, s.handle, C.int64_t(diskBytes), &result)
 	})
 	if err != nil || result.kind == C.mergedebt_NothingOrInvalidInput_ok {
 		return err
@@ -132,12 +134,12 @@ func (s *Simulation) Report() (Report, error) {
 	result := (*C.mergedebt_Report)(C.malloc(C.sizeof_mergedebt_Report))
 	defer C.free(unsafe.Pointer(result))
 	err := s.call(func() C.mergedebt_TryStatus {
-		return C.mergedebt_try_Simulation_report(s.heap, s.handle, result)
+		return C.mergedebt_try_Simulation_report(&s.memory.heap, s.handle, result)
 	})
 	if err != nil {
 		return Report{}, err
 	}
-	defer C.mergedebt_try_drop_Report(s.heap, result)
+	defer C.mergedebt_try_drop_Report(&s.memory.heap, result)
 	return reportFromC(result), nil
 }
 
@@ -147,12 +149,12 @@ func (s *Simulation) Snapshot() (Snapshot, error) {
 	defer s.mutex.Unlock()
 	var result C.mergedebt_Snapshot
 	err := s.call(func() C.mergedebt_TryStatus {
-		return C.mergedebt_try_Simulation_snapshot(s.heap, s.handle, &result)
+		return C.mergedebt_try_Simulation_snapshot(&s.memory.heap, s.handle, &result)
 	})
 	if err != nil {
 		return Snapshot{}, err
 	}
-	defer C.mergedebt_try_drop_Snapshot(s.heap, &result)
+	defer C.mergedebt_try_drop_Snapshot(&s.memory.heap, &result)
 	return snapshotFromC(result), nil
 }
 
@@ -163,12 +165,12 @@ func (s *Simulation) Files() ([]File, error) {
 	defer s.mutex.Unlock()
 	var result C.mergedebt_FileStatusList
 	err := s.call(func() C.mergedebt_TryStatus {
-		return C.mergedebt_try_Simulation_files(s.heap, s.handle, &result)
+		return C.mergedebt_try_Simulation_files(&s.memory.heap, s.handle, &result)
 	})
 	if err != nil {
 		return nil, err
 	}
-	defer C.mergedebt_try_drop_FileStatusList(s.heap, &result)
+	defer C.mergedebt_try_drop_FileStatusList(&s.memory.heap, &result)
 	return listFromC(result.data, result.size, fileFromC), nil
 }
 
@@ -179,7 +181,7 @@ func (s *Simulation) Space(keys KeyRange) (Space, error) {
 	input := keysToC(keys)
 	var result C.mergedebt_SpaceOrInvalidInput
 	err := s.call(func() C.mergedebt_TryStatus {
-		return C.mergedebt_try_Simulation_space(s.heap, s.handle, &input, &result)
+		return C.mergedebt_try_Simulation_space(&s.memory.heap, s.handle, &input, &result)
 	})
 	if err != nil {
 		return Space{}, err
@@ -195,23 +197,22 @@ func (s *Simulation) Space(keys KeyRange) (Space, error) {
 func (s *Simulation) Close() {
 	s.mutex.Lock()
 	defer s.mutex.Unlock()
-	if s.heap != nil {
-		C.mergedebt_free_heap(s.heap)
-		C.free(unsafe.Pointer(s.heap))
-		s.heap = nil
+	if s.memory != nil {
+		C.memory_free(s.memory)
+		s.memory = nil
 	}
 }
 
 // takeInputError copies a refusal out of the simulation's heap, and frees it there.
 func (s *Simulation) takeInputError(refusal unsafe.Pointer) error {
 	failure := (*C.mergedebt_InvalidInput)(refusal)
-	defer C.mergedebt_try_drop_InvalidInput(s.heap, failure)
+	defer C.mergedebt_try_drop_InvalidInput(&s.memory.heap, failure)
 	return inputErrorFromC(failure)
 }
 
 // call calls the library, unless the simulation is closed or lost.
 func (s *Simulation) call(try func() C.mergedebt_TryStatus) error {
-	if s.heap == nil {
+	if s.memory == nil {
 		return ErrClosed
 	}
 	if s.stopped != nil {

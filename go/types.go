@@ -27,7 +27,8 @@ type Settings struct {
 	MaxMerges int64 `json:"max_merges"`
 	// The share of the disk's time that readers get when background work wants it too.
 	ReaderPercent int64 `json:"reader_percent"`
-	// The real memory that the simulation may use, in bytes, or 0 for no limit.
+	// The real memory that the simulation may use, in bytes, or 0 for no limit. A process with one
+	// simulation stays within a quarter above this, plus 32 MiB. README.md says what that covers.
 	MemoryLimit uint64 `json:"memory_limit"`
 }
 

@@ -1,0 +1,77 @@
+// A heap only limits the blocks that are in use. But glibc keeps freed blocks resident, in a pool
+// for each thread, and Go may make each call on another thread.
+
+#include "heaps.h"
+
+#include <sys/mman.h>
+#ifdef __GLIBC__
+#include <malloc.h>
+#endif
+
+// This much isn't worth the time that it takes to give it back.
+static const size_t slack = 8 << 20;
+
+// This comes before each block.
+typedef union {
+  size_t mapped_size;  // It's 0 if the block came from malloc.
+  long double alignment;
+} Header;
+
+static void return_freed_pages(void) {
+#ifdef __GLIBC__
+  malloc_trim(0);
+#endif
+}
+
+// README.md allows more than this, which leaves some for Go and for pages that are partly used.
+static size_t ceiling(const Memory *memory) {
+  return memory->heap.limit + memory->heap.limit / 8 + slack;
+}
+
+static void make_room(Memory *memory, size_t size) {
+  if (memory->resident + size > ceiling(memory)) {
+    return_freed_pages();
+    memory->resident = memory->heap.size;
+  }
+  memory->resident += size;
+}
+
+static void *allocate(void *context, size_t size) {
+  Memory *memory = context;
+  size += sizeof(Header);
+  make_room(memory, size);
+
+  // Even when it's trimmed, each of glibc's pools keeps up to twice the largest block that was ever
+  // freed. So large blocks go around it.
+  bool is_large = size > (256 << 10) + memory->heap.limit / 256;
+  Header *header = is_large ? mmap(NULL, size, PROT_READ | PROT_WRITE, MAP_PRIVATE | MAP_ANONYMOUS, -1, 0)
+                            : malloc(size);
+  if (header == NULL || header == MAP_FAILED) return NULL;
+  header->mapped_size = is_large ? size : 0;
+  return header + 1;
+}
+
+static void release(void *context, void *block) {
+  Header *header = (Header *)block - 1;
+  if (header->mapped_size > 0) {
+    munmap(header, header->mapped_size);
+  } else {
+    free(header);
+  }
+}
+
+Memory *memory_new(size_t limit) {
+  Memory *memory = calloc(1, sizeof(Memory));
+
+  // No process could reach a larger limit.
+  if (memory != NULL && 0 < limit && limit <= SIZE_MAX / 2) {
+    memory->heap = (mergedebt_Heap){.allocate = allocate, .release = release, .context = memory, .limit = limit};
+  }
+  return memory;
+}
+
+void memory_free(Memory *memory) {
+  mergedebt_free_heap(&memory->heap);
+  if (memory->resident > slack) return_freed_pages();
+  free(memory);
+}
