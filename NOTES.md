@@ -14,8 +14,9 @@ None.
 8. If a phase isn't refused, running it in parts gives the same result as running it whole.
 9. When a cleanup is done, its range has no dead bytes, unless an entry for its keys was flushed since it began.
 10. A cleanup's merges keep every rule that other merges do, and never change the live bytes, apart from rounding.
-11. Asking for live and dead bytes changes nothing.
+11. Asking for live and dead bytes never changes or loses a simulation, and nor does asking for the report, a snapshot or the files. If there's too little memory to answer, only the question fails.
 12. Setting the disk's size changes no file, stops no job and loses no write. A size below the room in use is refused, and that room includes the whole output of each running job. A size that's refused, or that the disk already has, changes nothing.
+13. A process with one simulation stays within a quarter above its memory limit, plus 32 MiB, apart from the calling program's own memory.
 
 ## Other rules
 - The database is a plain leveled one, with defaults like RocksDB's. One that slows writers gradually, sizes its levels dynamically or merges tombstones early will behave differently.

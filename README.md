@@ -117,11 +117,13 @@ A run's time grows with its seconds and its merges, and its memory with its file
 
 Each merge also takes time in proportion to the files in its levels, so small files are costly. Appending 20,000 values a second for ten days takes about 17 seconds with the usual 64 MiB files. With 2 MiB files, eight hours of that takes about 50.
 
-Cleaning up all of a 10 TB database takes about 3 seconds. While it runs, `Space` needs about as much memory again as the files in its range. It's slower where many files overlap, and takes about 3 seconds on 1 TB under 13,000 level 0 files that each cover all of it.
+Cleaning up all of a 10 TB database takes about 3 seconds. `Space` needs only about 12 bytes for each level 0 file. It's slower where many files overlap, and takes about 3 seconds on 1 TB under 13,000 level 0 files that each cover all of it.
 
 ### The memory limit
 
 `MemoryLimit` is 1 GiB unless you change it, and 0 is no limit. It covers all that one simulation holds: its files, stalls, cleanups, buffers and waiting writes, and what it needs to work out a merge. A run that needs more gives `ErrOutOfMemory`, and the simulation is lost.
+
+`Space`, `Report`, `Snapshot` and `Files` never change or lose a simulation. They have their own memory, which is what the run has left of the limit, plus an eighth of it and 8 MiB. That's enough for `Space` whenever the run itself fits. A list of files or stalls has to fit there twice, since it's copied to Go. If it doesn't, only that call fails, with `ErrNoMemoryToAnswer`.
 
 A process with one simulation stays within a quarter above the limit, plus 32 MiB, with nothing set in its environment. That leaves out your own program's memory, including the results that it has been given. It's measured on Linux with glibc, where the library calls `malloc_trim` when what it has freed could take it past that.
 
@@ -163,6 +165,7 @@ Two more are about which keys have a value. Neither covers random streams:
 - A merge that was refused room starts as soon as it's tried with enough, and a run in which one waits takes about as long as on a roomy disk.
 - Merges that are due do start, and a quiet spell clears the backlog if there's room. A large enough disk rescues a full one.
 - With random streams that have many entries in each buffer, the predictions are close. On six small workloads with a fast disk, space is within 5%, and merge work within 10%, of the average for a test database that stores real keys and has the same policy. Longer runs of it have peaked up to 12% above the prediction, so leave some margin. On five with slow or cramped disks, the time of the first stall is within 20%, and the seconds stalled and the time that the disk fills are within 10%. Nothing has been compared with a production database.
+- The process stays near the memory limit, whichever threads make the calls, and no question changes a run that only just fits its limit.
 - The list of files, and the Go package and its caller, including use from several goroutines.
 
-Arithmetic and indexes are checked as the library runs. If one fails, that simulation is lost and its calls return an error, but the Go program carries on.
+Arithmetic and indexes are checked as the library runs. If one fails in a question, only that call returns an error. Otherwise that simulation is lost and its calls return an error, but the Go program carries on.

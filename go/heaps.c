@@ -28,10 +28,10 @@ static size_t ceiling(const Memory *memory) {
   return memory->heap.limit + memory->heap.limit / 8 + slack;
 }
 
-static void make_room(Memory *memory, size_t size) {
+void memory_make_room(Memory *memory, size_t size) {
   if (memory->resident + size > ceiling(memory)) {
     return_freed_pages();
-    memory->resident = memory->heap.size;
+    memory->resident = memory->heap.size + memory->question.size;
   }
   memory->resident += size;
 }
@@ -39,7 +39,7 @@ static void make_room(Memory *memory, size_t size) {
 static void *allocate(void *context, size_t size) {
   Memory *memory = context;
   size += sizeof(Header);
-  make_room(memory, size);
+  memory_make_room(memory, size);
 
   // Even when it's trimmed, each of glibc's pools keeps up to twice the largest block that was ever
   // freed. So large blocks go around it.
@@ -60,13 +60,15 @@ static void release(void *context, void *block) {
   }
 }
 
+static mergedebt_Heap limited_heap(Memory *memory, size_t limit) {
+  return (mergedebt_Heap){.allocate = allocate, .release = release, .context = memory, .limit = limit};
+}
+
 Memory *memory_new(size_t limit) {
   Memory *memory = calloc(1, sizeof(Memory));
 
   // No process could reach a larger limit.
-  if (memory != NULL && 0 < limit && limit <= SIZE_MAX / 2) {
-    memory->heap = (mergedebt_Heap){.allocate = allocate, .release = release, .context = memory, .limit = limit};
-  }
+  if (memory != NULL && 0 < limit && limit <= SIZE_MAX / 2) memory->heap = limited_heap(memory, limit);
   return memory;
 }
 
@@ -74,4 +76,16 @@ void memory_free(Memory *memory) {
   mergedebt_free_heap(&memory->heap);
   if (memory->resident > slack) return_freed_pages();
   free(memory);
+}
+
+mergedebt_Heap *memory_begin_question(Memory *memory, size_t copies) {
+  if (memory->heap.limit > 0) {
+    memory->question = limited_heap(memory, (ceiling(memory) - memory->heap.size) / copies);
+  }
+  return &memory->question;
+}
+
+void memory_end_question(Memory *memory) {
+  mergedebt_free_heap(&memory->question);
+  memory->question = (mergedebt_Heap){0};
 }

@@ -25,6 +25,8 @@ var (
 	ErrClosed = errors.New("the simulation is closed")
 	// ErrOutOfMemory means that the simulation is lost, and that its later calls will fail too.
 	ErrOutOfMemory = errors.New("the simulation ran out of memory (see memory_limit)")
+	// ErrNoMemoryToAnswer means that only a question failed, and the simulation is as it was.
+	ErrNoMemoryToAnswer = errors.New("there's too little memory to answer (see memory_limit)")
 )
 
 const defaultMemoryLimit = 1 << 30
@@ -127,70 +129,50 @@ func (s *Simulation) SetDiskBytes(diskBytes int64) error {
 
 // Report returns the stalls, the peak and the cleanups so far.
 func (s *Simulation) Report() (Report, error) {
-	s.mutex.Lock()
-	defer s.mutex.Unlock()
-
 	// This is in C's memory, because a report's absent snapshots hold garbage pointers.
 	result := (*C.mergedebt_Report)(C.malloc(C.sizeof_mergedebt_Report))
 	defer C.free(unsafe.Pointer(result))
-	err := s.call(func() C.mergedebt_TryStatus {
-		return C.mergedebt_try_Simulation_report(&s.memory.heap, s.handle, result)
+	return ask(s, copiedToGo, func(heap *C.mergedebt_Heap) C.mergedebt_TryStatus {
+		return C.mergedebt_try_Simulation_report(heap, s.handle, result)
+	}, func() (Report, error) {
+		return reportFromC(result), nil
 	})
-	if err != nil {
-		return Report{}, err
-	}
-	defer C.mergedebt_try_drop_Report(&s.memory.heap, result)
-	return reportFromC(result), nil
 }
 
 // Snapshot returns the present state.
 func (s *Simulation) Snapshot() (Snapshot, error) {
-	s.mutex.Lock()
-	defer s.mutex.Unlock()
 	var result C.mergedebt_Snapshot
-	err := s.call(func() C.mergedebt_TryStatus {
-		return C.mergedebt_try_Simulation_snapshot(&s.memory.heap, s.handle, &result)
+	return ask(s, copiedToGo, func(heap *C.mergedebt_Heap) C.mergedebt_TryStatus {
+		return C.mergedebt_try_Simulation_snapshot(heap, s.handle, &result)
+	}, func() (Snapshot, error) {
+		return snapshotFromC(result), nil
 	})
-	if err != nil {
-		return Snapshot{}, err
-	}
-	defer C.mergedebt_try_drop_Snapshot(&s.memory.heap, &result)
-	return snapshotFromC(result), nil
 }
 
 // Files returns the finished files by level. Level 0's are oldest first, and the rest are in order
 // of their keys.
 func (s *Simulation) Files() ([]File, error) {
-	s.mutex.Lock()
-	defer s.mutex.Unlock()
 	var result C.mergedebt_FileStatusList
-	err := s.call(func() C.mergedebt_TryStatus {
-		return C.mergedebt_try_Simulation_files(&s.memory.heap, s.handle, &result)
+	return ask(s, copiedToGo, func(heap *C.mergedebt_Heap) C.mergedebt_TryStatus {
+		return C.mergedebt_try_Simulation_files(heap, s.handle, &result)
+	}, func() ([]File, error) {
+		return listFromC(result.data, result.size, fileFromC), nil
 	})
-	if err != nil {
-		return nil, err
-	}
-	defer C.mergedebt_try_drop_FileStatusList(&s.memory.heap, &result)
-	return listFromC(result.data, result.size, fileFromC), nil
 }
 
 // Space returns the live and dead bytes that the finished files have for these keys.
 func (s *Simulation) Space(keys KeyRange) (Space, error) {
-	s.mutex.Lock()
-	defer s.mutex.Unlock()
 	input := keysToC(keys)
 	var result C.mergedebt_SpaceOrInvalidInput
-	err := s.call(func() C.mergedebt_TryStatus {
-		return C.mergedebt_try_Simulation_space(&s.memory.heap, s.handle, &input, &result)
+	return ask(s, onlyInC, func(heap *C.mergedebt_Heap) C.mergedebt_TryStatus {
+		return C.mergedebt_try_Simulation_space(heap, s.handle, &input, &result)
+	}, func() (Space, error) {
+		if result.kind != C.mergedebt_SpaceOrInvalidInput_ok {
+			return Space{}, inputErrorFromC((*C.mergedebt_InvalidInput)(unsafe.Pointer(&result.anon0)))
+		}
+		space := (*C.mergedebt_Space)(unsafe.Pointer(&result.anon0))
+		return Space{LiveBytes: int64(space.live_bytes), DeadBytes: int64(space.dead_bytes)}, nil
 	})
-	if err != nil {
-		return Space{}, err
-	}
-	if result.kind != C.mergedebt_SpaceOrInvalidInput_ok {
-		return Space{}, s.takeInputError(unsafe.Pointer(&result.anon0))
-	}
-	space := (*C.mergedebt_Space)(unsafe.Pointer(&result.anon0))
-	return Space{LiveBytes: int64(space.live_bytes), DeadBytes: int64(space.dead_bytes)}, nil
 }
 
 // Close frees the simulation's memory. Closing it again does nothing.
@@ -210,24 +192,57 @@ func (s *Simulation) takeInputError(refusal unsafe.Pointer) error {
 	return inputErrorFromC(failure)
 }
 
-// call calls the library, unless the simulation is closed or lost.
+// call makes a call that changes the simulation, which is lost if the call stops.
 func (s *Simulation) call(try func() C.mergedebt_TryStatus) error {
+	if err := s.unusable(); err != nil {
+		return err
+	}
+	s.stopped = attempt(try, "simulation", ErrOutOfMemory)
+	return s.stopped
+}
+
+// How many copies there will be of what a question allocates.
+const (
+	onlyInC    C.size_t = 1
+	copiedToGo C.size_t = 2
+)
+
+// ask makes a call that only reads, with a heap of its own, which lasts until the answer is converted.
+func ask[T any](s *Simulation, copies C.size_t, try func(*C.mergedebt_Heap) C.mergedebt_TryStatus, convert func() (T, error)) (T, error) {
+	s.mutex.Lock()
+	defer s.mutex.Unlock()
+	var none T
+	if err := s.unusable(); err != nil {
+		return none, err
+	}
+
+	heap := C.memory_begin_question(s.memory, copies)
+	defer C.memory_end_question(s.memory)
+	if err := attempt(func() C.mergedebt_TryStatus { return try(heap) }, "question", ErrNoMemoryToAnswer); err != nil {
+		return none, err
+	}
+	C.memory_make_room(s.memory, (copies-1)*heap.size)
+	return convert()
+}
+
+func (s *Simulation) unusable() error {
 	if s.memory == nil {
 		return ErrClosed
 	}
-	if s.stopped != nil {
-		return s.stopped
-	}
+	return s.stopped
+}
 
+// attempt calls the library, and says why if the call stopped partway.
+func attempt(try func() C.mergedebt_TryStatus, subject string, outOfMemory error) error {
 	// The reason that a call stopped is kept by its thread.
 	runtime.LockOSThread()
 	defer runtime.UnlockOSThread()
 	switch try() {
 	case C.mergedebt_RETURNED:
+		return nil
 	case C.mergedebt_OUT_OF_MEMORY:
-		s.stopped = ErrOutOfMemory
+		return outOfMemory
 	default:
-		s.stopped = fmt.Errorf("the simulation stopped: %s", C.GoString(C.mergedebt_stopped()))
+		return fmt.Errorf("the %s stopped: %s", subject, C.GoString(C.mergedebt_stopped()))
 	}
-	return s.stopped
 }

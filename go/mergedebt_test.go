@@ -190,7 +190,7 @@ func TestMemoryLimit(t *testing.T) {
 	s := start(t, settings, ExistingData{Keys: KeyRange{0, 1}, Values: 1})
 	expect(t, s.RequestCleanup(KeyRange{0, 1}), nil)
 
-	// These would reach the limit if their results weren't freed.
+	// These would reach the limit if they left anything in the simulation's heap.
 	for range 30_000 {
 		must(s.Report())
 		must(s.Snapshot())

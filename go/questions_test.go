@@ -95,3 +95,17 @@ func TestNoQuestionChangesARunThatOnlyJustFitsItsLimit(t *testing.T) {
 		})
 	}
 }
+
+func TestAnAnswerThatIsTooLargeFailsAlone(t *testing.T) {
+	// These are half a million files, which nearly reach the limit.
+	settings := tiny
+	settings.DiskBytes, settings.MemoryLimit = 1<<40, 52<<20
+	var existing []ExistingData
+	for part := range int64(500) {
+		existing = append(existing, ExistingData{Level: 1, Keys: KeyRange{part * 1e4, (part + 1) * 1e4}, Values: 1e4})
+	}
+	s := start(t, settings, existing...)
+	_, err := s.Files()
+	expect(t, err, ErrNoMemoryToAnswer)
+	expectSpaceAndGoOn(t, s, allKeys, Space{LiveBytes: 5e7})
+}

@@ -99,3 +99,17 @@ func TestResidentMemoryStaysNearTheLimitUntilAnyRunReachesIt(t *testing.T) {
 		})
 	}
 }
+
+func TestResidentMemoryStaysNearTheLimitHoweverOftenItIsAsked(t *testing.T) {
+	settings := tiny
+	settings.LevelCount, settings.MemoryLimit = 64, 1<<20
+	expectResidentWithin(t, settings.MemoryLimit, func() {
+		s := start(t, settings, ExistingData{Level: 1, Keys: KeyRange{0, 200}, Values: 200})
+		for range 50_000 {
+			must(s.Report())
+			must(s.Snapshot())
+			must(s.Files())
+			must(s.Space(allKeys))
+		}
+	})
+}

@@ -90,6 +90,13 @@ pub fn Span.on(self, keys: KeyRange) -> Span {
   Span { keys, mix: @mix }
 }
 
+// Returns a copy that has stripes of its own. Go asks its questions with a separate heap, which
+// mustn't share a Frozen with the simulation's.
+pub fn Span.unshared(self) -> Span {
+  striped = @striped else return Span { keys: @keys, mix: @mix }
+  Span { keys: @keys, mix: @mix, striped: Frozen.of(striped.value) }
+}
+
 fn Span.with_mixes(self, change: pure fn(Mix) -> Mix) -> Span {
   claim result.keys == @keys
   claim if @is_certain()
@@ -167,7 +174,7 @@ pub fn Span.over(self, older: Span) -> Span {
 }
 
 // An older entry survives only if its key has no newer one.
-fn Mix.over(self, older: Mix) -> Mix {
+pub fn Mix.over(self, older: Mix) -> Mix {
   claim if @is_certain() and older.is_certain() {
     result.is_certain() and result.entry() == (@entry() else older.entry())
   }

@@ -1,5 +1,6 @@
 // Files as the caller sees them: those that a database starts with, and those that it has now.
 
+import ./backlog { level_statuses }
 import ./contents { Contents, Mix, Span }
 import ./input { InvalidInput, check_keys, check_range }
 import ./keys { KeyRange }
@@ -73,6 +74,7 @@ fn ExistingData.span(self) -> Span {
 
 pub fn file_statuses(tree: Tree) -> List<FileStatus> {
   var statuses = List<FileStatus>()
+  statuses.reserve_exact(level_statuses(tree).sum(level => level.files))
   for at, file in tree.first {
     statuses.push(status_of(file, 0, tree.merges.any(merge => at < merge.inputs.first_count)))
   }

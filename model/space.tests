@@ -3,7 +3,6 @@ import ./contents { Striped }
 import ./fixtures { chance_of_value, flush_now, mix_at, random_existing, tiny }
 import ./inventory { ExistingData, load_tree }
 import ./keys { all_keys }
-import ./level { File }
 import ./settings { Settings }
 import ./stripes { Stripes }
 
