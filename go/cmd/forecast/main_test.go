@@ -217,3 +217,28 @@ func TestRefusesBadScenarios(t *testing.T) {
 		}
 	}
 }
+
+func TestAForgottenLevelOrSpeedIsRefusedButZeroIsNot(t *testing.T) {
+	const given = `{
+		"settings": {"disk_bytes": 1932735283200},
+		"existing": [{%s "keys": {"start": 0, "end": 1000000000}, "values": 1000000000}],
+		"phases": [{"seconds": 7200, "disk_bytes_per_second": 419430400, "streams": [
+			{"action": "write", "order": "random", "keys": {"start": 0, "end": 1000000000}, "per_second": 1000}
+		]} %s]
+	}`
+	for _, c := range []struct{ level, laterPhase, want string }{
+		{``, ``, "existing[0].level is missing"},
+		{`"level": 5,`, ``, "962.8 GiB used"},
+		{`"level": 5,`, ``, "No write stalls"},
+		{`"level": 0,`, ``, "Disk full for good at 0:39:19"},
+		{`"level": 5,`, `, {"seconds": 60}`, "phases[1]: disk_bytes_per_second is missing"},
+		{`"level": 5,`, `, {"seconds": 60, "disk_bytes_per_second": 0}`, "  2:01:00  #"},
+	} {
+		var out strings.Builder
+		err := forecast(strings.NewReader(fmt.Sprintf(given, c.level, c.laterPhase)), &out)
+		isRefused := err != nil && err.Error() == c.want && out.Len() == 0
+		if !isRefused && (err != nil || !strings.Contains(out.String(), c.want)) {
+			t.Errorf("want %q, but got error %v, and output:\n%s", c.want, err, &out)
+		}
+	}
+}
