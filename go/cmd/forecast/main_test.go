@@ -1,11 +1,17 @@
 package main
 
 import (
+	"bytes"
+	"encoding/json"
 	"fmt"
+	"maps"
 	"os"
 	"regexp"
+	"slices"
 	"strings"
 	"testing"
+
+	"mergedebt"
 )
 
 func TestPrintsADiskThatFills(t *testing.T) {
@@ -239,6 +245,45 @@ func TestAForgottenLevelOrSpeedIsRefusedButZeroIsNot(t *testing.T) {
 		isRefused := err != nil && err.Error() == c.want && out.Len() == 0
 		if !isRefused && (err != nil || !strings.Contains(out.String(), c.want)) {
 			t.Errorf("want %q, but got error %v, and output:\n%s", c.want, err, &out)
+		}
+	}
+}
+
+// Returns a struct's fields by their names in JSON, with those of any that it embeds.
+func fieldsOf(t *testing.T, value any) map[string]any {
+	var fields map[string]any
+	text, err := json.Marshal(value)
+	if err != nil || json.Unmarshal(text, &fields) != nil {
+		t.Fatalf("%+v isn't an object", value)
+	}
+	return fields
+}
+
+// A field that's added later fails this until it's required, or listed here.
+func TestOnlyFieldsThatCanMeanNoneMayBeLeftOut(t *testing.T) {
+	optional := []string{"values", "tombstones", "read_bytes_per_second", "streams", "disk_bytes", "cleanups"}
+	entry := fieldsOf(t, mergedebt.ExistingData{Keys: mergedebt.KeyRange{End: 1}})
+	phase := fieldsOf(t, scenarioPhase{})
+	phase["seconds"], phase["disk_bytes_per_second"] = 1, 0
+
+	for list, whole := range map[string]map[string]any{"existing": entry, "phases": phase} {
+		for field := range whole {
+			without, withNull := maps.Clone(whole), maps.Clone(whole)
+			delete(without, field)
+			withNull[field] = nil
+			for _, partial := range []any{without, withNull} {
+				given, _ := json.Marshal(map[string]any{"settings": map[string]int{"disk_bytes": 1}, list: []any{whole, partial}})
+				var out strings.Builder
+				err := forecast(bytes.NewReader(given), &out)
+				isRight := err == nil
+				if !slices.Contains(optional, field) {
+					message := fmt.Sprint(err)
+					isRight = strings.Contains(message, list+"[1]") && strings.Contains(message, field) && out.Len() == 0
+				}
+				if !isRight {
+					t.Errorf("with no %s, got error %v from %s", field, err, given)
+				}
+			}
 		}
 	}
 }
