@@ -40,7 +40,7 @@ None.
 - A merge that was refused room counts as a shortage until the next job ends or the disk's size changes. After that it only counts if it's refused again.
 - A merge's output file ends early so as not to overlap more than 25 files of the next level.
 - Tombstones are dropped by a merge whose keys no deeper file overlaps. They don't make a merge due, so deleted data can stay for as long as the database is quiet and nobody requests a cleanup.
-- A rate or a disk speed that a scenario leaves out is 0.
+- The caller refuses a scenario if existing data has no `level`, or a phase has no `disk_bytes_per_second`, or either is null. A 0 that's written out is allowed. Any other rate or count that's left out is 0.
 - Sizes and rates may be up to 2^56, and there may be up to 64 levels. A phase is refused if its rates could take a running total past 2^63 - 1. That counts on the disk being busy throughout, so 100 days at 1 TiB a second is refused, while its two halves run.
 - Small files needn't be quick. A run slows sharply once a level has a few hundred thousand files.
 

@@ -18,6 +18,8 @@ In that scenario a sale ends at 4:00 with no stalls. Then reports keep the disk 
       backlog 102.3 GiB: L0 7.5 GiB, L1 1.2 GiB, L2 11.9 GiB, L3 81.6 GiB
       merging fell behind; lasted 0:37:26; longest wait 0:35:48; short of room for 0:17:56
 
+Existing data has to give its `level`, and each phase its `disk_bytes_per_second`, even if it's 0. A scenario that leaves one out is refused.
+
 ### A purge and its cleanup
 
     go run ./cmd/forecast < scenarios/purge.json

@@ -20,17 +20,51 @@ var allKeys = mergedebt.KeyRange{Start: 0, End: math.MaxInt64}
 
 type scenario struct {
 	// Any that are left out have their defaults, but disk_bytes is required.
-	Settings mergedebt.Settings       `json:"settings"`
-	Existing []mergedebt.ExistingData `json:"existing"`
-	Phases   []scenarioPhase          `json:"phases"`
+	Settings mergedebt.Settings `json:"settings"`
+	Existing []scenarioData     `json:"existing"`
+	Phases   []scenarioPhase    `json:"phases"`
+}
+
+type scenarioData struct {
+	mergedebt.ExistingData
+	// This is read in place of Level, to tell a 0 from one that was forgotten.
+	GivenLevel *int64 `json:"level"`
 }
 
 type scenarioPhase struct {
 	mergedebt.Phase
+	// This is read in place of DiskBytesPerSecond, for the same reason.
+	GivenSpeed *int64 `json:"disk_bytes_per_second"`
 	// If it's given, the disk's size is set once, at its start.
 	DiskBytes *int64 `json:"disk_bytes"`
 	// These are requested once, at its start.
 	Cleanups []mergedebt.KeyRange `json:"cleanups"`
+}
+
+func (s scenario) existingData() ([]mergedebt.ExistingData, error) {
+	var existing []mergedebt.ExistingData
+	for i, entry := range s.Existing {
+		if entry.GivenLevel == nil {
+			return nil, fmt.Errorf("existing[%d].level is missing", i)
+		}
+		entry.Level = *entry.GivenLevel
+		existing = append(existing, entry.ExistingData)
+	}
+	return existing, nil
+}
+
+// completePhases sets each phase's speed, or finds what was forgotten before any phase has run.
+func (s *scenario) completePhases() error {
+	for i, phase := range s.Phases {
+		if phase.Seconds == 0 {
+			return fmt.Errorf("phases[%d]: seconds is missing or 0", i)
+		}
+		if phase.GivenSpeed == nil {
+			return fmt.Errorf("phases[%d]: disk_bytes_per_second is missing", i)
+		}
+		s.Phases[i].DiskBytesPerSecond = *phase.GivenSpeed
+	}
+	return nil
 }
 
 func (s scenario) changesDiskSize() bool {
@@ -55,7 +89,14 @@ func forecast(in io.Reader, out io.Writer) error {
 	if err != nil {
 		return fmt.Errorf("reading the scenario: %w", err)
 	}
-	simulation, err := mergedebt.New(given.Settings, given.Existing...)
+	existing, err := given.existingData()
+	if err != nil {
+		return err
+	}
+	if err := given.completePhases(); err != nil {
+		return err
+	}
+	simulation, err := mergedebt.New(given.Settings, existing...)
 	if err != nil {
 		return err
 	}
@@ -99,9 +140,6 @@ func runPhases(simulation *mergedebt.Simulation, phases []scenarioPhase) ([]merg
 	}
 	var timeline []mergedebt.Snapshot
 	for i, phase := range phases {
-		if phase.Seconds == 0 {
-			return nil, fmt.Errorf("phases[%d]: seconds is missing or 0", i)
-		}
 		if phase.DiskBytes != nil {
 			if err := simulation.SetDiskBytes(*phase.DiskBytes); err != nil {
 				return nil, fmt.Errorf("phases[%d]: %w", i, err)

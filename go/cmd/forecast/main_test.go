@@ -164,7 +164,9 @@ func TestDrawsEachBarAgainstTheSizeAtItsMoment(t *testing.T) {
 }
 
 func TestDrawsSizesThatAreSetAtTheStartOrBetweenRows(t *testing.T) {
-	given := purgedScenario(630, `{"seconds": 1800, "disk_bytes": 315}, {"seconds": 1801, "disk_bytes": 1260}`)
+	given := purgedScenario(630, `
+		{"seconds": 1800, "disk_bytes_per_second": 0, "disk_bytes": 315},
+		{"seconds": 1801, "disk_bytes_per_second": 0, "disk_bytes": 1260}`)
 	const want = `     time  disk                        used     backlog  waiting writes
   0:00:00  ####################       315 B         0 B               0
   1:00:00  #####...............       315 B         0 B               0
@@ -194,10 +196,13 @@ func TestADiskIsFullForGoodUnlessItsSizeChanges(t *testing.T) {
 	const burst = `{"seconds": 1, "disk_bytes_per_second": 80, "streams": [
 		{"action": "write", "order": "sequential", "keys": {"start": 100, "end": 200}, "per_second": 25}
 	]}, `
+	resized := func(diskBytes int) string {
+		return fmt.Sprintf(`{"seconds": 1, "disk_bytes_per_second": 0, "disk_bytes": %d}`, diskBytes)
+	}
 	for later, want := range map[string]string{
-		`{"seconds": 1, "disk_bytes": 400}`:                                    "Disk full for good at 0:00:00",
-		`{"seconds": 1, "disk_bytes": 1000}`:                                   "Disk first full at 0:00:00",
-		`{"seconds": 1, "disk_bytes": 401}, {"seconds": 1, "disk_bytes": 400}`: "Disk first full at 0:00:00",
+		resized(400):                      "Disk full for good at 0:00:00",
+		resized(1000):                     "Disk first full at 0:00:00",
+		resized(401) + "," + resized(400): "Disk first full at 0:00:00",
 	} {
 		var out strings.Builder
 		if err := forecast(purgedScenario(400, burst+later), &out); err != nil || !strings.Contains(out.String(), want) {
@@ -211,10 +216,12 @@ func TestRefusesBadScenarios(t *testing.T) {
 		`{}`:              "disk_bytes must be",
 		`{} {}`:           "more text",
 		`{"setting": {}}`: `unknown field "setting"`,
-		`{"settings": {"disk_bytes": 1}, "phases": [{"seconds": -1}]}`: "phases[0]: seconds must be",
-		`{"settings": {"disk_bytes": 1}, "phases": [{}]}`:              "phases[0]: seconds is",
 
-		`{"settings": {"disk_bytes": 1}, "phases": [{"seconds": 1, "cleanups": [{}]}]}`: "phases[0]: cleanups[0]: keys must",
+		`{"settings": {"disk_bytes": 1}, "phases": [{}]}`: "phases[0]: seconds is",
+
+		`{"settings": {"disk_bytes": 1}, "phases": [{"seconds": -1, "disk_bytes_per_second": 0}]}`: "phases[0]: seconds must be",
+
+		`{"settings": {"disk_bytes": 1}, "phases": [{"seconds": 1, "disk_bytes_per_second": 0, "cleanups": [{}]}]}`: "phases[0]: cleanups[0]: keys must",
 	} {
 		var out strings.Builder
 		err := forecast(strings.NewReader(given), &out)
