@@ -1,6 +1,7 @@
 package main
 
 import (
+	"bufio"
 	"fmt"
 	"strings"
 
@@ -34,8 +35,8 @@ func formatTimeline(timeline []mergedebt.Snapshot) string {
 	return text.String()
 }
 
-func formatReport(report mergedebt.Report, wasResized bool) string {
-	var text strings.Builder
+// There may be so many stalls that their text wouldn't fit in the memory limit.
+func printReport(text *bufio.Writer, report mergedebt.Report, wasResized bool) {
 	text.WriteString(formatEvent("Peak space", report.Peak))
 	if report.ShortOfRoom != nil {
 		text.WriteString(formatEvent("First short of room", *report.ShortOfRoom))
@@ -56,7 +57,6 @@ func formatReport(report mergedebt.Report, wasResized bool) string {
 	for _, cleanup := range report.Cleanups {
 		text.WriteString(formatCleanup(cleanup))
 	}
-	return text.String()
 }
 
 func formatCleanup(cleanup mergedebt.Cleanup) string {

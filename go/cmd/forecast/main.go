@@ -3,6 +3,7 @@
 package main
 
 import (
+	"bufio"
 	"encoding/json"
 	"errors"
 	"fmt"
@@ -114,9 +115,13 @@ func forecast(in io.Reader, out io.Writer) error {
 	if err != nil {
 		return err
 	}
-	findings := formatReport(report, given.changesDiskSize())
-	_, err = fmt.Fprint(out, formatTimeline(timeline), "\n", findings, formatSpace(space))
-	return err
+	simulation.Close() // Printing makes garbage, which needs the room.
+
+	text := bufio.NewWriter(out)
+	fmt.Fprintln(text, formatTimeline(timeline))
+	printReport(text, report, given.changesDiskSize())
+	text.WriteString(formatSpace(space))
+	return text.Flush()
 }
 
 func readScenario(in io.Reader) (scenario, error) {
