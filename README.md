@@ -115,7 +115,7 @@ func main() {
 
 [go/types.go](go/types.go) describes every setting and result, and [NOTES.md](NOTES.md) the database that's modeled.
 
-A run's time grows with its seconds and its merges, and its memory with its files and stalls. A write buffer also remembers each change of sequential streams until it fills. A month of 20,000 random writes a second to a 1 TB database takes about 14 seconds and 13 MB. A week on 10 TB takes about 12 seconds and 30 MB.
+A run's time grows with its seconds and its merges, and its memory with its files and stalls. A write buffer also remembers each change of sequential streams until it fills. A month of 20,000 random writes a second to a 1 TB database takes about 14 seconds and 13 MB. A week on 10 TB takes about 12 seconds and 30 MB. Both also grow with the streams: a week of a thousand sequential ones under a random one takes 15 to 25 seconds and 50 to 70 MB.
 
 Each merge also takes time in proportion to the files in its levels, so small files are costly. Appending 20,000 values a second for ten days takes about 17 seconds with the usual 64 MiB files. With 2 MiB files, eight hours of that takes about 50.
 
@@ -127,7 +127,7 @@ Cleaning up all of a 10 TB database takes about 3 seconds. `Space` needs only ab
 
 `Space`, `Report`, `Snapshot` and `Files` never change or lose a simulation. They have their own memory, which is what the run has left of the limit, plus an eighth of it and 8 MiB. That's enough for `Space` whenever the run itself fits. A list of files or stalls has to fit there twice, since it's copied to Go. If it doesn't, only that call fails, with `ErrNoMemoryToAnswer`.
 
-A process with one simulation stays within a quarter above the limit, plus 32 MiB, with nothing set in its environment. That leaves out your own program's memory, including the results that it has been given. It's measured on Linux with glibc, where the library calls `malloc_trim` when what it has freed could take it past that.
+A process with one simulation stays within a quarter above the limit, plus 32 MiB, with nothing set in its environment. That leaves out your own program's memory, including the results that it has been given. The small caller's own is under a kilobyte for each hour of its timeline. It's measured on Linux with glibc, where the library calls `malloc_trim` when what it has freed could take it past that.
 
 ## What's proved
 
