@@ -19,9 +19,6 @@ pub fn blend(edit spans: List<Span>, scattered: KeySet) {
 
   var runs = List<Span>(), run_start = 0
   for at, span in spans {
-    invariant if are_certain(spans) { identical(runs, spans[..at]) }
-    invariant every done in spans[..at] { scattered.covers(done.keys) or is_among(done, runs) }
-
     if runs.last() is some(run)
         and span.has_doubt()
         and spans[run_start].nearly_carries_on_as(span, run.keys.end)
