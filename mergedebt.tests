@@ -1,16 +1,11 @@
 import ./model/backlog { LevelStatus }
 import ./model/database { Cause }
 import ./model/fixtures { tiny }
+import ./tests/scenario { after }
 
 fn appending(seconds: Int, per_second: Int, disk_bytes_per_second: Int) -> Phase {
   stream = Stream { order: :sequential, keys: KeyRange(0, 1_000_000), per_second }
   Phase { seconds, disk_bytes_per_second, streams: [stream] }
-}
-
-fn after(settings: Settings, phases: [Phase]) -> Simulation {
-  var simulation = Simulation(settings, [])
-  for phase in phases { simulation.run(phase) }
-  simulation
 }
 
 test "a peak counts even if it's over within a second" {

@@ -3,7 +3,7 @@ import ./keys { KeyRange }
 import ./settings { Settings }
 
 // Offers some writes to new keys, and then gives the database `budget` bytes of disk time.
-fn after(settings: Settings, writes: Int, budget: Size) -> Database {
+fn after_writes(settings: Settings, writes: Int, budget: Size) -> Database {
   var database = Database(Tree(settings)), left = budget
   database.offer([Stream { order: :sequential, keys: KeyRange(0, 10_000), per_second: writes }])
   loop {
@@ -14,7 +14,7 @@ fn after(settings: Settings, writes: Int, budget: Size) -> Database {
 }
 
 test "with time and room, every full buffer reaches the disk" {
-  database = after(tiny, 1005, 1_000_000)
+  database = after_writes(tiny, 1005, 1_000_000)
   expect database.stall_cause() is none and database.is_idle() and not database.is_short_of_room()
   expect database.tree.used_bytes == 10_000 and database.buffer.bytes == 50
 
@@ -23,24 +23,24 @@ test "with time and room, every full buffer reaches the disk" {
 }
 
 test "writes wait once both buffers are full" {
-  expect after(tiny, 20, 99).stall_cause() is none
-  expect after(tiny, 21, 99).stall_cause() == :slow_flush
-  expect after(tiny, 21, 100).stall_cause() is none
+  expect after_writes(tiny, 20, 99).stall_cause() is none
+  expect after_writes(tiny, 21, 99).stall_cause() == :slow_flush
+  expect after_writes(tiny, 21, 100).stall_cause() is none
 }
 
 test "flushes go before merges until the first level is crowded" {
-  database = after(tiny, 100, 450)
+  database = after_writes(tiny, 100, 450)
   expect database.tree.first.size == 4 and database.merge_work == 50
   expect database.stall_cause() == :slow_merges and not database.is_full()
 }
 
 test "a disk isn't full while a running merge will free some room" {
-  database = after(Settings { ..tiny, disk_bytes: 500 }, 100, 350)
+  database = after_writes(Settings { ..tiny, disk_bytes: 500 }, 100, 350)
   expect database.stall_cause() == :no_room and not database.is_full()
 }
 
 test "a disk with free space is full if the merge that writes wait for doesn't fit" {
-  database = after(Settings { ..tiny, disk_bytes: 799, merge_at_files: 4 }, 100, 1_000_000)
+  database = after_writes(Settings { ..tiny, disk_bytes: 799, merge_at_files: 4 }, 100, 1_000_000)
   expect database.tree.used_bytes == 400
   expect database.stall_cause() == :no_room and database.is_full()
 }

@@ -1,7 +1,6 @@
 // Any sequential streams, against a plain list of every entry in the order that it's accepted.
 
 import random
-import ../mergedebt { Simulation }
 import ../model/database { Database }
 import ../model/fixtures { chance_of_value, random_existing, tiny }
 import ../model/inventory { ExistingData, load_tree }
@@ -9,8 +8,7 @@ import ../model/keys { KeyRange }
 import ../model/settings { Settings }
 import ../model/tree { Tree }
 import ../model/workload { Action, Order, Phase, Stream }
-
-data Scenario { settings: Settings, phases: List<Phase> }
+import ./scenario { Scenario, after }
 
 // The key of a random stream's entry isn't known.
 data Entry { key: Int?, action: Action }
@@ -47,10 +45,6 @@ fn scenario(seed: u32, orders: [Order]) -> Scenario {
   })
 
   Scenario { settings, phases: phases + [catching_up] }
-}
-
-fn Scenario.single_seconds(self) -> List<Phase> {
-  @phases.flat_map(phase => List.filled(phase.seconds, Phase { ..phase, seconds: 1 }))
 }
 
 fn Scenario.entries(self) -> List<Entry> {
@@ -95,10 +89,7 @@ test "each flushed file has its keys' last entries, whether phases run whole or 
 ) {
   given = scenario(seed, [:sequential])
   never_merging = Settings { ..given.settings, merge_at_files: 1 << 20, stall_at_files: 1 << 20 }
-  var simulation = Simulation(never_merging, [])
-  for phase in each(given.phases, given.single_seconds()) { simulation.run(phase) }
-
-  files = simulation.files()
+  files = after(never_merging, each(given.phases, given.single_seconds())).files()
   buffers = given.buffers()
   expect files.size == buffers.size
   for at, buffer in buffers {

@@ -1,11 +1,11 @@
 // Compares the stalls that are predicted for random streams with those of the plain database.
 
-import ../mergedebt { Simulation }
 import ../model/keys { KeyRange }
 import ../model/report { Report }
 import ../model/settings { Settings }
 import ../model/workload { Phase, Stream }
 import ./plain_database { PlainDatabase }
+import ./scenario { after }
 
 const setup = Settings {
   disk_bytes: 1 << 30,
@@ -45,9 +45,7 @@ test "stalls and full disks come close to when they do with real keys" {
   (disk_bytes_per_second, disk_bytes) = each((1000, 1 << 30), (2000, 1 << 30), (3000, 80_000))
   settings = Settings { ..setup, disk_bytes }
   phase = Phase { seconds: 1000, disk_bytes_per_second, streams: workloads[each(0..5)] }
-  var simulation = Simulation(settings, [])
-  simulation.run(phase)
-  predicted = simulation.report()
+  predicted = after(settings, [phase]).report()
 
   // One real run's first stall can be 20% later than another's.
   runs = List.filled_by(4, n => really_run(settings, phase, n + 1))

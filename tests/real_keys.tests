@@ -1,10 +1,10 @@
 // Compares the model's predictions with a plain database that stores every key, and merges at once.
 
 import random
-import ../mergedebt { Simulation }
 import ../model/keys { KeyRange }
 import ../model/settings { Settings }
 import ../model/workload { Phase, Stream }
+import ./scenario { after }
 
 const setup = Settings {
   disk_bytes: 1 << 30,
@@ -153,8 +153,7 @@ fn percent_off(predicted: Int, real: [Int]) -> F64 {
 
 test "space and merge work are close to those of a database with real keys" {
   phase = Phase { seconds: 1000, disk_bytes_per_second: 1 << 30, streams: workloads[each(0..6)] }
-  var simulation = Simulation(setup, [])
-  simulation.run(phase)
+  simulation = after(setup, [phase])
   now = simulation.snapshot()
   peak = simulation.report().peak
 

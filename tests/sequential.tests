@@ -5,6 +5,7 @@ import ../model/inventory { ExistingData }
 import ../model/keys { KeyRange }
 import ../model/settings { Settings }
 import ../model/workload { Phase, Stream }
+import ./scenario { after }
 
 const small = Settings {
   disk_bytes: 1_000_000,
@@ -26,12 +27,6 @@ fn deletes(per_second: Int, keys: KeyRange = KeyRange(0, 1000)) -> Stream {
 
 fn phase(seconds: Int, streams: [Stream], disk_bytes_per_second: Int = 1_000_000) -> Phase {
   Phase { seconds, disk_bytes_per_second, streams }
-}
-
-fn after(settings: Settings, phases: [Phase]) -> Simulation {
-  var simulation = Simulation(settings, [])
-  for each_phase in phases { simulation.run(each_phase) }
-  simulation
 }
 
 fn flushed(phases: [Phase], settings: Settings = small) -> List<Summary> {

@@ -1,7 +1,6 @@
 // Whole runs on slow and cramped disks, which have to match the plain database exactly.
 
 import random
-import ../mergedebt { Simulation }
 import ../model/cleanup { Cleanup, CleanupState }
 import ../model/database { Cause }
 import ../model/fixtures { random_cleanups, random_existing, room_for }
@@ -11,16 +10,7 @@ import ../model/report { Report }
 import ../model/settings { Settings }
 import ../model/workload { Action, Phase, Stream }
 import ./plain_database { PlainDatabase }
-
-data Scenario {
-  settings: Settings,
-  existing: List<ExistingData>,
-  phases: List<Phase>,
-  // The ranges that are requested at the start of each phase, if there are any.
-  cleanups: List<List<KeyRange>> = [],
-  // The sizes that are tried at the start of each phase, if there are any. Some are refused.
-  sizes: List<List<Int>> = [],
-}
+import ./scenario { Scenario, accepts_size }
 
 fn scenario(seed: Int) -> Scenario {
   var rng = random.new(seed)
@@ -89,8 +79,8 @@ fn scenario_with_cleanups(seed: Int) -> Scenario {
 fn scenario_with_sizes(seed: Int) -> Scenario {
   var rng = random.new(seed + 2)
   var given = if rng.below(2) == 0 { scenario(seed) } else { scenario_with_cleanups(seed) }
-  var simulation = Simulation(given.settings, given.existing)
-  for at, phase in copy given.phases {
+  var simulation = given.started()
+  for at in 0..given.phases.size {
     // Most are close to the present size, or to the room in use.
     now = simulation.snapshot()
     given.sizes.push(List.filled_by(rng.below(3), _ => {
@@ -98,34 +88,17 @@ fn scenario_with_sizes(seed: Int) -> Scenario {
         + [0, -1, 1, rng.below(200) - 50, rng.below(2000)][rng.below(5)]
     }))
 
-    given.run_phase(edit simulation, at, phase)
+    given.run_phase(edit simulation, at)
   }
 
   given
 }
 
-fn accepts(edit simulation: Simulation, size: Int) -> Bool {
-  simulation.set_disk_bytes(size) catch _ { return false }
-  true
-}
-
-fn Scenario.run_phase(self, edit simulation: Simulation, at: Int, phase: Phase) {
-  for size in @sizes.get(at) else [] { _ = accepts(edit simulation, size) }
-  for keys in @cleanups.get(at) else [] { simulation.request_cleanup(keys) }
-  simulation.run(phase)
-}
-
-fn Scenario.finished(self) -> Simulation {
-  var simulation = Simulation(@settings, @existing)
-  for at, phase in @phases { @run_phase(edit simulation, at, phase) }
-  simulation
-}
-
 fn Scenario.compare(self) {
-  var simulation = Simulation(@settings, @existing), plain = PlainDatabase(@settings, @existing)
+  var simulation = @started(), plain = PlainDatabase(@settings, @existing)
   for at, phase in @phases {
     for size in @sizes.get(at) else [] {
-      expect accepts(edit simulation, size) == plain.set_disk_bytes(size)
+      expect accepts_size(edit simulation, size) == plain.set_disk_bytes(size)
       expect simulation.snapshot() == plain.snapshot() and simulation.files() == plain.files()
     }
 

@@ -9,8 +9,7 @@ import ../model/keys { KeyRange, all_keys }
 import ../model/report { Snapshot, Totals }
 import ../model/settings { Settings }
 import ../model/workload { Action, Order, Phase, Stream }
-
-data Scenario { settings: Settings, existing: List<ExistingData>, phases: List<Phase> }
+import ./scenario { Scenario }
 
 fn random_stream(edit rng: random.Rng) -> Stream {
   start = rng.below(300)
@@ -54,18 +53,6 @@ fn scenario(seed: u32) -> Scenario {
 
   disk_bytes = room_for(settings, existing) + settings.disk_bytes
   Scenario { settings: Settings { ..settings, disk_bytes }, existing, phases }
-}
-
-fn Scenario.started(self) -> Simulation { Simulation(@settings, @existing) }
-
-fn Scenario.finished(self) -> Simulation {
-  var simulation = @started()
-  for phase in @phases { simulation.run(phase) }
-  simulation
-}
-
-fn Scenario.single_seconds(self) -> List<Phase> {
-  @phases.flat_map(phase => List.filled(phase.seconds, Phase { ..phase, seconds: 1 }))
 }
 
 fn background_bytes(totals: Totals) -> Int { totals.flush_bytes + totals.merge_bytes }
