@@ -1,4 +1,4 @@
-// A database that's small enough to work out by hand: ten writes fill a buffer or a file.
+// What the tests of the model's parts share. Those of whole runs use it too.
 
 import random
 import ./contents { Mix, Span }
@@ -8,6 +8,7 @@ import ./level { File }
 import ./settings { Settings }
 import ./tree { Source, Tree }
 
+// A database that's small enough to work out by hand: ten writes fill a buffer or a file.
 pub const tiny = Settings {
   disk_bytes: 100_000,
   value_bytes: 10,
@@ -23,6 +24,11 @@ pub const tiny = Settings {
 
 pub fn file_of(start: Int, end: Int, mix: Mix = Mix { values: 1.0 }) -> File {
   File.of([Span { keys: KeyRange(start, end), mix }], tiny.entry_sizes()) else panic("has a span")
+}
+
+// Existing data with a value on every key.
+pub fn filled(level: Int, start: Int, end: Int) -> ExistingData {
+  ExistingData { level, keys: KeyRange(start, end), values: end - start }
 }
 
 // Draws data for any of the levels, in no order. Some ranges are full of values or of tombstones,
@@ -102,4 +108,10 @@ pub fn chance_of_value(tree: Tree, key: Int) -> F64 {
   }
 
   found
+}
+
+// How far a prediction is from the mean of some real runs.
+pub fn percent_off(predicted: Int, real: [Int]) -> F64 {
+  mean = F64(real.sum()) / F64(real.size)
+  100.0 * (F64(predicted) - mean).abs() / mean
 }

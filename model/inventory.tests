@@ -1,8 +1,4 @@
-import ./fixtures { tiny }
-
-fn filled(level: Int, start: Int, end: Int) -> ExistingData {
-  ExistingData { level, keys: KeyRange(start, end), values: end - start }
-}
+import ./fixtures { filled, tiny }
 
 test "existing data may come in any order, and is only cut into files below the first level" {
   tree = load_tree(tiny, [filled(3, 20, 35), filled(0, 0, 30), filled(3, 10, 20), filled(0, 5, 6)])

@@ -2,48 +2,13 @@
 
 import ../mergedebt { Simulation }
 import ../model/cleanup { Cleanup }
+import ../model/fixtures { filled }
 import ../model/input { InvalidInput }
 import ../model/inventory { ExistingData }
 import ../model/keys { KeyRange }
 import ../model/settings { Settings }
 import ../model/workload { Phase, Stream }
-
-pub const small = Settings {
-  disk_bytes: 10_000,
-  value_bytes: 10,
-  tombstone_bytes: 1,
-  buffer_bytes: 100,
-  file_bytes: 100,
-  level_count: 4,
-  base_level_bytes: 1000,
-}
-
-pub const purged: List<ExistingData> = [
-  ExistingData { level: 2, keys: KeyRange(0, 30), values: 30 },
-  ExistingData { level: 1, keys: KeyRange(0, 15), values: 0, tombstones: 15 },
-]
-
-pub fn filled(level: Int, start: Int, end: Int) -> ExistingData {
-  ExistingData { level, keys: KeyRange(start, end), values: end - start }
-}
-
-pub fn quiet(seconds: Int) -> Phase { Phase { seconds, disk_bytes_per_second: 80 } }
-
-pub fn done(keys: KeyRange, began: Int, ended: Int, work: Int, freed: Int) -> Cleanup {
-  Cleanup {
-    keys,
-    state: :done,
-    began_second: began,
-    ended_second: ended,
-    work_bytes: work,
-    freed_bytes: freed,
-  }
-}
-
-// Each file's level, keys and bytes.
-pub fn layout(simulation: Simulation) -> List<(Int, KeyRange, Int)> {
-  simulation.files().map(file => (file.level, file.keys, file.bytes))
-}
+import ./small_database { burst, crowded_and_short_of_room, done, layout, purged, quiet, small }
 
 fn live_and_dead(simulation: Simulation, start: Int, end: Int) -> (Int, Int) {
   space = simulation.space(KeyRange(start, end))
@@ -143,8 +108,7 @@ test "a cleanup goes before a level that's due, and shares the disk if both may 
 
 test "a cleanup rescues a full disk" {
   var simulation = Simulation(Settings { ..small, disk_bytes: 400 }, purged)
-  writes = Stream { order: :sequential, keys: KeyRange(100, 200), per_second: 25 }
-  simulation.run(Phase { ..quiet(1), streams: [writes] })
+  simulation.run(burst())
   simulation.run(quiet(4))
   full = simulation.report().full
   expect full?.second == 0 and simulation.snapshot().waiting_writes == 5
@@ -181,20 +145,8 @@ test "a large purge frees nothing until it's cleaned up, and then all but what's
 }
 
 test "a request doesn't end a shortage, since no job has ended" {
-  // Level 0 is crowded and has no room to merge, and level 1 takes the only turn at merging.
-  settings = Settings {
-    ..small,
-    disk_bytes: 1700,
-    stall_at_files: 4,
-    merge_at_files: 1,
-    max_merges: 1,
-  }
-
-  crowded = List.filled_by(4, n => filled(0, 200 + n * 10, 210 + n * 10))
-  var simulation = Simulation(settings, crowded + [filled(1, 0, 110), filled(2, 0, 10)])
-  simulation.run(quiet(1))
+  var simulation = crowded_and_short_of_room()
   simulation.request_cleanup(KeyRange(500, 600))
-  writes = Stream { order: :sequential, keys: KeyRange(300, 400), per_second: 25 }
-  simulation.run(Phase { ..quiet(1), streams: [writes] })
+  simulation.run(burst(keys: KeyRange(300, 400)))
   expect simulation.report().stalls.map(stall => stall.cause) == [:no_room]
 }

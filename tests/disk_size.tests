@@ -3,20 +3,16 @@
 import ../mergedebt { Simulation }
 import ../model/cleanup { Cleanup }
 import ../model/database { Cause }
+import ../model/fixtures { filled }
 import ../model/input { InvalidInput }
 import ../model/inventory { ExistingData }
 import ../model/keys { KeyRange }
 import ../model/report { Snapshot }
 import ../model/settings { Settings }
 import ../model/workload { Phase, Stream }
-import ./cleanups { done, filled, layout, purged, quiet, small }
+import ./small_database { burst, crowded_and_short_of_room, done, layout, purged, quiet, small }
 
 fn four_files() -> List<ExistingData> { List.filled(4, filled(0, 0, 10)) }
-
-fn burst(writes: Int = 25) -> Phase {
-  stream = Stream { order: :sequential, keys: KeyRange(100, 200), per_second: writes }
-  Phase { ..quiet(1), streams: [stream] }
-}
 
 fn second_and_size(moment: Snapshot?) -> (Int, Int)? {
   moment.map(it => (it.second, it.disk_bytes))
@@ -129,20 +125,8 @@ test "a disk can't shrink below the room in use, which includes a running merge'
 }
 
 test "only a change of size ends a shortage" {
-  // Level 0 is crowded and has no room to merge, and level 1 takes the only turn at merging, so
-  // level 0 isn't refused again.
-  settings = Settings {
-    ..small,
-    disk_bytes: 1700,
-    stall_at_files: 4,
-    merge_at_files: 1,
-    max_merges: 1,
-  }
-
   (size, cause) = each((1700, Cause.no_room), (1, Cause.no_room), (1701, Cause.slow_merges))
-  crowded = List.filled_by(4, n => filled(0, 200 + n * 10, 210 + n * 10))
-  var simulation = Simulation(settings, crowded + [filled(1, 0, 110), filled(2, 0, 10)])
-  simulation.run(quiet(1))
+  var simulation = crowded_and_short_of_room()
   simulation.set_disk_bytes(size) catch _ { expect size == 1 }
   simulation.run(burst())
   expect simulation.report().stalls.map(stall => stall.cause) == [cause]

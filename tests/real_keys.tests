@@ -1,6 +1,7 @@
 // Compares the model's predictions with a plain database that stores every key, and merges at once.
 
 import random
+import ../model/fixtures { percent_off }
 import ../model/keys { KeyRange }
 import ../model/settings { Settings }
 import ../model/workload { Phase, Stream }
@@ -145,11 +146,6 @@ const workloads: List<List<Stream>> = [
   [updates, Stream { ..updates, action: :delete, per_second: 20 }],
   [updates, Stream { ..updates, action: :delete, order: :sequential, per_second: 20 }],
 ]
-
-fn percent_off(predicted: Int, real: [Int]) -> F64 {
-  mean = F64(real.sum()) / F64(real.size)
-  100.0 * (F64(predicted) - mean).abs() / mean
-}
 
 test "space and merge work are close to those of a database with real keys" {
   phase = Phase { seconds: 1000, disk_bytes_per_second: 1 << 30, streams: workloads[each(0..6)] }

@@ -7,7 +7,7 @@ import ../model/settings { Settings }
 import ../model/workload { Phase, Stream }
 import ./scenario { after }
 
-const small = Settings {
+const roomy = Settings {
   disk_bytes: 1_000_000,
   value_bytes: 10,
   tombstone_bytes: 1,
@@ -29,7 +29,7 @@ fn phase(seconds: Int, streams: [Stream], disk_bytes_per_second: Int = 1_000_000
   Phase { seconds, disk_bytes_per_second, streams }
 }
 
-fn flushed(phases: [Phase], settings: Settings = small) -> List<Summary> {
+fn flushed(phases: [Phase], settings: Settings = roomy) -> List<Summary> {
   files = after(settings, phases).files()
   expect files.all(file => file.level == 0)
   files.map(file => (file.keys, file.values, file.tombstones, file.bytes))
@@ -65,7 +65,7 @@ test "streams pass each other in the same way with trillions of keys a second, u
     writes(3 * unit, KeyRange(start, end)),
     deletes(3 * unit, KeyRange(start + 2 * unit, end)),
   ]
-  settings = Settings { ..small, disk_bytes: 100 * unit, buffer_bytes: 99 * unit }
+  settings = Settings { ..roomy, disk_bytes: 100 * unit, buffer_bytes: 99 * unit }
   expect flushed([phase(3, streams, 100 * unit)], settings)
     == [(KeyRange(start, end), F64(6 * unit), F64(5 * unit), 65 * unit)]
 }
@@ -92,7 +92,7 @@ test "a job queue doesn't fill the disk with the jobs that it has deleted" {
 test "random deletions in one table take no values from the table that was written beside it" {
   (table, neighbor) = (KeyRange(0, 2_000_000_000), KeyRange(2_000_000_000, 100_000_000_000))
   settings = Settings {
-    ..small,
+    ..roomy,
     disk_bytes: 1 << 50,
     tombstone_bytes: 10,
     buffer_bytes: 10 * neighbor.width(),
