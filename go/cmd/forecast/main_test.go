@@ -1,11 +1,9 @@
 package main
 
 import (
-	"bytes"
 	"encoding/json"
 	"fmt"
 	"maps"
-	"os"
 	"regexp"
 	"slices"
 	"strings"
@@ -37,53 +35,25 @@ Write stall at 0:00:05, with 300 B used
   the disk had no room; still going after 1:01:35; longest wait 1:01:35; short of room for 1:01:35
 At the end, 300 B is live and 0 B is dead
 `
-	var out strings.Builder
-	if err := forecast(strings.NewReader(given), &out); err != nil || out.String() != want {
-		t.Errorf("got error %v, and output:\n%s", err, &out)
-	}
+	expectText(t, printed(t, given), equals, want)
 }
 
 func TestTheSaleStallsWritesHoursAfterItEnds(t *testing.T) {
-	file, err := os.Open("../../scenarios/sale.json")
-	if err != nil {
-		t.Fatal(err)
-	}
-	defer file.Close()
-	var out strings.Builder
-	err = forecast(file, &out)
-	firstStall := regexp.MustCompile(`Write stall at \d+`).FindString(out.String())
-	if err != nil || firstStall != "Write stall at 6" {
-		t.Errorf("got error %v, and output:\n%s", err, &out)
-	}
+	text := printed(t, projectFile(t, "go/scenarios/sale.json"))
+	expectText(t, regexp.MustCompile(`Write stall at \d+`).FindString(text), equals, "Write stall at 6")
 }
 
 func TestThePurgeIsCleanedUpOnce(t *testing.T) {
-	file, err := os.Open("../../scenarios/purge.json")
-	if err != nil {
-		t.Fatal(err)
-	}
-	defer file.Close()
 	const want = `No write stalls
 Cleanup of 0..500000000 was done at 25:45:33
   began at 25:23:20; read and wrote 520.9 GiB; freed 490.9 GiB
 At the end, 477.7 GiB is live and 0 B is dead
 `
-	var out strings.Builder
-	if err := forecast(file, &out); err != nil || !strings.HasSuffix(out.String(), want) {
-		t.Errorf("got error %v, and output:\n%s", err, &out)
-	}
+	expectText(t, printed(t, projectFile(t, "go/scenarios/purge.json")), strings.HasSuffix, want)
 }
 
 func TestTheFullDiskIsEnlargedCleanedUpAndShrunk(t *testing.T) {
-	file, err := os.Open("../../scenarios/resize.json")
-	if err != nil {
-		t.Fatal(err)
-	}
-	defer file.Close()
-	var out strings.Builder
-	if err := forecast(file, &out); err != nil {
-		t.Fatal(err)
-	}
+	text := printed(t, projectFile(t, "go/scenarios/resize.json"))
 	for _, want := range []string{
 		" 34:00:00  ##############......   500.0 GiB",
 		" 36:00:00  ###########.........   288.1 GiB",
@@ -91,9 +61,7 @@ func TestTheFullDiskIsEnlargedCleanedUpAndShrunk(t *testing.T) {
 		"Cleanup of 0..300000000 ran out of room at 33:00:00",
 		"Cleanup of 0..300000000 was done at 35:21:37",
 	} {
-		if !strings.Contains(out.String(), want) {
-			t.Errorf("%q isn't in the output:\n%s", want, &out)
-		}
+		expectText(t, text, strings.Contains, want)
 	}
 }
 
@@ -123,15 +91,12 @@ Cleanup of 0..20 is still running
 Cleanup of 0..30 is waiting to begin
 At the end, 140 B is live and 176 B is dead
 `
-	var out strings.Builder
-	if err := forecast(strings.NewReader(given), &out); err != nil || !strings.HasSuffix(out.String(), want) {
-		t.Errorf("got error %v, and output:\n%s", err, &out)
-	}
+	expectText(t, printed(t, given), strings.HasSuffix, want)
 }
 
 // purgedScenario has 315 bytes of data on a disk of this size.
-func purgedScenario(diskBytes int, phases string) *strings.Reader {
-	return strings.NewReader(fmt.Sprintf(`{
+func purgedScenario(diskBytes int, phases string) string {
+	return fmt.Sprintf(`{
 		"settings": {"disk_bytes": %d, "value_bytes": 10, "tombstone_bytes": 1, "buffer_bytes": 100,
 			"file_bytes": 100, "level_count": 4, "base_level_bytes": 1000},
 		"existing": [
@@ -139,10 +104,10 @@ func purgedScenario(diskBytes int, phases string) *strings.Reader {
 			{"level": 1, "keys": {"start": 0, "end": 15}, "tombstones": 15}
 		],
 		"phases": [%s]
-	}`, diskBytes, phases))
+	}`, diskBytes, phases)
 }
 
-func threeHoursWithSizeInSecond(diskBytes int) *strings.Reader {
+func threeHoursWithSizeInSecond(diskBytes int) string {
 	return purgedScenario(630, fmt.Sprintf(`
 		{"seconds": 3600, "disk_bytes_per_second": 80},
 		{"seconds": 3600, "disk_bytes_per_second": 80, "disk_bytes": %d},
@@ -157,10 +122,7 @@ func TestDrawsEachBarAgainstTheSizeAtItsMoment(t *testing.T) {
   3:00:00  #####...............       315 B         0 B               0
 
 `
-	var out strings.Builder
-	if err := forecast(threeHoursWithSizeInSecond(1260), &out); err != nil || !strings.HasPrefix(out.String(), want) {
-		t.Errorf("got error %v, and output:\n%s", err, &out)
-	}
+	expectText(t, printed(t, threeHoursWithSizeInSecond(1260)), strings.HasPrefix, want)
 }
 
 func TestDrawsSizesThatAreSetAtTheStartOrBetweenRows(t *testing.T) {
@@ -173,10 +135,7 @@ func TestDrawsSizesThatAreSetAtTheStartOrBetweenRows(t *testing.T) {
   1:00:01  #####...............       315 B         0 B               0
 
 `
-	var out strings.Builder
-	if err := forecast(given, &out); err != nil || !strings.HasPrefix(out.String(), want) {
-		t.Errorf("got error %v, and output:\n%s", err, &out)
-	}
+	expectText(t, printed(t, given), strings.HasPrefix, want)
 }
 
 func TestARefusedSizeNamesItsPhase(t *testing.T) {
@@ -184,11 +143,7 @@ func TestARefusedSizeNamesItsPhase(t *testing.T) {
 		0:   "phases[1]: disk_bytes must be from 1 to 72057594037927936, but is 0",
 		314: "phases[1]: disk_bytes must be at least the 315 bytes in use, but is 314",
 	} {
-		var out strings.Builder
-		err := forecast(threeHoursWithSizeInSecond(diskBytes), &out)
-		if err == nil || err.Error() != want || out.Len() > 0 {
-			t.Errorf("%d gave error %v, and output %q", diskBytes, err, &out)
-		}
+		expectText(t, refusal(t, threeHoursWithSizeInSecond(diskBytes)), equals, want)
 	}
 }
 
@@ -204,10 +159,7 @@ func TestADiskIsFullForGoodUnlessItsSizeChanges(t *testing.T) {
 		resized(1000):                     "Disk first full at 0:00:00",
 		resized(401) + "," + resized(400): "Disk first full at 0:00:00",
 	} {
-		var out strings.Builder
-		if err := forecast(purgedScenario(400, burst+later), &out); err != nil || !strings.Contains(out.String(), want) {
-			t.Errorf("%s gave error %v, and output:\n%s", later, err, &out)
-		}
+		expectText(t, printed(t, purgedScenario(400, burst+later)), strings.Contains, want)
 	}
 }
 
@@ -223,11 +175,7 @@ func TestRefusesBadScenarios(t *testing.T) {
 
 		`{"settings": {"disk_bytes": 1}, "phases": [{"seconds": 1, "disk_bytes_per_second": 0, "cleanups": [{}]}]}`: "phases[0]: cleanups[0]: keys must",
 	} {
-		var out strings.Builder
-		err := forecast(strings.NewReader(given), &out)
-		if err == nil || !strings.Contains(err.Error(), want) || out.Len() > 0 {
-			t.Errorf("%s gave error %v, and output %q", given, err, &out)
-		}
+		expectText(t, refusal(t, given), strings.Contains, want)
 	}
 }
 
@@ -239,21 +187,16 @@ func TestAForgottenLevelOrSpeedIsRefusedButZeroIsNot(t *testing.T) {
 			{"action": "write", "order": "random", "keys": {"start": 0, "end": 1000000000}, "per_second": 1000}
 		]} %s]
 	}`
-	for _, c := range []struct{ level, laterPhase, want string }{
-		{``, ``, "existing[0].level is missing"},
-		{`"level": 5,`, ``, "962.8 GiB used"},
-		{`"level": 5,`, ``, "No write stalls"},
-		{`"level": 0,`, ``, "Disk full for good at 0:39:19"},
-		{`"level": 5,`, `, {"seconds": 60}`, "phases[1]: disk_bytes_per_second is missing"},
-		{`"level": 5,`, `, {"seconds": 60, "disk_bytes_per_second": 0}`, "  2:01:00  #"},
-	} {
-		var out strings.Builder
-		err := forecast(strings.NewReader(fmt.Sprintf(given, c.level, c.laterPhase)), &out)
-		isRefused := err != nil && err.Error() == c.want && out.Len() == 0
-		if !isRefused && (err != nil || !strings.Contains(out.String(), c.want)) {
-			t.Errorf("want %q, but got error %v, and output:\n%s", c.want, err, &out)
-		}
-	}
+	with := func(level, laterPhase string) string { return fmt.Sprintf(given, level, laterPhase) }
+	const deep = `"level": 5,`
+
+	expectText(t, refusal(t, with(``, ``)), equals, "existing[0].level is missing")
+	expectText(t, printed(t, with(deep, ``)), strings.Contains, "962.8 GiB used")
+	expectText(t, printed(t, with(deep, ``)), strings.Contains, "No write stalls")
+	expectText(t, printed(t, with(`"level": 0,`, ``)), strings.Contains, "Disk full for good at 0:39:19")
+
+	expectText(t, refusal(t, with(deep, `, {"seconds": 60}`)), equals, "phases[1]: disk_bytes_per_second is missing")
+	expectText(t, printed(t, with(deep, `, {"seconds": 60, "disk_bytes_per_second": 0}`)), strings.Contains, "  2:01:00  #")
 }
 
 // Returns a struct's fields by their names in JSON, with those of any that it embeds.
@@ -280,16 +223,13 @@ func TestOnlyFieldsThatCanMeanNoneMayBeLeftOut(t *testing.T) {
 			withNull[field] = nil
 			for _, partial := range []any{without, withNull} {
 				given, _ := json.Marshal(map[string]any{"settings": map[string]int{"disk_bytes": 1}, list: []any{whole, partial}})
-				var out strings.Builder
-				err := forecast(bytes.NewReader(given), &out)
-				isRight := err == nil
-				if !slices.Contains(optional, field) {
-					message := fmt.Sprint(err)
-					isRight = strings.Contains(message, list+"[1]") && strings.Contains(message, field) && out.Len() == 0
+				if slices.Contains(optional, field) {
+					printed(t, string(given))
+					continue
 				}
-				if !isRight {
-					t.Errorf("with no %s, got error %v from %s", field, err, given)
-				}
+				message := refusal(t, string(given))
+				expectText(t, message, strings.Contains, list+"[1]")
+				expectText(t, message, strings.Contains, field)
 			}
 		}
 	}

@@ -5,7 +5,6 @@ package main
 import (
 	"os"
 	"os/exec"
-	"path/filepath"
 	"strings"
 	"syscall"
 	"testing"
@@ -20,11 +19,7 @@ func TestResidentMemoryStaysNearTheLimitWhileManyStallsArePrinted(t *testing.T) 
 			{"action": "write", "order": "sequential", "keys": {"start": 0, "end": 3}, "per_second": 5}
 		]}]
 	}`
-	program := filepath.Join(t.TempDir(), "forecast")
-	if output, err := exec.Command("go", "build", "-buildvcs=false", "-o", program).CombinedOutput(); err != nil {
-		t.Fatalf("%v\n%s", err, output)
-	}
-	caller := exec.Command(program)
+	caller := exec.Command(buildCaller(t))
 	caller.Stdin, caller.Stderr, caller.Env = strings.NewReader(given), os.Stderr, []string{}
 	if err := caller.Run(); err != nil {
 		t.Fatal(err)
