@@ -4,6 +4,7 @@ import (
 	"encoding/json"
 	"fmt"
 	"maps"
+	"os/exec"
 	"regexp"
 	"slices"
 	"strings"
@@ -36,6 +37,103 @@ Write stall at 0:00:05, with 300 B used
 At the end, 300 B is live and 0 B is dead
 `
 	expectText(t, printed(t, given), equals, want)
+}
+
+func TestPrintsAStallThatEnded(t *testing.T) {
+	const given = `{
+		"settings": {"disk_bytes": 10000, "value_bytes": 10, "tombstone_bytes": 1, "buffer_bytes": 100,
+			"file_bytes": 100, "level_count": 4, "base_level_bytes": 1000},
+		"phases": [
+			{"seconds": 5, "disk_bytes_per_second": 0, "streams": [
+				{"action": "write", "order": "sequential", "keys": {"start": 0, "end": 100}, "per_second": 10}
+			]},
+			{"seconds": 1, "disk_bytes_per_second": 10000}
+		]
+	}`
+	const want = `
+
+Peak space at 0:00:05, with 900 B used
+  backlog 400 B: L0 400 B
+Write stall at 0:00:02, with 100 B used
+  no backlog
+  writes outran the disk; lasted 0:00:03; longest wait 0:00:03
+At the end, 500 B is live and 0 B is dead
+`
+	expectText(t, printed(t, given), strings.HasSuffix, want)
+}
+
+// oneValue has a single value in level 1, and no phases.
+func oneValue(settings string) string {
+	return fmt.Sprintf(`{
+		"settings": {%s},
+		"existing": [{"level": 1, "keys": {"start": 0, "end": 1}, "values": 1}]
+	}`, settings)
+}
+
+const oneValueOnHalfTheDisk = `     time  disk                        used     backlog  waiting writes
+  0:00:00  ##########..........     1.0 KiB         0 B               0
+
+Peak space at 0:00:00, with 1.0 KiB used
+  no backlog
+No write stalls
+At the end, 1.0 KiB is live and 0 B is dead
+`
+
+func TestPrintsOneRowIfThereAreNoPhases(t *testing.T) {
+	expectText(t, printed(t, oneValue(`"disk_bytes": 2048`)), equals, oneValueOnHalfTheDisk)
+}
+
+func TestPrintsTheLargestDiskWhenItIsFull(t *testing.T) {
+	text := printed(t, oneValue(fmt.Sprintf(`"disk_bytes": %[1]d, "value_bytes": %[1]d, "file_bytes": %[1]d`, 1<<56)))
+	expectText(t, text, strings.Contains, "  0:00:00  ####################    64.0 PiB")
+	expectText(t, text, strings.HasSuffix, "At the end, 64.0 PiB is live and 0 B is dead\n")
+}
+
+func TestTheProgramPrintsAForecastOrSaysWhyNot(t *testing.T) {
+	const noSpeed = `{
+		"settings": {"disk_bytes": 0},
+		"existing": [{%s "keys": {"start": 0, "end": 1}}],
+		"phases": [{"seconds": 1}]
+	}`
+	program := buildCaller(t)
+	for name, c := range map[string]struct {
+		given          string
+		args           []string
+		stdout, stderr string
+		exitCode       int
+	}{
+		"the largest memory limit": {
+			given:  oneValue(`"disk_bytes": 2048, "memory_limit": 18446744073709551615`),
+			stdout: oneValueOnHalfTheDisk,
+		},
+		"the least memory limit": {
+			given:  oneValue(`"disk_bytes": 2048, "memory_limit": 1`),
+			stderr: "forecast: the simulation ran out of memory (see memory_limit)\n", exitCode: 1,
+		},
+		"no level comes before no speed": {
+			given:  fmt.Sprintf(noSpeed, ``),
+			stderr: "forecast: existing[0].level is missing\n", exitCode: 1,
+		},
+		"no speed comes before a bad setting": {
+			given:  fmt.Sprintf(noSpeed, `"level": 1,`),
+			stderr: "forecast: phases[0]: disk_bytes_per_second is missing\n", exitCode: 1,
+		},
+		"an argument": {
+			given: oneValue(`"disk_bytes": 2048`), args: []string{"scenario.json"},
+			stderr: "usage: forecast < scenario.json\n", exitCode: 2,
+		},
+	} {
+		t.Run(name, func(t *testing.T) {
+			var stdout, stderr strings.Builder
+			caller := exec.Command(program, c.args...)
+			caller.Stdin, caller.Stdout, caller.Stderr = strings.NewReader(c.given), &stdout, &stderr
+			if err := caller.Run(); caller.ProcessState.ExitCode() != c.exitCode {
+				t.Errorf("got %v, want exit status %d", err, c.exitCode)
+			}
+			expectText(t, stdout.String(), equals, c.stdout)
+			expectText(t, stderr.String(), equals, c.stderr)
+		})
+	}
 }
 
 func TestTheSaleStallsWritesHoursAfterItEnds(t *testing.T) {
