@@ -1,8 +1,8 @@
 // Merges the key ranges that the caller asks for, so that their dead entries are dropped.
 
 import ./keys { KeyRange }
-import ./merge { Inputs, Merge }
-import ./tree { Source, Tree }
+import ./merge { Inputs, Merge, Source }
+import ./tree { Tree }
 
 pub type CleanupState =
   // It hasn't begun.

@@ -5,8 +5,9 @@ import ./contents { Mix, Span }
 import ./inventory { ExistingData, load_tree }
 import ./keys { KeyRange }
 import ./level { File }
+import ./merge { Source }
 import ./settings { Settings }
-import ./tree { Source, Tree }
+import ./tree { Tree }
 
 // A database that's small enough to work out by hand: ten writes fill a buffer or a file.
 pub const tiny = Settings {

@@ -76,7 +76,7 @@ pub fn file_statuses(tree: Tree) -> List<FileStatus> {
   var statuses = List<FileStatus>()
   statuses.reserve_exact(level_statuses(tree).sum(level => level.files))
   for at, file in tree.first {
-    statuses.push(status_of(file, 0, tree.merges.any(merge => at < merge.inputs.first_count)))
+    statuses.push(status_of(file, 0, tree.merges.any(merge => at < merge.inputs.first_count())))
   }
 
   for level in 1..tree.settings.level_count {

@@ -1,22 +1,27 @@
 // A merge rewrites files of one level, and those that they overlap in the next, as new files of
-// the next level. One that leaves a file in its own level is a merge into that level that takes
-// nothing from the one above.
+// the next level. Or else it rewrites one file in its own level.
 
 import ./keys { KeyRange }
 import ./level { ByteCount, File, Level }
 
-// What a merge reads. It holds ranges of keys and not just files, so that no other merge can put a
-// file in a gap that this one's output will cover.
-pub data Inputs {
-  // The upper of the two levels.
-  level: Int,
-  // How many of level 0's files it takes, counting from the oldest.
-  first_count: Int,
-  // The keys that it holds in the upper level, if it moves anything down.
-  upper: KeyRange?,
-  // The keys that it holds in the lower level.
-  lower: KeyRange,
-}
+// The merge that the tree is asked to start.
+pub type Source =
+  // All of level 0, which moves down.
+  | first_level
+  // A deeper level's file at some position, which moves down.
+  | file(level: Int, at: Int)
+  // The same, but it's rewritten in its own level.
+  | in_place(level: Int, at: Int)
+
+// The same three kinds, with what the tree has found that they read. Positions change as other
+// merges finish, so these have keys. `output_keys` includes the gaps between files, so that no
+// other merge can put a file where this one's output will go.
+pub type Inputs =
+  // The oldest `count` files of level 0.
+  | first_level(count: Int, output_keys: KeyRange)
+  // The file on `keys` in its level.
+  | file(level: Size, keys: KeyRange, output_keys: KeyRange)
+  | in_place(level: Size, keys: KeyRange)
 
 // Work is counted in bytes read or written.
 pub data Merge {
@@ -27,25 +32,39 @@ pub data Merge {
   work_left: ByteCount,
 }
 
-// Whether a file of a level below the first takes part in the merge.
-pub fn Inputs.takes(self, level: Int, file: File) -> Bool {
-  (level == @level and @moves_any_of(file.keys))
-    or (level > 0 and level - 1 == @level and @lower.overlaps(file.keys))
+pub fn Inputs.output_level(self) -> Int {
+  match self {
+    :first_level(_, _) => 1
+    :file(level, _, _) => level + 1
+    :in_place(level, _) => level
+  }
 }
 
-fn Inputs.moves_any_of(self, keys: KeyRange) -> Bool {
-  @upper is some(upper) and upper.overlaps(keys)
+// The keys of the output's level whose files it reads and replaces.
+pub fn Inputs.output_keys(self) -> KeyRange {
+  match self {
+    :first_level(_, keys) | :file(_, _, keys) | :in_place(_, keys) => keys
+  }
+}
+
+// How many of level 0's files it takes, counting from the oldest.
+pub fn Inputs.first_count(self) -> Int {
+  if self is :first_level(count, _) { count } else { 0 }
+}
+
+// Whether a file of a level below the first takes part in the merge.
+pub fn Inputs.takes(self, level: Int, file: File) -> Bool { @holds_any_of(level, file.keys) }
+
+fn Inputs.holds_any_of(self, level: Int, keys: KeyRange) -> Bool {
+  (level == @output_level() and @output_keys().overlaps(keys))
+    or (self is :file(own_level, own_keys, _) and level == own_level and own_keys.overlaps(keys))
 }
 
 pub fn Inputs.conflicts_with(self, other: Inputs) -> Bool {
-  if @level < other.level {
-    return @level + 1 == other.level and other.moves_any_of(@lower)
+  other.holds_any_of(@output_level(), @output_keys()) or match self {
+    // Level 0 has one merge at a time, or newer entries could sink below older ones.
+    :first_level(_, _) => other is :first_level(_, _)
+    :file(level, keys, _) => other.holds_any_of(level, keys)
+    :in_place(_, _) => false
   }
-
-  if @level > other.level {
-    return other.level + 1 == @level and @moves_any_of(other.lower)
-  }
-
-  // Level 0 has one merge at a time, or newer entries could sink below older ones.
-  (@level == 0 and @upper is not none and other.upper is not none) or @lower.overlaps(other.lower)
 }

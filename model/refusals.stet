@@ -49,7 +49,7 @@ fn largest_entry(settings: Settings) -> F64 {
 // A new file joins level 0's merge, where each of its entries may hide an older one.
 pub fn Refusals.note_flushed(edit self, file: File, settings: Settings) {
   for edit refusal in @oldest_first {
-    if refusal.inputs.first_count > 0 {
+    if refusal.inputs is :first_level(_, _) {
       entries = file.spans.sum(span => span.total(mix => mix.values + mix.tombstones))
       refusal.least_bytes -= entries * largest_entry(settings)
     }
@@ -59,7 +59,8 @@ pub fn Refusals.note_flushed(edit self, file: File, settings: Settings) {
 // A deeper merge can only carry off older entries, and any other may have changed the newer ones.
 pub fn Refusals.note_finished(edit self, merge: Merge) {
   @oldest_first.retain(refusal => {
-    merge.inputs.level > refusal.inputs.level or not merge.inputs.conflicts_with(refusal.inputs)
+    merge.inputs.output_level() > refusal.inputs.output_level()
+      or not merge.inputs.conflicts_with(refusal.inputs)
   })
 
   for edit refusal in @oldest_first {
@@ -86,11 +87,15 @@ pub fn Refusal.least_output(
   most_files = @least_bytes / F64(settings.file_bytes) + F64(files_below + 1)
 
   // Beside level 0's files, the layers are the older files, an upper file and dropping tombstones.
-  @least_bytes - most_files - @drift_bytes * F64(inputs.first_count + 3)
+  @least_bytes - most_files - @drift_bytes * F64(inputs.first_count() + 3)
 }
 
 // Whether the inputs start from the same file, or from level 0 with any files that it has gained.
 fn Refusal.is_for(self, inputs: Inputs) -> Bool {
-  if @inputs.upper is none or inputs.upper is none { return @inputs == inputs }
-  @inputs.level == inputs.level and (inputs.level == 0 or @inputs.upper == inputs.upper)
+  match @inputs {
+    :first_level(_, _) => inputs is :first_level(_, _)
+    :file(level, keys, _) =>
+      inputs is :file(other_level, other_keys, _) and level == other_level and keys == other_keys
+    :in_place(_, _) => inputs == @inputs
+  }
 }

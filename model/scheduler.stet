@@ -62,8 +62,8 @@ fn Scheduler.start_from(edit self, edit tree: Tree, number: Int) -> Attempt {
   claim if number > 0 and result is :started {
     chosen = tree.merges[tree.merges.size - 1].inputs
     level_end = waiting[waiting.size - 1].keys.end
-    chosen.level == number
-      and chosen.upper is some(taken)
+    chosen is :file(level, taken, _)
+      and level == number
       and waiting.any(file => file.keys == taken)
       and @turns[number].next_key == taken.end
       and @turns[number].end_key
@@ -140,7 +140,7 @@ fn urgency(tree: Tree, number: Int) -> F64? {
   }
 
   if number == 0 {
-    files = tree.first.size - tree.merges.sum(merge => merge.inputs.first_count)
+    files = tree.first.size - tree.merges.sum(merge => merge.inputs.first_count())
     if files < tree.settings.merge_at_files { return none }
     return F64(files) / F64(tree.settings.merge_at_files)
   }
@@ -150,8 +150,8 @@ fn urgency(tree: Tree, number: Int) -> F64? {
   for merge in tree.merges {
     invariant not tree.merges.is_empty() or staying == level.bytes
 
-    if merge.inputs.level == number and merge.inputs.upper is some(upper) {
-      staying -= level.overlapping(upper).sum(file => file.bytes)
+    if merge.inputs is :file(from, keys, _) and from == number {
+      staying -= level.overlapping(keys).sum(file => file.bytes)
     }
   }
 

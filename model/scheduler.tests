@@ -17,9 +17,11 @@ fn tree_with_level_one(settings: Settings, files: Int) -> Tree {
 
 // The level and the first key of what each merge is moving down.
 fn sources(tree: Tree) -> List<(Int, Int)> {
-  tree.merges.map(
-    merge => (merge.inputs.level, merge.inputs.upper?.start else panic("it moves down"))
-  )
+  tree.merges.map(merge => match merge.inputs {
+    :first_level(count, _) => (0, tree.first[..count].map(file => file.keys.start).sorted()[0])
+    :file(level, keys, _) => (Int(level), keys.start)
+    :in_place(_, _) => panic("the scheduler only moves files down")
+  })
 }
 
 fn chosen(take tree: Tree) -> List<(Int, Int)> {
@@ -85,7 +87,7 @@ test "a round starts from the lowest keys after a file that reached past the las
     for file in added { flush_now(edit tree, file) }
     merge_now(edit tree, :first_level)
     expect scheduler.start_from(edit tree, 1) == :started
-    expect tree.merges[0].inputs.upper == turn
+    expect tree.merges[0].inputs is :file(1, taken, _) and taken == turn
     finish_merges(edit tree)
   }
 }
@@ -130,7 +132,7 @@ test "files take turns in key order, however their level changes during a round"
       if free.is_empty() { break }
 
       expected = in_round else free[0]
-      expect tree.merges.last()?.inputs.upper == expected
+      expect tree.merges.last()?.inputs is some(:file(1, taken, _)) and taken == expected
       reached = expected.end
       if in_round is none { round_end = level[level.size - 1].end }
     }

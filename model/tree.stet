@@ -9,22 +9,13 @@ import ./level {
   ByteCount, File, Level, are_all_certain, join_files, look_up_in_files, newest_entry,
   spans_of_files,
 }
-import ./merge { Inputs, Merge }
+import ./merge { Inputs, Merge, Source }
 import ./refusals { Refusals }
 import ./settings { Settings }
 import ./workload { Action }
 
 // A full write buffer on its way to the first level. Work is counted in bytes read or written.
 pub data Flush { file: File, work_left: ByteCount }
-
-// What a merge starts from.
-pub type Source =
-  // All of level 0, which moves down.
-  | first_level
-  // A deeper level's file at some position, which moves down.
-  | file(level: Int, at: Int)
-  // The same, but it's rewritten in its own level.
-  | in_place(level: Int, at: Int)
 
 pub type Attempt = started | conflict | no_room
 
@@ -87,21 +78,20 @@ spec fn entry_from(deeper: [Level], at: Int, key: Int) -> Action? {
 }
 
 spec fn is_well_formed(merge: Merge, first_size: Int, deeper: [Level]) -> Bool {
-  Inputs { level, first_count, upper, lower } = merge.inputs
-  0 <= level < deeper.size
-    and lower.start < lower.end
-    and (every file in merge.output.files { lower.covers(file.keys) })
-    and deeper[level].splits_no_file(lower)
-    and if upper is some(moved) {
-      moved.start < moved.end
-        and lower.covers(moved)
-        and if level == 0 {
-          0 <= first_count <= first_size
-        } else {
-          first_count == 0 and deeper[level - 1].splits_no_file(moved)
-        }
-    } else {
-      first_count == 0
+  output_keys = merge.inputs.output_keys()
+  1 <= merge.inputs.output_level() <= deeper.size
+    and output_keys.start < output_keys.end
+    and (every file in merge.output.files { output_keys.covers(file.keys) })
+    and deeper[merge.inputs.output_level() - 1].splits_no_file(output_keys)
+    and match merge.inputs {
+      :first_level(count, _) => 0 <= count <= first_size
+      :file(level, keys, _) => {
+        level >= 1
+          and keys.start < keys.end
+          and output_keys.covers(keys)
+          and deeper[level - 1].splits_no_file(keys)
+      }
+      :in_place(_, _) => true
     }
 }
 
@@ -110,7 +100,7 @@ pub proof fn no_file_is_in_two_merges(tree: Tree, i: Int, j: Int) {
 
   spec one = tree.merges[i].inputs
   spec other = tree.merges[j].inputs
-  claim one.first_count == 0 or other.first_count == 0
+  claim one.first_count() == 0 or other.first_count() == 0
   claim every number in 1..tree.settings.level_count {
     every file in tree.level(number).files {
       not (one.takes(number, file) and other.takes(number, file))
@@ -273,63 +263,60 @@ pub fn Tree.start_merge(edit self, source: Source) -> Attempt {
 // Quickly returns a size that a merge's output surely reaches, going by an earlier refusal.
 fn Tree.least_output(self, inputs: Inputs) -> F64 {
   refusal = @refusals.find(inputs) else return 0.0
-  files_below = @deeper.get(inputs.level + 1)?.files.size else 0
+  files_below = @deeper.get(inputs.output_level())?.files.size else 0
   refusal.least_output(inputs, @drops_tombstones(inputs), files_below, @settings)
 }
 
 // A tombstone has to stay while a deeper file may hold the value that it hides.
 fn Tree.drops_tombstones(self, inputs: Inputs) -> Bool {
-  not @has_files_below(inputs.level + 1, inputs.lower)
+  not @has_files_below(inputs.output_level(), inputs.output_keys())
 }
 
 fn Tree.inputs_for(self, source: Source) -> Inputs {
   match source {
     :first_level => {
-      var upper = @first[0].keys
+      var keys = @first[0].keys
       for at, file in @first {
-        invariant every earlier in @first[..at] { upper.covers(earlier.keys) }
-        invariant if @is_certain { upper.start >= 0 }
+        invariant every earlier in @first[..at] { keys.covers(earlier.keys) }
+        invariant if @is_certain { keys.start >= 0 }
 
-        upper = upper.joined(file.keys)
+        keys = keys.joined(file.keys)
       }
 
-      Inputs { level: 0, first_count: @first.size, upper, lower: @level(1).widened(upper) }
+      :first_level(@first.size, @level(1).widened(keys))
     }
     :file(level, at) => {
-      upper = @level(level).files[at].keys
-      Inputs { level, first_count: 0, upper, lower: @level(level + 1).widened(upper) }
+      keys = @level(level).files[at].keys
+      :file(level, keys, @level(level + 1).widened(keys))
     }
-    :in_place(level, at) => {
-      Inputs { level: level - 1, first_count: 0, upper: none, lower: @level(level).files[at].keys }
-    }
+    :in_place(level, at) => :in_place(level, @level(level).files[at].keys)
   }
 }
 
 // Works out what a merge will write, and how much work that is.
 fn Tree.plan(self, inputs: Inputs) -> Merge {
   claim result.inputs == inputs
-  claim every file in result.output.files { inputs.lower.covers(file.keys) }
+  claim every file in result.output.files { inputs.output_keys().covers(file.keys) }
   spec is_known = @is_certain and can_merge(inputs, @first, @deeper)
   claim if is_known { is_faithful(result, @first, @deeper) }
 
-  older = @level(inputs.level + 1).overlapping(inputs.lower)
-  newer = if inputs.level == 0 {
-    @first[..inputs.first_count]
-  } else if inputs.upper is some(upper) {
-    @level(inputs.level).overlapping(upper)
-  } else {
-    []
+  (output_level, output_keys) = (inputs.output_level(), inputs.output_keys())
+  older = @level(output_level).overlapping(output_keys)
+  newer: [File] = match inputs {
+    :first_level(count, _) => @first[..count]
+    :file(level, keys, _) => @level(level).overlapping(keys)
+    :in_place(_, _) => []
   }
 
-  var contents = Contents(inputs.lower)
-  proof if is_known { spans_of_files(older, inputs.lower) }
+  var contents = Contents(output_keys)
+  proof if is_known { spans_of_files(older, output_keys) }
   contents.overwrite(older.flat_map(file => file.spans))
   prove if is_known {
-    are_all_certain(newer) and every file in newer { inputs.lower.covers(file.keys) }
+    are_all_certain(newer) and every file in newer { output_keys.covers(file.keys) }
   }
 
   for at, file in newer {
-    invariant contents.keys == inputs.lower
+    invariant contents.keys == output_keys
     invariant if is_known {
       are_certain(contents.spans) and every key: Int {
         entry_in(contents.spans, key)
@@ -342,17 +329,17 @@ fn Tree.plan(self, inputs: Inputs) -> Merge {
   }
 
   prove if is_known {
-    every key in inputs.lower.start..inputs.lower.end {
+    every key in output_keys.start..output_keys.end {
       entry_in(contents.spans, key)
         == (moving(inputs, @first, @deeper, key)
-          else newest_entry(@deeper[inputs.level].files, key))
+          else newest_entry(@deeper[output_level - 1].files, key))
     }
   }
 
   if @drops_tombstones(inputs) { contents.drop_tombstones() }
 
   sizes = @settings.entry_sizes()
-  output = match @deeper.get(inputs.level + 1) {
+  output = match @deeper.get(output_level) {
     some(below) => Level.of(contents, sizes, @settings.file_bytes, below)
     none => Level.of(contents, sizes, @settings.file_bytes)
   }
@@ -417,7 +404,7 @@ pub fn Tree.finish_merge(edit self, at: Int) {
 
   // It removes no file but its own, so the other merges' inputs still exist.
   spec own = (old @merges)[at].inputs
-  claim identical(@first, (old @first)[own.first_count..])
+  claim identical(@first, (old @first)[own.first_count()..])
   claim every number in 1..@settings.level_count {
     every file in (old self).level(number).files {
       own.takes(number, file) or @level(number).holds(file)
@@ -426,13 +413,15 @@ pub fn Tree.finish_merge(edit self, at: Int) {
 
   @refusals.note_finished(@merges[at])
   Merge { inputs, output, .. } = @merges.remove(at)
-  if inputs.level == 0 {
-    @used_bytes -= @first[..inputs.first_count].sum(file => file.bytes)
-    @first.remove_range(0, inputs.first_count)
-  } else if inputs.upper is some(upper) {
-    @used_bytes -= @deeper[inputs.level - 1].replace(upper, Level())
+  match inputs {
+    :first_level(count, _) => {
+      @used_bytes -= @first[..count].sum(file => file.bytes)
+      @first.remove_range(0, count)
+    }
+    :file(level, keys, _) => @used_bytes -= @deeper[level - 1].replace(keys, Level())
+    :in_place(_, _) => {}
   }
 
-  @used_bytes -= @deeper[inputs.level].replace(inputs.lower, output)
+  @used_bytes -= @deeper[inputs.output_level() - 1].replace(inputs.output_keys(), output)
   proof if @is_certain { finishing_keeps_values(old self, at, @first, @deeper) }
 }

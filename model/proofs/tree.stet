@@ -3,33 +3,29 @@
 part of tree
 
 spec fn can_merge(inputs: Inputs, first: [File], deeper: [Level]) -> Bool {
-  Inputs { level, first_count, upper, lower } = inputs
-  0 <= level < deeper.size
-    and lower.start >= 0
-    and deeper[level].splits_no_file(lower)
-    and if upper is some(moved) {
-      lower.covers(moved)
-        and if level == 0 {
-          0 <= first_count <= first.size
-            and every at in 0..first_count { moved.covers(first[at].keys) }
-        } else {
-          first_count == 0 and deeper[level - 1].splits_no_file(moved)
-        }
-    } else {
-      first_count == 0
+  output_keys = inputs.output_keys()
+  1 <= inputs.output_level() <= deeper.size
+    and output_keys.start >= 0
+    and deeper[inputs.output_level() - 1].splits_no_file(output_keys)
+    and match inputs {
+      :first_level(count, _) => {
+        0 <= count <= first.size and every at in 0..count { output_keys.covers(first[at].keys) }
+      }
+      :file(level, keys, _) => {
+        level >= 1 and output_keys.covers(keys) and deeper[level - 1].splits_no_file(keys)
+      }
+      :in_place(_, _) => true
     }
 }
 
 // The entry that a merge moves down for a key.
 spec fn moving(inputs: Inputs, first: [File], deeper: [Level], key: Int) -> Action? {
-  if inputs.level == 0 {
-    return newest_entry(first[..inputs.first_count.clamp(0, first.size)], key)
-  }
-
-  if inputs.upper is some(upper) and upper.has(key) {
-    newest_entry(deeper.get(inputs.level - 1)?.files else [], key)
-  } else {
-    none
+  match inputs {
+    :first_level(count, _) => newest_entry(first[..count.clamp(0, first.size)], key)
+    :file(level, keys, _) => {
+      if keys.has(key) { newest_entry(deeper.get(level - 1)?.files else [], key) } else { none }
+    }
+    :in_place(_, _) => none
   }
 }
 
@@ -39,15 +35,16 @@ spec fn agree(one: Action?, other: Action?) -> Bool {
 
 // Whether a reader would find the same values through the output as through the inputs.
 spec fn is_faithful(merge: Merge, first: [File], deeper: [Level]) -> Bool {
-  Inputs { level, first_count, upper, lower } = merge.inputs
+  output_level = merge.inputs.output_level()
+  output_keys = merge.inputs.output_keys()
   are_all_certain(merge.output.files)
-    and (every at in 0..min(first_count, first.size) {
-      upper is some(moved) and moved.covers(first[at].keys)
+    and (every at in 0..min(merge.inputs.first_count(), first.size) {
+      output_keys.covers(first[at].keys)
     })
-    and every key in lower.start..lower.end {
+    and every key in output_keys.start..output_keys.end {
       agree(
-        newest_entry(merge.output.files, key) else entry_from(deeper, level + 1, key),
-        moving(merge.inputs, first, deeper, key) else entry_from(deeper, level, key),
+        newest_entry(merge.output.files, key) else entry_from(deeper, output_level, key),
+        moving(merge.inputs, first, deeper, key) else entry_from(deeper, output_level - 1, key),
       )
     }
 }
@@ -70,13 +67,12 @@ proof fn nothing_below(deeper: [Level], from: Int, keys: KeyRange) {
 
 // Whether `after` is `before` with the merge's inputs replaced by its output.
 spec fn has_merged(merge: Merge, before: [Level], after: [Level]) -> Bool {
-  Inputs { level, upper, lower, .. } = merge.inputs
   after.size == before.size and every at in 0..before.size {
     every key: Int {
       newest_entry(after[at].files, key)
-        == if at == level and lower.has(key) {
+        == if at == merge.inputs.output_level() - 1 and merge.inputs.output_keys().has(key) {
           newest_entry(merge.output.files, key)
-        } else if at == level - 1 and upper is some(moved) and moved.has(key) {
+        } else if merge.inputs is :file(level, keys, _) and at == level - 1 and keys.has(key) {
           none
         } else {
           newest_entry(before[at].files, key)
@@ -100,8 +96,8 @@ proof fn levels_keep_values(
   require from >= 0 and Int.min_value() <= key <= Int.max_value()
   decreases before.size - from
 
-  spec level = merge.inputs.level
-  spec arrived = if from == level and merge.inputs.lower.has(key) {
+  spec arrived = if from == merge.inputs.output_level() - 1
+      and merge.inputs.output_keys().has(key) {
     moving(merge.inputs, first, before, key)
   } else {
     none
@@ -119,7 +115,7 @@ proof fn finishing_keeps_values(tree: Tree, at: Int, first: [File], deeper: [Lev
 
   spec merge = tree.merges[at]
 
-  require identical(first, tree.first[merge.inputs.first_count..])
+  require identical(first, tree.first[merge.inputs.first_count()..])
     and has_merged(merge, tree.deeper, deeper)
 
   claim every key: Int {
@@ -127,7 +123,7 @@ proof fn finishing_keeps_values(tree: Tree, at: Int, first: [File], deeper: [Lev
       == tree.has_value(key)
   } by {
     levels_keep_values(merge, tree.first, tree.deeper, deeper, 0, key)
-    taken = tree.first[..merge.inputs.first_count]
+    taken = tree.first[..merge.inputs.first_count()]
     join_files(taken, first)
     look_up_in_files(taken)
   }
@@ -152,16 +148,17 @@ proof fn stays_faithful(
   require is_well_formed(other, first.size, before) and is_faithful(other, first, before)
   require not other.inputs.conflicts_with(merge.inputs)
 
-  spec rest = first[merge.inputs.first_count..]
+  spec rest = first[merge.inputs.first_count()..]
   claim is_faithful(other, rest, after)
 
-  Inputs { level, lower, .. } = other.inputs
-  prove every key in lower.start..lower.end {
+  spec output_level = other.inputs.output_level()
+  spec output_keys = other.inputs.output_keys()
+  prove every key in output_keys.start..output_keys.end {
     agree(
-      newest_entry(other.output.files, key) else entry_from(after, level + 1, key),
-      moving(other.inputs, rest, after, key) else entry_from(after, level, key),
+      newest_entry(other.output.files, key) else entry_from(after, output_level, key),
+      moving(other.inputs, rest, after, key) else entry_from(after, output_level - 1, key),
     )
   } by {
-    levels_keep_values(merge, first, before, after, level + 1, key)
+    levels_keep_values(merge, first, before, after, output_level, key)
   }
 }
