@@ -10,20 +10,20 @@ const few_spans = 16
 const blend_tolerance = 0.01
 
 // Replaces each run of neighbors that are nearly alike with their average, which has as many values
-// and tombstones. Only keys that are `scattered`, and in doubt, can change.
-pub fn blend(edit spans: List<Span>, scattered: KeySet) {
+// and tombstones. Only keys that are `blendable`, and in doubt, can change.
+pub fn blend(edit spans: List<Span>, blendable: KeySet) {
   claim if are_certain(old spans) { identical(spans, old spans) }
-  claim every span in old spans { scattered.covers(span.keys) or is_among(span, spans) }
+  claim every span in old spans { blendable.covers(span.keys) or is_among(span, spans) }
 
-  if spans.size <= few_spans or scattered.is_empty() { return }
+  if spans.size <= few_spans or blendable.is_empty() { return }
 
   var runs = List<Span>(), run_start = 0
   for at, span in spans {
     if runs.last() is some(run)
         and span.has_doubt()
         and spans[run_start].nearly_carries_on_as(span, run.keys.end)
-        and scattered.covers(run.keys)
-        and scattered.covers(span.keys) {
+        and blendable.covers(run.keys)
+        and blendable.covers(span.keys) {
       runs[runs.size - 1] = run.averaged_with(span)
     } else {
       runs.push(span)

@@ -130,7 +130,7 @@ pub fn Buffer.add(edit self, stream: Stream, wanted: Int) -> Int {
 pub fn Buffer.end_second(edit self) { @history.end_second() }
 
 // Adds the keys that its random entries may have.
-pub fn Buffer.add_scattered_to(self, edit keys: KeySet) {
+pub fn Buffer.add_random_keys_to(self, edit keys: KeySet) {
   for pattern, _ in @tallies {
     if pattern.order is :random { keys.add(pattern.keys) }
   }

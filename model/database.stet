@@ -26,7 +26,7 @@ pub type Database {
   sealed: File? = none,
   // The keys that merges may blend, which are those of the random entries in full buffers. Blending
   // can move the live bytes, so a cleanup request empties this for the merges that it sets off.
-  scattered: KeySet = KeySet(),
+  blendable: KeySet = KeySet(),
   // Why flushes have lost time to merges or to a full disk, if they haven't caught up since.
   late_from: Cause? = none,
   pub readonly tree: Tree,
@@ -62,7 +62,7 @@ pub fn Database.offer(edit self, streams: [Stream]) {
 
 pub fn Database.request_cleanup(edit self, keys: KeyRange) {
   @cleaner.request(keys)
-  @scattered = KeySet()
+  @blendable = KeySet()
   @needs_scheduling = true
 }
 
@@ -107,7 +107,7 @@ pub fn Database.start_jobs(edit self, second: Int) {
 
   @queue.drain_into(edit @buffer)
   if @buffer.is_full() and @sealed is none and @tree.flush is none {
-    @buffer.add_scattered_to(edit @scattered)
+    @buffer.add_random_keys_to(edit @blendable)
     @sealed = @buffer.seal()
     @queue.drain_into(edit @buffer)
   }
@@ -148,7 +148,7 @@ pub fn Database.work(edit self, budget: Size) -> Int? {
     if @cleaner.owns(@tree.merges[at]) {
       @cleaner.note_finished(@tree.merges[at])
     } else {
-      @tree.blend_output(at, @scattered)
+      @tree.blend_output(at, @blendable)
     }
 
     @tree.finish_merge(at)

@@ -125,8 +125,8 @@ pub fn Level.of(
   level
 }
 
-// Has neighbors among the `scattered` keys share a figure, where a file has many that are close.
-pub fn Level.blend(edit self, scattered: KeySet) {
+// Has neighbors among the `blendable` keys share a figure, where a file has many that are close.
+pub fn Level.blend(edit self, blendable: KeySet) {
   claim @bytes == old @bytes and @files.size == old @files.size
   claim every at, file in @files {
     file.keys == (old @files)[at].keys and file.bytes == (old @files)[at].bytes
@@ -134,7 +134,7 @@ pub fn Level.blend(edit self, scattered: KeySet) {
 
   claim if are_all_certain(old @files) { identical(self, old self) }
 
-  for at in 0..@files.size { blend(edit @files[at].spans, scattered) }
+  for at in 0..@files.size { blend(edit @files[at].spans, blendable) }
 }
 
 // Returns how far a file in the level above may reach if it begins at `start`.

@@ -394,8 +394,8 @@ fn Tree.advance_merge(edit self, at: Int, work: Int) {
 }
 
 // Blends the files that a merge has written, which keeps their keys and their sizes.
-pub fn Tree.blend_output(edit self, at: Int, scattered: KeySet) {
-  @merges[at].output.blend(scattered)
+pub fn Tree.blend_output(edit self, at: Int, blendable: KeySet) {
+  @merges[at].output.blend(blendable)
 }
 
 // Replaces a merge's inputs with its output, and frees their room.

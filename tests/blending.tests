@@ -11,9 +11,9 @@ import ../model/stripes { Stripes }
 import ../model/workload { Action, Phase, Stream }
 
 fn blended(take spans: List<Span>, keys: KeyRange) -> List<Span> {
-  var scattered = KeySet()
-  scattered.add(keys)
-  blend(edit spans, scattered)
+  var blendable = KeySet()
+  blendable.add(keys)
+  blend(edit spans, blendable)
   spans
 }
 
@@ -67,18 +67,18 @@ fn scaled(mix: Mix, scale: F64) -> Mix {
   Mix { values: mix.values * scale, tombstones: mix.tombstones * scale }
 }
 
-test "blending keeps the totals, and moves only doubtful chances of scattered keys, by under 2.1%" (
+test "blending keeps the totals, and moves only doubtful chances of blendable keys, by under 2.1%" (
   seed: u32,
 ) {
   var rng = random.new(seed)
   before = drifting_spans(edit rng)
-  scattered = KeyRange(rng.below(50), 50 + rng.below(500))
-  after = blended(before, scattered)
+  blendable = KeyRange(rng.below(50), 50 + rng.below(500))
+  after = blended(before, blendable)
 
   var values = 0.0, tombstones = 0.0
   for key in 0..=(before.last()?.keys.end else 0) {
     (was, now) = (mix_at(before, key), mix_at(after, key))
-    if not scattered.has(key) or was.values == 1.0 or was.tombstones == 1.0 { expect now == was }
+    if not blendable.has(key) or was.values == 1.0 or was.tombstones == 1.0 { expect now == was }
     expect (now.values > 0.0, now.tombstones > 0.0) == (was.values > 0.0, was.tombstones > 0.0)
     expect (now.values - was.values).abs() + (now.tombstones - was.tombstones).abs()
       <= 0.021 * (was.values + was.tombstones)
