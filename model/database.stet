@@ -1,5 +1,7 @@
 // The path that writes take: from the queue to the write buffer, and then to files that are merged.
 
+part stalls
+
 import ./buffer { Buffer }
 import ./cleanup { Cleaner }
 import ./keys { KeyRange, KeySet }
@@ -8,15 +10,6 @@ import ./queue { Queue }
 import ./scheduler { Scheduler }
 import ./tree { Tree }
 import ./workload { Stream, are_sound, rate_of }
-
-// Why writes have to wait. If a flush was held up, that stays the cause until flushes catch up.
-pub type Cause =
-  // They arrive faster than the disk can flush them.
-  | slow_flush
-  // Level 0 has too many files, because merging has fallen behind.
-  | slow_merges
-  // A flush has no room, or level 0 has too many files while some merge has none.
-  | no_room
 
 pub type Database {
   pub readonly queue: Queue = Queue(),
@@ -27,13 +20,13 @@ pub type Database {
   // The keys that merges may blend, which are those of the random entries in full buffers. Blending
   // can move the live bytes, so a cleanup request empties this for the merges that it sets off.
   blendable: KeySet = KeySet(),
-  // Why flushes have lost time to merges or to a full disk, if they haven't caught up since.
+  // Why flushes have lost time, if they haven't caught up since. Only `update_blame` changes it.
   late_from: Cause? = none,
   pub readonly tree: Tree,
   scheduler: Scheduler,
   pub readonly cleaner: Cleaner = Cleaner(),
-  // Those two would make the same choices until a job ends, a cleanup is requested or the disk's
-  // size changes, so they're only asked again then.
+  // The scheduler and the cleaner would make the same choices until a job ends, a cleanup is
+  // requested or the disk's size changes, so they're only asked again then.
   needs_scheduling: Bool = true,
   // Whether a merge has been refused room since a job last ended or the disk's size changed.
   merge_lacks_room: Bool = false,
@@ -89,9 +82,7 @@ pub fn Database.set_disk_bytes(edit self, disk_bytes: Int) -> Bool {
   if disk_bytes == @tree.settings.disk_bytes { return true }
   if not @tree.set_disk_bytes(disk_bytes) { return false }
   @reconsider_merges()
-
-  // A full disk runs no merges, so `work` hasn't noted that its flush is late.
-  if @is_full() { @late_from = :no_room }
+  @update_blame(:disk_resized)
   true
 }
 
@@ -113,7 +104,7 @@ pub fn Database.start_jobs(edit self, second: Int) {
   }
 
   if @sealed is some(file) and not @is_crowded() and @tree.start_flush(file) { @sealed = none }
-  if @sealed is none and @tree.flush is none { @late_from = none }
+  @update_blame(:flush_tried)
 
   if @needs_scheduling {
     @start_merges(second)
@@ -145,30 +136,40 @@ pub fn Database.work(edit self, budget: Size) -> Int? {
   claim if result is none { budget == 0 or @is_idle() }
 
   if @tree.merges.find_where(merge => merge.work_left == 0) is some(at) {
-    if @cleaner.owns(@tree.merges[at]) {
-      @cleaner.note_finished(@tree.merges[at])
-    } else {
-      @tree.blend_output(at, @blendable)
-    }
-
-    @tree.finish_merge(at)
-    @reconsider_merges()
+    @finish_merge(at)
     return 0
   }
 
   if budget == 0 or @is_idle() { return none }
+  if @tree.flush is none { @work_on_merges(budget) } else { @work_on_flush(budget) }
+}
 
-  if @tree.flush is none {
-    if @obstacle() is some(cause) { @late_from = cause }
-    spent = @tree.work_on_merges(budget)
-    @merge_work += spent
-    return spent
-  }
-
+fn Database.work_on_flush(edit self, budget: Size) -> Int {
   spent = @tree.work_on_flush(budget)
   @flush_work += spent
   if @tree.flush is none { @reconsider_merges() }
   spent
+}
+
+fn Database.work_on_merges(edit self, budget: Size) -> Int {
+  @update_blame(:merges_get_time)
+  spent = @tree.work_on_merges(budget)
+  @merge_work += spent
+  spent
+}
+
+// A cleanup's merge is credited to it, and isn't blended, since that could move the live bytes.
+fn Database.finish_merge(edit self, at: Int) {
+  claim @tree.work_left() == (old @tree).work_left()
+
+  if @cleaner.owns(@tree.merges[at]) {
+    @cleaner.note_finished(@tree.merges[at])
+  } else {
+    @tree.blend_output(at, @blendable)
+  }
+
+  @tree.finish_merge(at)
+  @reconsider_merges()
 }
 
 fn Database.reconsider_merges(edit self) {
@@ -179,27 +180,3 @@ fn Database.reconsider_merges(edit self) {
 pub fn Database.is_idle(self) -> Bool { @tree.flush is none and @tree.merges.is_empty() }
 
 fn Database.is_crowded(self) -> Bool { @tree.first.size >= @tree.settings.stall_at_files }
-
-// The rest of these describe the state that `start_jobs` leaves.
-
-// Whether a flush or a merge is being put off for want of room.
-pub fn Database.is_short_of_room(self) -> Bool {
-  @merge_lacks_room or (@sealed is not none and not @is_crowded())
-}
-
-// Whether nothing more can be flushed without a new cleanup or a larger disk, since no job is left
-// to free any room.
-pub fn Database.is_full(self) -> Bool { @sealed is not none and @is_idle() }
-
-// What keeps a full buffer's flush from starting, if one is waiting.
-pub fn Database.obstacle(self) -> Cause? {
-  if @sealed is none { return none }
-  if @is_short_of_room() { :no_room } else { :slow_merges }
-}
-
-pub fn Database.stall_cause(self) -> Cause? {
-  claim (result is none) == (@queue.waiting == 0)
-
-  if @queue.waiting == 0 { return none }
-  @obstacle() else @late_from else :slow_flush
-}
