@@ -1,6 +1,7 @@
 // How much of what the files hold is still needed.
 
-import ./contents { Mix, Span }
+import hint
+import ./contents { EntrySizes, Mix, Span }
 import ./keys { KeyRange }
 import ./level { File }
 import ./tree { Tree }
@@ -48,7 +49,14 @@ fn Layers.files_left(self, layer: Int) -> [File] {
   }
 }
 
-fn Layers.span(self, layer: Int) -> read Span { @files_left(layer)[0].spans[@span_at[layer]] }
+// Returns the first of the files left. Every pass over the layers calls this, so it makes no slice.
+fn Layers.file(self, layer: Int) -> read File {
+  levels = @file_at.size
+  if layer < levels { return @tree.level(levels - layer).files[@file_at[layer]] }
+  @tree.first[layer - levels]
+}
+
+fn Layers.span(self, layer: Int) -> read Span { @file(layer).spans[@span_at[layer]] }
 
 fn Layers.start(self, layer: Int) -> Int { @span(layer).keys.start }
 
@@ -56,71 +64,128 @@ fn Layers.is_before(self, one: Int, other: Int) -> Bool {
   (@start(one), one) < (@start(other), other)
 }
 
-// Moves a layer on to its first span that reaches past `key`. Returns false if there's none.
+// Starts a layer at its first span that reaches past `key`. Returns false if there's none.
 fn Layers.seek(edit self, layer: Int, key: Int) -> Bool {
   passed = @files_left(layer).partition_point(file => file.keys.end <= key)
   if passed == @files_left(layer).size { return false }
-  if passed > 0 {
-    @file_at[layer] += passed
-    @span_at[layer] = 0
-  }
-
+  if passed > 0 { @file_at[layer] = passed }
   while @span(layer).keys.end <= key { @span_at[layer] += 1 }
   true
 }
 
-// Goes through the keys in stretches that are each in the same spans throughout. It doesn't lay the
-// files in a Contents as a merge does, since that rounds shares, which can add up to many bytes.
+// Moves a layer on to its next span. Returns false if there's none.
+fn Layers.advance(edit self, layer: Int) -> Bool {
+  if @span_at[layer] + 1 < @file(layer).spans.size {
+    @span_at[layer] += 1
+    return true
+  }
+
+  if @files_left(layer).size == 1 { return false }
+  @file_at[layer] += 1
+  @span_at[layer] = 0
+  true
+}
+
+// The layers that have entries left, as the keys are gone through in order.
+//
+// With u32s here and in Layers, a level 0 file takes 12 bytes, which is an eighth of what it takes
+// in the tree. go/heaps.c always leaves a question that much.
+type Sweep {
+  layers: Layers,
+  // Those whose spans have the present key, oldest first.
+  present: List<u32>,
+  // Those whose spans are still to come, soonest first.
+  ahead: Heap<u32>,
+}
+
+fn Sweep.new(tree: read Tree, start: Int) -> Sweep {
+  var sweep = Sweep { layers: Layers(tree), present: [], ahead: Heap() }
+  count = sweep.layers.span_at.size
+  sweep.ahead.reserve(count)
+  sweep.present.reserve_exact(count)
+  for layer in 0..count {
+    if sweep.layers.seek(layer, start) { sweep.queue_up(u32(layer)) }
+  }
+
+  sweep
+}
+
+fn Sweep.queue_up(edit self, layer: u32) { @ahead.push(layer, (a, b) => @layers.is_before(a, b)) }
+
+// Makes the layers present whose spans have begun by `key`.
+fn Sweep.admit_begun(edit self, key: Int) {
+  while @ahead.peek() is some(next) and @layers.start(next) <= key {
+    @present.insert(@present.partition_point(layer => layer < next), next)
+    @ahead.pop((a, b) => @layers.is_before(a, b))
+  }
+}
+
+// Sends the layers whose spans have ended by `key` back to wait for their next.
+fn Sweep.requeue_ended(edit self, key: Int) {
+  var kept = 0
+  for at in 0..@present.size {
+    layer = @present[at]
+    if @layers.span(layer).keys.end > key {
+      @present[kept] = layer
+      kept += 1
+    } else if @layers.advance(layer) {
+      @queue_up(layer)
+    }
+  }
+
+  @present.truncate(kept)
+}
+
+// Returns the newest entries on a first stretch of `keys`, in which no span begins or ends.
+fn Sweep.newest_entries(self, keys: KeyRange) -> Span {
+  end = min(@ahead.peek().map(next => @layers.start(next)) else keys.end, keys.end)
+  var newest = Span { keys: KeyRange(keys.start, end), mix: Mix {} }
+  for layer in @present {
+    span = @layers.span(layer)
+    newest.keys.end = min(newest.keys.end, span.keys.end)
+
+    // Most spans have no stripes, and the first branch is just a quicker way to lay those.
+    if span.striped is none and newest.striped is none {
+      newest.mix = span.mix.over(newest.mix)
+    } else {
+      hint.cold_path()
+      newest = span.unshared().on(newest.keys).over(newest.on(newest.keys))
+    }
+  }
+
+  newest
+}
+
+// Returns the size of all the entries on a stretch, hidden or not. It has a quick branch too.
+fn Sweep.held_bytes(self, stretch: KeyRange, sizes: EntrySizes) -> F64 {
+  width = F64(stretch.width())
+  @present.sum(layer => {
+    span = @layers.span(layer)
+    if span.striped is none {
+      width * span.mix.bytes_per_key(sizes)
+    } else {
+      hint.cold_path()
+      span.unshared().on(stretch).bytes(sizes)
+    }
+  })
+}
+
+// Adds the keys up a stretch at a time. It doesn't lay the files in a Contents as a merge does,
+// since that rounds shares, which can add up to many bytes.
 pub fn space_in(tree: Tree, keys: KeyRange) -> Space {
   sizes = tree.settings.entry_sizes()
-
-  // The layers whose spans are still to come, and in order, those whose spans have `key`. With
-  // u32s, a level 0 file takes an eighth as much here as in the tree, and Go always allows that.
-  var layers = Layers(tree), ahead = Heap<u32>(), present = List<u32>()
-  ahead.reserve(layers.span_at.size)
-  present.reserve_exact(layers.span_at.size)
-  for layer in 0..layers.span_at.size { queue_up(u32(layer), keys.start, edit layers, edit ahead) }
-
-  var key = keys.start, live = ByteSum {}, dead = ByteSum {}
+  var sweep = Sweep(tree, keys.start), key = keys.start, live = ByteSum {}, dead = ByteSum {}
   while key < keys.end {
-    while ahead.peek() is some(next) and layers.start(next) <= key {
-      present.insert(present.partition_point(layer => layer < next), next)
-      ahead.pop((a, b) => layers.is_before(a, b))
-    }
-
-    end = min(ahead.peek().map(next => layers.start(next)) else keys.end, keys.end)
-    var newest = Span { keys: KeyRange(key, end), mix: Mix {} }
-    for layer in present {
-      span = layers.span(layer)
-      newest.keys.end = min(newest.keys.end, span.keys.end)
-
-      // Most spans have no stripes, and the first branch is just a quicker way to lay those.
-      if span.striped is none and newest.striped is none {
-        newest.mix = span.mix.over(newest.mix)
-      } else {
-        newest = span.unshared().on(newest.keys).over(newest.on(newest.keys))
-      }
-    }
-
-    // One pass adds up what the layers hold here, and moves on those whose spans have ended.
-    key = newest.keys.end
-    var held = 0.0
-    present.retain(layer => {
-      span = layers.span(layer)
-      held += span.unshared().on(newest.keys).bytes(sizes)
-      goes_on = span.keys.end > key
-      if not goes_on { queue_up(layer, key, edit layers, edit ahead) }
-      goes_on
-    })
-
+    sweep.admit_begun(key)
+    newest = sweep.newest_entries(KeyRange(key, keys.end))
+    held = sweep.held_bytes(newest.keys, sizes)
     needed = newest.total(mix => mix.values * F64(sizes.value_bytes))
     live.add(needed)
     dead.add(max(held - needed, 0.0))  // With tiny shares, rounding can take it just below 0.
+
+    key = newest.keys.end
+    sweep.requeue_ended(key)
   }
 
   Space { live_bytes: live.rounded(), dead_bytes: dead.rounded() }
-}
-
-fn queue_up(layer: u32, key: Int, edit layers: Layers, edit ahead: Heap<u32>) {
-  if layers.seek(layer, key) { ahead.push(layer, (a, b) => layers.is_before(a, b)) }
 }
