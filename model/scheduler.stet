@@ -81,7 +81,7 @@ fn Scheduler.start_from(edit self, edit tree: Tree, number: Int) -> Attempt {
   edit turns = @turns[number]
   (from, to) = turns.still_to_go(tree.level(number))
   for turn in from..to + count {
-    invariant tree.is_unchanged_from(old tree) and turns == earlier
+    invariant tree.is_same_but_for_refusals(old tree) and turns == earlier
     invariant every at, file in waiting {
       if (earlier.is_in_round(file.keys) and at < turn) or at < turn - to {
         (old tree).is_blocked(:file(number, at))

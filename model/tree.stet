@@ -163,7 +163,7 @@ pub fn Tree.load_first(edit self, take file: File) -> Bool {
   @used_bytes += file.bytes
   @peak_bytes = max(@peak_bytes, @used_bytes)
   @is_certain = proof_only(@is_certain and file.is_certain())
-  @refusals.note_flushed(file, @settings)
+  @refusals.note_added_to_first(file)
   @first.push(file)
   true
 }
@@ -216,7 +216,7 @@ pub fn Tree.work_on_flush(edit self, budget: Size) -> Int {
   spent = min(budget, flush.work_left)
   flush.work_left -= spent
   if flush.work_left == 0 and @flush.take() is some(finished) {
-    @refusals.note_flushed(finished.file, @settings)
+    @refusals.note_added_to_first(finished.file)
     @first.push(finished.file)
   }
 
@@ -229,7 +229,7 @@ pub spec fn Tree.is_blocked(self, source: Source) -> Bool {
 }
 
 // Whether nothing has changed but what it remembers of the merges that were refused room.
-pub spec fn Tree.is_unchanged_from(self, earlier: Tree) -> Bool {
+pub spec fn Tree.is_same_but_for_refusals(self, earlier: Tree) -> Bool {
   identical(self, Tree { ..earlier, refusals: @refusals })
 }
 
@@ -241,7 +241,7 @@ pub fn Tree.start_merge(edit self, source: Source) -> Attempt {
   claim if result is :started {
     @merges[@merges.size - 1].inputs == (old self).inputs_for(source)
   } else {
-    @is_unchanged_from(old self)
+    @is_same_but_for_refusals(old self)
   }
 
   inputs = @inputs_for(source)
@@ -250,7 +250,7 @@ pub fn Tree.start_merge(edit self, source: Source) -> Attempt {
 
   merge = @plan(inputs)
   if not @has_room_for(merge.output.bytes) {
-    @refusals.add(merge, @drops_tombstones(inputs), @settings)
+    @refusals.add(merge, @drops_tombstones(inputs))
     return :no_room
   }
 
