@@ -9,7 +9,6 @@ import "C"
 import (
 	_ "embed"
 	"errors"
-	"fmt"
 	"runtime"
 	"sync"
 	"unsafe"
@@ -52,24 +51,15 @@ type Simulation struct {
 // New starts a simulation of a database that already holds the existing data.
 // Close it to free its memory.
 func New(settings Settings, existing ...ExistingData) (*Simulation, error) {
-	s := &Simulation{memory: C.memory_new(C.size_t(settings.MemoryLimit))}
-	if s.memory == nil {
-		return nil, ErrOutOfMemory
-	}
-
-	input := settingsToC(settings)
+	s, input := new(Simulation), settingsToC(settings)
 	var result C.mergedebt_SimulationOrInvalidInput
-	err := s.call(func() C.mergedebt_TryStatus {
-		return C.mergedebt_try_Simulation_new(&s.memory.heap, &input, existingToC(existing), &result)
+	err := s.open(settings.MemoryLimit, &result, func(heap *C.mergedebt_Heap) C.mergedebt_TryStatus {
+		return C.mergedebt_try_Simulation_new(heap, &input, existingToC(existing), &result)
 	})
-	if err == nil && result.kind != C.mergedebt_SimulationOrInvalidInput_ok {
-		err = inputErrorFromC((*C.mergedebt_InvalidInput)(unsafe.Pointer(&result.anon0)))
-	}
 	if err != nil {
 		s.Close()
 		return nil, err
 	}
-	s.handle = (*C.mergedebt_Simulation)(unsafe.Pointer(&result.anon0))
 	return s, nil
 }
 
@@ -84,47 +74,29 @@ func (s *Simulation) Run(phase Phase) error {
 	pinner.Pin(input.streams.data)
 	defer pinner.Unpin()
 
-	s.mutex.Lock()
-	defer s.mutex.Unlock()
 	var result C.mergedebt_NothingOrInvalidInput
-	err = s.call(func() C.mergedebt_TryStatus {
-		return C.mergedebt_try_Simulation_run(&s.memory.heap, s.handle, &input, &result)
+	return s.change(&result, func(heap *C.mergedebt_Heap) C.mergedebt_TryStatus {
+		return C.mergedebt_try_Simulation_run(heap, s.handle, &input, &result)
 	})
-	if err != nil || result.kind == C.mergedebt_NothingOrInvalidInput_ok {
-		return err
-	}
-	return s.takeInputError(unsafe.Pointer(&result.anon0))
 }
 
 // RequestCleanup asks for these keys to be merged until they have no dead bytes. That happens in
 // the phases that follow, once the cleanups that were requested earlier have ended.
 func (s *Simulation) RequestCleanup(keys KeyRange) error {
-	s.mutex.Lock()
-	defer s.mutex.Unlock()
 	input := keysToC(keys)
 	var result C.mergedebt_NothingOrInvalidInput
-	err := s.call(func() C.mergedebt_TryStatus {
-		return C.mergedebt_try_Simulation_request_cleanup(&s.memory.heap, s.handle, &input, &result)
+	return s.change(&result, func(heap *C.mergedebt_Heap) C.mergedebt_TryStatus {
+		return C.mergedebt_try_Simulation_request_cleanup(heap, s.handle, &input, &result)
 	})
-	if err != nil || result.kind == C.mergedebt_NothingOrInvalidInput_ok {
-		return err
-	}
-	return s.takeInputError(unsafe.Pointer(&result.anon0))
 }
 
 // SetDiskBytes sets the disk's size from now on. It can't be less than the room in use, which is a
 // snapshot's UsedBytes. Jobs that were waiting for room are tried again when the next second runs.
 func (s *Simulation) SetDiskBytes(diskBytes int64) error {
-	s.mutex.Lock()
-	defer s.mutex.Unlock()
 	var result C.mergedebt_NothingOrInvalidInput
-	err := s.call(func() C.mergedebt_TryStatus {
-		return C.mergedebt_try_Simulation_set_disk_bytes(&s.memory.heap, s.handle, C.int64_t(diskBytes), &result)
+	return s.change(&result, func(heap *C.mergedebt_Heap) C.mergedebt_TryStatus {
+		return C.mergedebt_try_Simulation_set_disk_bytes(heap, s.handle, C.int64_t(diskBytes), &result)
 	})
-	if err != nil || result.kind == C.mergedebt_NothingOrInvalidInput_ok {
-		return err
-	}
-	return s.takeInputError(unsafe.Pointer(&result.anon0))
 }
 
 // Report returns the stalls, the peak and the cleanups so far.
@@ -177,72 +149,5 @@ func (s *Simulation) Space(keys KeyRange) (Space, error) {
 
 // Close frees the simulation's memory. Closing it again does nothing.
 func (s *Simulation) Close() {
-	s.mutex.Lock()
-	defer s.mutex.Unlock()
-	if s.memory != nil {
-		C.memory_free(s.memory)
-		s.memory = nil
-	}
-}
-
-// takeInputError copies a refusal out of the simulation's heap, and frees it there.
-func (s *Simulation) takeInputError(refusal unsafe.Pointer) error {
-	failure := (*C.mergedebt_InvalidInput)(refusal)
-	defer C.mergedebt_try_drop_InvalidInput(&s.memory.heap, failure)
-	return inputErrorFromC(failure)
-}
-
-// call makes a call that changes the simulation, which is lost if the call stops.
-func (s *Simulation) call(try func() C.mergedebt_TryStatus) error {
-	if err := s.unusable(); err != nil {
-		return err
-	}
-	s.stopped = attempt(try, "simulation", ErrOutOfMemory)
-	return s.stopped
-}
-
-// How many copies there will be of what a question allocates.
-const (
-	onlyInC    C.size_t = 1
-	copiedToGo C.size_t = 2
-)
-
-// ask makes a call that only reads, with a heap of its own, which lasts until the answer is converted.
-func ask[T any](s *Simulation, copies C.size_t, try func(*C.mergedebt_Heap) C.mergedebt_TryStatus, convert func() (T, error)) (T, error) {
-	s.mutex.Lock()
-	defer s.mutex.Unlock()
-	var none T
-	if err := s.unusable(); err != nil {
-		return none, err
-	}
-
-	heap := C.memory_begin_question(s.memory, copies)
-	defer C.memory_end_question(s.memory)
-	if err := attempt(func() C.mergedebt_TryStatus { return try(heap) }, "question", ErrNoMemoryToAnswer); err != nil {
-		return none, err
-	}
-	C.memory_make_room(s.memory, (copies-1)*heap.size)
-	return convert()
-}
-
-func (s *Simulation) unusable() error {
-	if s.memory == nil {
-		return ErrClosed
-	}
-	return s.stopped
-}
-
-// attempt calls the library, and says why if the call stopped partway.
-func attempt(try func() C.mergedebt_TryStatus, subject string, outOfMemory error) error {
-	// The reason that a call stopped is kept by its thread.
-	runtime.LockOSThread()
-	defer runtime.UnlockOSThread()
-	switch try() {
-	case C.mergedebt_RETURNED:
-		return nil
-	case C.mergedebt_OUT_OF_MEMORY:
-		return outOfMemory
-	default:
-		return fmt.Errorf("the %s stopped: %s", subject, C.GoString(C.mergedebt_stopped()))
-	}
+	s.free()
 }
