@@ -23,7 +23,11 @@ static void return_freed_pages(void) {
 #endif
 }
 
-// README.md allows more than this, which leaves some for Go and for pages that are partly used.
+// README.md allows a quarter of the limit and 32 MiB, and this takes an eighth and 8. The rest is for
+// Go, for glibc's pools and for pages that are partly used.
+//
+// A question gets what the run has left of this. `space_in` in model/space.stet needs an eighth of
+// what level 0's files take, so with less than an eighth here, it could fail after a run that fits.
 static size_t ceiling(const Memory *memory) {
   return memory->heap.limit + memory->heap.limit / 8 + slack;
 }
@@ -36,14 +40,19 @@ void memory_make_room(Memory *memory, size_t size) {
   memory->resident += size;
 }
 
+// Even when it's trimmed, each of glibc's pools keeps up to twice the largest block that was ever
+// freed. So large blocks go around it. At this size, 16 pools keep at most an eighth of the limit and
+// 8 MiB, which fits above the ceiling. It's no lower because mapping a block is far slower than malloc.
+static size_t largest_pooled_block(const Memory *memory) {
+  return memory->heap.limit / 256 + (256 << 10);
+}
+
 static void *allocate(void *context, size_t size) {
   Memory *memory = context;
   size += sizeof(Header);
   memory_make_room(memory, size);
 
-  // Even when it's trimmed, each of glibc's pools keeps up to twice the largest block that was ever
-  // freed. So large blocks go around it.
-  bool is_large = size > (256 << 10) + memory->heap.limit / 256;
+  bool is_large = size > largest_pooled_block(memory);
   Header *header = is_large ? mmap(NULL, size, PROT_READ | PROT_WRITE, MAP_PRIVATE | MAP_ANONYMOUS, -1, 0)
                             : malloc(size);
   if (header == NULL || header == MAP_FAILED) return NULL;
