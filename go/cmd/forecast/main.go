@@ -4,13 +4,10 @@ package main
 
 import (
 	"bufio"
-	"encoding/json"
-	"errors"
 	"fmt"
 	"io"
 	"math"
 	"os"
-	"slices"
 
 	"mergedebt"
 )
@@ -18,61 +15,6 @@ import (
 const secondsPerRow = 3600
 
 var allKeys = mergedebt.KeyRange{Start: 0, End: math.MaxInt64}
-
-type scenario struct {
-	// Any that are left out have their defaults, but disk_bytes is required.
-	Settings mergedebt.Settings `json:"settings"`
-	Existing []scenarioData     `json:"existing"`
-	Phases   []scenarioPhase    `json:"phases"`
-}
-
-type scenarioData struct {
-	mergedebt.ExistingData
-	// This is read in place of Level, to tell a 0 from one that was forgotten.
-	GivenLevel *int64 `json:"level"`
-}
-
-type scenarioPhase struct {
-	mergedebt.Phase
-	// This is read in place of DiskBytesPerSecond, for the same reason.
-	GivenSpeed *int64 `json:"disk_bytes_per_second"`
-	// If it's given, the disk's size is set once, at its start.
-	DiskBytes *int64 `json:"disk_bytes"`
-	// These are requested once, at its start.
-	Cleanups []mergedebt.KeyRange `json:"cleanups"`
-}
-
-func (s scenario) existingData() ([]mergedebt.ExistingData, error) {
-	var existing []mergedebt.ExistingData
-	for i, entry := range s.Existing {
-		if entry.GivenLevel == nil {
-			return nil, fmt.Errorf("existing[%d].level is missing", i)
-		}
-		entry.Level = *entry.GivenLevel
-		existing = append(existing, entry.ExistingData)
-	}
-	return existing, nil
-}
-
-// completePhases sets each phase's speed, or finds what was forgotten before any phase has run.
-func (s *scenario) completePhases() error {
-	for i, phase := range s.Phases {
-		if phase.Seconds == 0 {
-			return fmt.Errorf("phases[%d]: seconds is missing or 0", i)
-		}
-		if phase.GivenSpeed == nil {
-			return fmt.Errorf("phases[%d]: disk_bytes_per_second is missing", i)
-		}
-		s.Phases[i].DiskBytesPerSecond = *phase.GivenSpeed
-	}
-	return nil
-}
-
-func (s scenario) changesDiskSize() bool {
-	return slices.ContainsFunc(s.Phases, func(phase scenarioPhase) bool {
-		return phase.DiskBytes != nil && *phase.DiskBytes != s.Settings.DiskBytes
-	})
-}
 
 func main() {
 	if len(os.Args) != 1 {
@@ -88,16 +30,9 @@ func main() {
 func forecast(in io.Reader, out io.Writer) error {
 	given, err := readScenario(in)
 	if err != nil {
-		return fmt.Errorf("reading the scenario: %w", err)
-	}
-	existing, err := given.existingData()
-	if err != nil {
 		return err
 	}
-	if err := given.completePhases(); err != nil {
-		return err
-	}
-	simulation, err := mergedebt.New(given.Settings, existing...)
+	simulation, err := mergedebt.New(given.Settings, given.existingData()...)
 	if err != nil {
 		return err
 	}
@@ -124,19 +59,6 @@ func forecast(in io.Reader, out io.Writer) error {
 	return text.Flush()
 }
 
-func readScenario(in io.Reader) (scenario, error) {
-	given := scenario{Settings: mergedebt.DefaultSettings(0)}
-	decoder := json.NewDecoder(in)
-	decoder.DisallowUnknownFields()
-	if err := decoder.Decode(&given); err != nil {
-		return scenario{}, err
-	}
-	if _, err := decoder.Token(); err != io.EOF {
-		return scenario{}, errors.New("there's more text after its end")
-	}
-	return given, nil
-}
-
 // runPhases returns a snapshot for the start of each hour, and one for the end.
 func runPhases(simulation *mergedebt.Simulation, phases []scenarioPhase) ([]mergedebt.Snapshot, error) {
 	now, err := simulation.Snapshot()
@@ -158,17 +80,19 @@ func runPhases(simulation *mergedebt.Simulation, phases []scenarioPhase) ([]merg
 				return nil, fmt.Errorf("phases[%d]: cleanups[%d]: %w", i, j, err)
 			}
 		}
-		for left := phase.Seconds; left != 0; left -= phase.Seconds {
+		// A negative length is passed on, for Run to refuse.
+		for left := phase.Seconds; left != 0; {
 			if now.Second%secondsPerRow == 0 {
 				timeline = append(timeline, now)
 			}
-			phase.Seconds = min(left, secondsPerRow-now.Second%secondsPerRow)
-			if err := simulation.Run(phase.Phase); err != nil {
+			step := min(left, secondsPerRow-now.Second%secondsPerRow)
+			if err := simulation.Run(phase.part(step)); err != nil {
 				return nil, fmt.Errorf("phases[%d]: %w", i, err)
 			}
 			if now, err = simulation.Snapshot(); err != nil {
 				return nil, err
 			}
+			left -= step
 		}
 	}
 	return append(timeline, now), nil

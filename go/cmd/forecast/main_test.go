@@ -297,7 +297,7 @@ func TestAForgottenLevelOrSpeedIsRefusedButZeroIsNot(t *testing.T) {
 	expectText(t, printed(t, with(deep, `, {"seconds": 60, "disk_bytes_per_second": 0}`)), strings.Contains, "  2:01:00  #")
 }
 
-// Returns a struct's fields by their names in JSON, with those of any that it embeds.
+// Returns a struct's fields by their names in JSON.
 func fieldsOf(t *testing.T, value any) map[string]any {
 	var fields map[string]any
 	text, err := json.Marshal(value)
@@ -312,6 +312,7 @@ func TestOnlyFieldsThatCanMeanNoneMayBeLeftOut(t *testing.T) {
 	optional := []string{"values", "tombstones", "read_bytes_per_second", "streams", "disk_bytes", "cleanups"}
 	entry := fieldsOf(t, mergedebt.ExistingData{Keys: mergedebt.KeyRange{End: 1}})
 	phase := fieldsOf(t, scenarioPhase{})
+	maps.Copy(phase, fieldsOf(t, mergedebt.Phase{}))
 	phase["seconds"], phase["disk_bytes_per_second"] = 1, 0
 
 	for list, whole := range map[string]map[string]any{"existing": entry, "phases": phase} {
