@@ -5,11 +5,9 @@ import (
 	"testing"
 )
 
-const day = 24 * 60 * 60
-
 func TestAWeekOfRandomInsertsLosesNothing(t *testing.T) {
 	// The range is so wide that two writes almost never have the same key.
-	keys := KeyRange{0, math.MaxInt64}
+	keys := allKeys
 	settings := DefaultSettings(8 << 40)
 	settings.MemoryLimit = 64 << 20
 	s := start(t, settings, ExistingData{Level: 5, Keys: keys, Values: 1 << 30})

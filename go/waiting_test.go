@@ -1,58 +1,6 @@
 package mergedebt
 
-import (
-	"syscall"
-	"testing"
-	"time"
-)
-
-// Unlike the clock, this hardly depends on what else the machine is doing.
-func processorTime() time.Duration {
-	var usage syscall.Rusage
-	if err := syscall.Getrusage(syscall.RUSAGE_SELF, &usage); err != nil {
-		panic(err)
-	}
-	return time.Duration(usage.Utime.Nano() + usage.Stime.Nano())
-}
-
-// crampedRun is a run in which a merge waits for room.
-type crampedRun struct {
-	settings Settings
-	existing []ExistingData
-	cleanups []KeyRange
-	phase    Phase
-}
-
-// finishWithin runs it by the hour, and gives up once it has taken too long.
-func (run crampedRun) finishWithin(t *testing.T, allowed time.Duration) (*Simulation, time.Duration) {
-	t.Helper()
-	began := processorTime()
-	s := start(t, run.settings, run.existing...)
-	for _, keys := range run.cleanups {
-		expect(t, s.RequestCleanup(keys), nil)
-	}
-	hour := run.phase
-	hour.Seconds = 3600
-	for done := range run.phase.Seconds / hour.Seconds {
-		expect(t, s.Run(hour), nil)
-		if processorTime()-began > allowed {
-			t.Fatalf("it was over its %v after %d hours", allowed, done+1)
-		}
-	}
-	return s, processorTime() - began
-}
-
-func (run crampedRun) finishAboutAsFastAsWithRoom(t *testing.T) *Simulation {
-	t.Helper()
-	roomy := run
-	roomy.settings.DiskBytes = 1 << 50
-	_, withRoom := roomy.finishWithin(t, time.Minute)
-	s, _ := run.finishWithin(t, 3*withRoom+time.Second)
-	if must(s.Report()).ShortOfRoom == nil {
-		t.Fatal("it was never short of room")
-	}
-	return s
-}
+import "testing"
 
 func TestAppendsAreQuickWhileAVastMergeWaitsForRoom(t *testing.T) {
 	keys := KeyRange{0, 2e9}
@@ -68,13 +16,6 @@ func TestAppendsAreQuickWhileAVastMergeWaitsForRoom(t *testing.T) {
 	expect(t, report.Peak.UsedBytes, 3_817_558_525_952)
 	expect(t, report.Stalls, []Stall{})
 	expect(t, must(s.Space(allKeys)), Space{LiveBytes: 3_816_435_417_088, DeadBytes: 1_056_000_000})
-}
-
-func bulkLoad() crampedRun {
-	settings := DefaultSettings(1 << 40)
-	settings.StallAtFiles = 1 << 30
-	streams := []Stream{{Write, Random, KeyRange{0, 1e12}, 90_000}}
-	return crampedRun{settings: settings, phase: Phase{Seconds: day / 4, DiskBytesPerSecond: 100 << 20, Streams: streams}}
 }
 
 func TestABulkLoadIsQuickWhileLevelZeroWaitsForRoom(t *testing.T) {
