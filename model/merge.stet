@@ -56,15 +56,24 @@ pub fn Inputs.first_count(self) -> Int {
 pub fn Inputs.takes(self, level: Int, file: File) -> Bool { @holds_any_of(level, file.keys) }
 
 fn Inputs.holds_any_of(self, level: Int, keys: KeyRange) -> Bool {
-  (level == @output_level() and @output_keys().overlaps(keys))
-    or (self is :file(own_level, own_keys, _) and level == own_level and own_keys.overlaps(keys))
+  match self {
+    :first_level(_, output_keys) => level == 1 and output_keys.overlaps(keys)
+    :file(own_level, own_keys, output_keys) => {
+      (level == own_level and own_keys.overlaps(keys))
+        or (level == own_level + 1 and output_keys.overlaps(keys))
+    }
+    :in_place(own_level, own_keys) => level == own_level and own_keys.overlaps(keys)
+  }
 }
 
-pub fn Inputs.conflicts_with(self, other: Inputs) -> Bool {
-  other.holds_any_of(@output_level(), @output_keys()) or match self {
+// The scheduler may ask this about every file of a level, so it's inlined.
+pub inline fn Inputs.conflicts_with(self, other: Inputs) -> Bool {
+  match self {
     // Level 0 has one merge at a time, or newer entries could sink below older ones.
-    :first_level(_, _) => other is :first_level(_, _)
-    :file(level, keys, _) => other.holds_any_of(level, keys)
-    :in_place(_, _) => false
+    :first_level(_, keys) => other is :first_level(_, _) or other.holds_any_of(1, keys)
+    :file(level, keys, output_keys) => {
+      other.holds_any_of(level + 1, output_keys) or other.holds_any_of(level, keys)
+    }
+    :in_place(level, keys) => other.holds_any_of(level, keys)
   }
 }

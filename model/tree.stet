@@ -244,6 +244,7 @@ pub fn Tree.start_merge(edit self, source: Source) -> Attempt {
     @is_same_but_for_refusals(old self)
   }
 
+  if @is_plainly_blocked(source) { return :conflict }
   inputs = @inputs_for(source)
   if @merges.any(merge => merge.inputs.conflicts_with(inputs)) { return :conflict }
   if @least_output(inputs) > F64(@settings.disk_bytes - @used_bytes) { return :no_room }
@@ -258,6 +259,13 @@ pub fn Tree.start_merge(edit self, source: Source) -> Attempt {
   @peak_bytes = max(@peak_bytes, @used_bytes)
   @merges.push(merge)
   :started
+}
+
+// Whether a running merge holds the file's own keys in the next level. The scheduler may try every
+// file of a level, and this passes over most of them without a search for their inputs.
+fn Tree.is_plainly_blocked(self, source: Source) -> Bool {
+  :file(level, at) = source else return false
+  @merges.any(merge => merge.inputs.takes(level + 1, @level(level).files[at]))
 }
 
 // Quickly returns a size that a merge's output surely reaches, going by an earlier refusal.
