@@ -261,11 +261,12 @@ pub fn Tree.start_merge(edit self, source: Source) -> Attempt {
   :started
 }
 
-// Whether a running merge holds the file's own keys in the next level. The scheduler may try every
-// file of a level, and this passes over most of them without a search for their inputs.
+// Whether a running merge holds the file, or its keys in the next level. The scheduler may try
+// every file of a level, and this passes over most of them without a search for their inputs.
 fn Tree.is_plainly_blocked(self, source: Source) -> Bool {
   :file(level, at) = source else return false
-  @merges.any(merge => merge.inputs.takes(level + 1, @level(level).files[at]))
+  file = @level(level).files[at]
+  @merges.any(merge => merge.inputs.takes(level, file) or merge.inputs.takes(level + 1, file))
 }
 
 // Quickly returns a size that a merge's output surely reaches, going by an earlier refusal.
