@@ -120,29 +120,26 @@ fn Sweep.admit_begun(edit self, key: Int) {
   }
 }
 
-// Sends the layers whose spans have ended by `key` back to wait for their next.
-fn Sweep.requeue_ended(edit self, key: Int) {
-  var kept = 0
-  for at in 0..@present.size {
-    layer = @present[at]
-    if @layers.span(layer).keys.end > key {
-      @present[kept] = layer
-      kept += 1
-    } else if @layers.advance(layer) {
-      @queue_up(layer)
-    }
-  }
-
-  @present.truncate(kept)
+// Some keys in which no span begins or ends.
+data Stretch {
+  newest: Span,
+  // The spans that end with it are all in `present[ending_from..ending_to]`. Under many level 0
+  // files, searching all of the layers again would make the whole sweep a third slower.
+  ending_from: Int,
+  ending_to: Int,
 }
 
-// Returns the newest entries on a first stretch of `keys`, in which no span begins or ends.
-fn Sweep.newest_entries(self, keys: KeyRange) -> Span {
+// Returns the first stretch of `keys`, with the newest entries on it.
+fn Sweep.first_stretch(self, keys: KeyRange) -> Stretch {
   end = min(@ahead.peek().map(next => @layers.start(next)) else keys.end, keys.end)
-  var newest = Span { keys: KeyRange(keys.start, end), mix: Mix {} }
-  for layer in @present {
+  var newest = Span { keys: KeyRange(keys.start, end), mix: Mix {} }, ending_from = 0, ending_to = 0
+  for at, layer in @present {
     span = @layers.span(layer)
-    newest.keys.end = min(newest.keys.end, span.keys.end)
+    if span.keys.end <= newest.keys.end {
+      if span.keys.end < newest.keys.end { ending_from = at }
+      ending_to = at + 1
+      newest.keys.end = span.keys.end
+    }
 
     // Most spans have no stripes, and the first branch is just a quicker way to lay those.
     if span.striped is none and newest.striped is none {
@@ -153,21 +150,38 @@ fn Sweep.newest_entries(self, keys: KeyRange) -> Span {
     }
   }
 
-  newest
+  Stretch { newest, ending_from, ending_to }
 }
 
-// Returns the size of all the entries on a stretch, hidden or not. It has a quick branch too.
-fn Sweep.held_bytes(self, stretch: KeyRange, sizes: EntrySizes) -> F64 {
-  width = F64(stretch.width())
+// Returns the size of all the entries on a stretch's keys, hidden or not. It has a quick branch
+// too.
+fn Sweep.held_bytes(self, keys: KeyRange, sizes: EntrySizes) -> F64 {
+  width = F64(keys.width())
   @present.sum(layer => {
     span = @layers.span(layer)
     if span.striped is none {
       width * span.mix.bytes_per_key(sizes)
     } else {
       hint.cold_path()
-      span.unshared().on(stretch).bytes(sizes)
+      span.unshared().on(keys).bytes(sizes)
     }
   })
+}
+
+// Sends the layers whose spans end with the stretch back to wait for their next.
+fn Sweep.requeue_ended(edit self, stretch: Stretch) {
+  var kept_to = stretch.ending_from
+  for at in stretch.ending_from..stretch.ending_to {
+    layer = @present[at]
+    if @layers.span(layer).keys.end > stretch.newest.keys.end {
+      @present[kept_to] = layer
+      kept_to += 1
+    } else if @layers.advance(layer) {
+      @queue_up(layer)
+    }
+  }
+
+  @present.remove_range(kept_to, stretch.ending_to)
 }
 
 // Adds the keys up a stretch at a time. It doesn't lay the files in a Contents as a merge does,
@@ -177,14 +191,15 @@ pub fn space_in(tree: Tree, keys: KeyRange) -> Space {
   var sweep = Sweep(tree, keys.start), key = keys.start, live = ByteSum {}, dead = ByteSum {}
   while key < keys.end {
     sweep.admit_begun(key)
-    newest = sweep.newest_entries(KeyRange(key, keys.end))
+    stretch = sweep.first_stretch(KeyRange(key, keys.end))
+    newest = stretch.newest
     held = sweep.held_bytes(newest.keys, sizes)
     needed = newest.total(mix => mix.values * F64(sizes.value_bytes))
     live.add(needed)
     dead.add(max(held - needed, 0.0))  // With tiny shares, rounding can take it just below 0.
 
+    sweep.requeue_ended(stretch)
     key = newest.keys.end
-    sweep.requeue_ended(key)
   }
 
   Space { live_bytes: live.rounded(), dead_bytes: dead.rounded() }
