@@ -264,6 +264,8 @@ pub fn Tree.start_merge(edit self, source: Source) -> Attempt {
 // Whether a running merge holds the file, or its keys in the next level. The scheduler may try
 // every file of a level, and this passes over most of them without a search for their inputs.
 fn Tree.is_plainly_blocked(self, source: Source) -> Bool {
+  require if source is :file(level, _) { level < @settings.level_count - 1 }
+
   :file(level, at) = source else return false
   file = @level(level).files[at]
   @merges.any(merge => merge.inputs.takes(level, file) or merge.inputs.takes(level + 1, file))
