@@ -136,6 +136,15 @@ func TestTheProgramPrintsAForecastOrSaysWhyNot(t *testing.T) {
 	}
 }
 
+func TestTheScenarioInTheReadmeRunsAsShown(t *testing.T) {
+	example := regexp.MustCompile("(?s)<<'END'\n(.*?)END\n.*?```text\n(.*?)```")
+	found := example.FindStringSubmatch(projectFile(t, "README.md"))
+	if found == nil {
+		t.Fatal("README.md has no scenario followed by its forecast")
+	}
+	expectText(t, printed(t, found[1]), equals, found[2])
+}
+
 func TestTheSaleStallsWritesHoursAfterItEnds(t *testing.T) {
 	text := printed(t, projectFile(t, "go/scenarios/sale.json"))
 	expectText(t, regexp.MustCompile(`Write stall at \d+`).FindString(text), equals, "Write stall at 6")
