@@ -1,6 +1,6 @@
-// A slow, plain database that stores every key, and follows NOTES.md to the byte and the second.
-// It draws a real key for each entry of a random stream, and takes only existing data that has an
-// entry on every key. It shares no code with the model.
+// A slow, plain database that stores every key, and follows NOTES.md and README.md to the byte and
+// the second. It draws a real key for each entry of a random stream, and takes only existing data
+// that has an entry on every key. It shares no code with the model.
 
 import random
 import ../model/backlog { LevelStatus }
