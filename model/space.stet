@@ -1,6 +1,5 @@
 // How much of what the files hold is still needed.
 
-import hint
 import ./contents { EntrySizes, Mix, Span }
 import ./keys { KeyRange }
 import ./level { File }
@@ -145,7 +144,6 @@ fn Sweep.first_stretch(self, keys: KeyRange) -> Stretch {
     if span.striped is none and newest.striped is none {
       newest.mix = span.mix.over(newest.mix)
     } else {
-      hint.cold_path()
       newest = span.unshared().on(newest.keys).over(newest.on(newest.keys))
     }
   }
@@ -162,7 +160,6 @@ fn Sweep.held_bytes(self, keys: KeyRange, sizes: EntrySizes) -> F64 {
     if span.striped is none {
       width * span.mix.bytes_per_key(sizes)
     } else {
-      hint.cold_path()
       span.unshared().on(keys).bytes(sizes)
     }
   })
